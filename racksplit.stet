@@ -1,0 +1,1 @@
+// Splits a weighted graph across racks, so that less traffic crosses between them.
