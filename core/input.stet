@@ -1,0 +1,137 @@
+// What the planner passes in, and the check that it's well formed.
+
+// Items are numbered from 0. The links of item i are the entries of `neighbors` and `weights` from
+// offsets[i] up to offsets[i + 1]. Each is traffic in one direction, so a link needn't be listed at
+// its other end too.
+pub data Graph { offsets: [Int], neighbors: [u32], weights: [Int], sizes: [Int] }
+
+pub data Limits {
+  // The most that each rack may hold, in the unit of the items' sizes.
+  capacities: [Int],
+  // A byte for each item. Unless it's 0, the item stays where it is.
+  pinned: [u8],
+  // The most that the sizes of the moved items may add up to.
+  move_budget: Int,
+}
+
+// What's wrong with the input. A number is a position in the array that's at fault.
+pub type Flaw =
+  | offsets_length
+  | weights_length
+  | pinned_length
+  | placement_length
+  | too_many_items
+  | too_many_racks
+  | bad_offset(Int)
+  | unknown_neighbor(Int)
+  | unknown_rack(Int)
+  | bad_weight(Int)
+  | bad_size(Int)
+  | negative_capacity(Int)
+  | negative_budget
+
+pub Flaw is Shown {
+  fn text(self) -> Text {
+    match self {
+      :offsets_length => "offsets must have one entry more than sizes"
+      :weights_length => "weights must be as long as neighbors"
+      :pinned_length => "pinned must be as long as sizes"
+      :placement_length => "placement must be as long as sizes"
+      :too_many_items => "there are more than {max_count} items"
+      :too_many_racks => "there are more than {max_count} racks"
+      :bad_offset(at) => "offsets[{at}] breaks the rise from 0 to the length of neighbors"
+      :unknown_neighbor(at) => "neighbors[{at}] isn't an item"
+      :unknown_rack(at) => "placement[{at}] isn't a rack"
+      :bad_weight(at) => "weights[{at}] is negative, or takes the total past 2^63 - 1"
+      :bad_size(at) => "sizes[{at}] is negative, or takes the total past 2^63 - 1"
+      :negative_capacity(at) => "capacities[{at}] is negative"
+      :negative_budget => "move_budget is negative"
+    }
+  }
+}
+
+// Items and racks are numbered and counted in 32 bits.
+const max_count = 0xffff_ffff
+
+// Every link and every item can be looked up.
+pub spec fn has_shape(graph: Graph, placement: [u32]) -> Bool {
+  graph.offsets.size == graph.sizes.size + 1
+    and graph.weights.size == graph.neighbors.size
+    and placement.size == graph.sizes.size
+    and (every offset in graph.offsets { 0 <= offset <= graph.neighbors.size })
+    and (every neighbor in graph.neighbors { neighbor < graph.sizes.size })
+}
+
+spec fn rises_to(offsets: [Int], end: Int) -> Bool {
+  offsets.size > 0
+    and offsets[0] == 0
+    and offsets[offsets.size - 1] == end
+    and (every offset in offsets { 0 <= offset <= end })
+    and (every at in 1..offsets.size { offsets[at - 1] <= offsets[at] })
+}
+
+spec fn can_be_totaled(amounts: [Int]) -> Bool {
+  (every amount in amounts { amount >= 0 }) and amounts.sum() < 1 << 63
+}
+
+pub spec fn is_well_formed(graph: Graph, limits: Limits, placement: [u32]) -> Bool {
+  has_shape(graph, placement)
+    and limits.pinned.size == graph.sizes.size
+    and graph.sizes.size < 1 << 32
+    and limits.capacities.size < 1 << 32
+    and rises_to(graph.offsets, graph.neighbors.size)
+    and (every rack in placement { rack < limits.capacities.size })
+    and can_be_totaled(graph.weights)
+    and can_be_totaled(graph.sizes)
+    and (every capacity in limits.capacities { capacity >= 0 })
+    and limits.move_budget >= 0
+}
+
+pub fn find_flaw(graph: Graph, limits: Limits, placement: [u32]) -> Flaw? {
+  claim (result is none) == is_well_formed(graph, limits, placement)
+
+  item_count = graph.sizes.size
+  rack_count = limits.capacities.size
+  if graph.offsets.size != item_count + 1 { return :offsets_length }
+  if graph.weights.size != graph.neighbors.size { return :weights_length }
+  if limits.pinned.size != item_count { return :pinned_length }
+  if placement.size != item_count { return :placement_length }
+  if item_count > max_count { return :too_many_items }
+  if rack_count > max_count { return :too_many_racks }
+
+  if find_bad_offset(graph.offsets, graph.neighbors.size) is some(at) { return :bad_offset(at) }
+  if graph.neighbors.find_where(item => item >= item_count) is some(at) {
+    return :unknown_neighbor(at)
+  }
+
+  if placement.find_where(rack => rack >= rack_count) is some(at) { return :unknown_rack(at) }
+  if find_bad_amount(graph.weights) is some(at) { return :bad_weight(at) }
+  if find_bad_amount(graph.sizes) is some(at) { return :bad_size(at) }
+  if limits.capacities.find_where(room => room < 0) is some(at) { return :negative_capacity(at) }
+  if limits.move_budget < 0 { :negative_budget } else { none }
+}
+
+fn find_bad_offset(offsets: [Int], end: Int) -> Int? {
+  require offsets.size > 0
+  claim (result is none) == rises_to(offsets, end)
+
+  if offsets[0] != 0 { return 0 }
+  for at in 1..offsets.size {
+    if not offsets[at - 1] <= offsets[at] <= end { return at }
+  }
+
+  if offsets[offsets.size - 1] == end { none } else { offsets.size - 1 }
+}
+
+// Once the total is known to fit, no sum of some of the amounts can overflow.
+fn find_bad_amount(amounts: [Int]) -> Int? {
+  claim (result is none) == can_be_totaled(amounts)
+
+  var total = 0
+  for at, amount in amounts {
+    if amount < 0 { return at }
+    total = total.checked_add(amount) else return at
+  }
+
+  none
+}
