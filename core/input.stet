@@ -54,7 +54,7 @@ pub Flaw is Shown {
 const max_count = 0xffff_ffff
 
 // Every link and every item can be looked up.
-pub spec fn has_shape(graph: Graph, placement: [u32]) -> Bool {
+spec fn has_shape(graph: Graph, placement: [u32]) -> Bool {
   graph.offsets.size == graph.sizes.size + 1
     and graph.weights.size == graph.neighbors.size
     and placement.size == graph.sizes.size

@@ -1,0 +1,107 @@
+// Measures a placement exactly, from the planner's own arrays. The spec functions define the terms
+// that the library's claims use, and each count is proved to equal its definition.
+
+import ./input { Graph }
+
+// The total weight of the links whose two ends are on different racks.
+pub spec fn crossing_weight(graph: Graph, placement: [u32]) -> Int {
+  range_list(0, placement.size).sum(item => crossing_from(graph, placement, item))
+}
+
+spec fn crossing_from(graph: Graph, placement: [u32], item: Int) -> Int {
+  links = range_list(graph.offsets.get(item) else 0, graph.offsets.get(item + 1) else 0)
+  links.sum(link => weight_if_crossing(graph, placement, item, link))
+}
+
+spec fn weight_if_crossing(graph: Graph, placement: [u32], item: Int, link: Int) -> Int {
+  neighbor = graph.neighbors.get(link) else return 0
+  if placement.get(neighbor) == placement.get(item) { 0 } else { graph.weights.get(link) else 0 }
+}
+
+// The total size of the items on a rack.
+pub spec fn load(sizes: [Int], placement: [u32], rack: Int) -> Int {
+  range_list(0, sizes.size).sum(item => size_if_on(sizes, placement, rack, item))
+}
+
+spec fn size_if_on(sizes: [Int], placement: [u32], rack: Int, item: Int) -> Int {
+  if placement.get(item) is some(its_rack) and its_rack == rack {
+    sizes.get(item) else 0
+  } else {
+    0
+  }
+}
+
+pub spec fn fits(sizes: [Int], capacities: [Int], placement: [u32]) -> Bool {
+  every rack in 0..capacities.size { load(sizes, placement, rack) <= capacities[rack] }
+}
+
+// The total size of the items that are on different racks in two placements.
+pub spec fn moved_size(sizes: [Int], before: [u32], after: [u32]) -> Int {
+  range_list(0, sizes.size).sum(item => size_if_moved(sizes, before, after, item))
+}
+
+spec fn size_if_moved(sizes: [Int], before: [u32], after: [u32], item: Int) -> Int {
+  if before.get(item) == after.get(item) { 0 } else { sizes.get(item) else 0 }
+}
+
+pub fn count_crossing(graph: Graph, placement: [u32]) -> Int {
+  claim result == crossing_weight(graph, placement)
+
+  var total = 0
+  for item in 0..placement.size { total += count_crossing_from(graph, placement, item) }
+  total
+}
+
+fn count_crossing_from(graph: Graph, placement: [u32], item: Size) -> Int {
+  claim result == crossing_from(graph, placement, item)
+
+  rack = placement[item]
+  var total = 0
+  for link in graph.offsets[item]..graph.offsets[item + 1] {
+    weight = graph.weights[link]
+    total += if placement[graph.neighbors[link]] == rack { 0 } else { weight }
+  }
+
+  total
+}
+
+pub fn count_loads(sizes: [Int], placement: [u32], rack_count: Size) -> List<Int> {
+  claim result.size == rack_count
+  claim every rack in 0..rack_count { result[rack] == load(sizes, placement, rack) }
+
+  var loads = List.filled(rack_count, 0)
+  for item, size in sizes {
+    invariant every rack in 0..rack_count {
+      loads[rack] == range_list(0, item).sum(each => size_if_on(sizes, placement, rack, each))
+    }
+
+    loads[placement[item]] += size
+  }
+
+  loads
+}
+
+pub fn find_overfull_rack(sizes: [Int], capacities: [Int], placement: [u32]) -> Size? {
+  claim (result is none) == fits(sizes, capacities, placement)
+  claim if result is some(rack) {
+    rack < capacities.size and load(sizes, placement, rack) > capacities[rack]
+  }
+
+  loads = count_loads(sizes, placement, capacities.size)
+  for rack, capacity in capacities {
+    if loads[rack] > capacity { return rack }
+  }
+
+  none
+}
+
+pub fn count_moved(sizes: [Int], before: [u32], after: [u32]) -> Int {
+  claim result == moved_size(sizes, before, after)
+
+  var total = 0
+  for item, size in sizes {
+    if before[item] != after[item] { total += size }
+  }
+
+  total
+}
