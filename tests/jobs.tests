@@ -1,5 +1,6 @@
 // Builds the inputs that the tests use.
 
+import random
 import /core/input { Graph, Limits }
 import /search/level { Level }
 
@@ -44,3 +45,43 @@ pub fn Job.limits(self) -> Limits {
 }
 
 pub fn Job.finest(self) -> Level { level.finest(@graph(), @limits(), @placement) }
+
+// A job with uneven sizes and weights, repeated links and some pins. Its placement fits, though
+// often with no room to spare, and its budget may be anything up to the total size.
+pub fn random_job(seed: Int, item_count: Size) -> Job {
+  var rng = random.new(seed)
+  rack_count = 1 + rng.below(4)
+  edges = List.filled_by(item_count * rng.below(4), _ => {
+    (rng.below(item_count), rng.below(item_count), rng.below(10))
+  })
+
+  placement = List.filled_by(item_count, _ => u32(rng.below(rack_count)))
+  sizes = List.filled_by(item_count, _ => rng.below(5))
+  var capacities = List.filled_by(rack_count, _ => rng.below(2) * rng.below(8))
+  for item, rack in placement { capacities[rack] += sizes[item] }
+
+  pinned = List.filled_by(item_count, _ => u8(Int(rng.chance(0.15))))
+  move_budget = rng.below(sizes.sum() + 1)
+  Job { ..Job.new(edges, placement, capacities), sizes, pinned, move_budget }
+}
+
+// These three are a plain model of the spec's terms, and call nothing of the library's.
+pub fn Job.crossing(self, placement: [u32]) -> Int {
+  var total = 0, item = 0
+  for link, neighbor in @neighbors {
+    while @offsets[item + 1] <= link { item += 1 }
+    if placement[item] != placement[neighbor] { total += @weights[link] }
+  }
+
+  total
+}
+
+pub fn Job.rooms(self, placement: [u32]) -> List<Int> {
+  var rooms = @capacities
+  for item, rack in placement { rooms[rack] -= @sizes[item] }
+  rooms
+}
+
+pub fn Job.moved(self, placement: [u32]) -> Int {
+  List.filled_by(@sizes.size, item => @sizes[item] * Int(placement[item] != @placement[item])).sum()
+}
