@@ -1,0 +1,46 @@
+import ./tests/jobs { Job, random_job }
+
+// Improves the job's placement, checks every rule against the plain model, and returns the result.
+fn improved(job: Job) -> List<u32> {
+  var placement = job.placement
+  report = improve(job.graph(), job.limits(), edit placement)
+
+  expect job.rooms(placement).all(room => room >= 0)
+  for item, pin in job.pinned { expect pin == 0 or placement[item] == job.placement[item] }
+  expect report.moved_size == job.moved(placement) and report.moved_size <= job.move_budget
+  expect report.crossing_before == job.crossing(job.placement)
+  expect report.crossing_after == job.crossing(placement)
+  expect placement == job.placement or report.crossing_after < report.crossing_before
+  placement
+}
+
+test "the rules hold for any job whose placement fits" (seed: Int, item_count: u8) {
+  _ = improved(random_job(seed, item_count))
+}
+
+test "there may be no items, no racks or no links" {
+  expect improved(Job.new([], [], [])) == []
+  expect improved(Job.new([], [], [0, 5])) == []
+  expect improved(Job.new([], [1, 0], [9, 9])) == [1, 0]
+}
+
+test "an item moves to a pinned neighbor" {
+  job = Job.new([(0, 1, 1)], [0, 1], [2, 2])
+  expect improved(Job { ..job, pinned: [1, 0] }) == [0, 0]
+  expect improved(Job { ..job, pinned: [0, 255] }) == [1, 1]
+  expect improved(Job { ..job, pinned: [1, 1] }) == [0, 1]
+}
+
+test "the whole budget can be used, and an item of size 0 needs none" {
+  job = Job { ..Job.new([(0, 1, 1)], [0, 1], [20, 20]), sizes: [7, 9] }
+  expect improved(Job { ..job, move_budget: 7 }) == [1, 1]
+  expect improved(Job { ..job, move_budget: 6 }) == [0, 1]
+  expect improved(Job { ..job, sizes: [7, 0], move_budget: 0 }) == [0, 0]
+}
+
+test "malformed arrays are refused before anything is written" {
+  job = Job.new([(0, 1, 1), (1, 2, 1)], [0, 1], [2, 2])
+  var placement = copy job.placement
+  expect improve(job.graph(), job.limits(), edit placement) fails :malformed(:unknown_neighbor(1))
+  expect placement == [0, 1]
+}
