@@ -45,3 +45,6 @@ export fn improve(graph: Graph, limits: Limits, edit placement: [u32]) -> Report
   proposal = search.propose(graph, limits, placement)
   review.adopt_if_better(graph, limits, edit placement, proposal)
 }
+
+// Puts a refusal into words.
+export fn describe(refusal: Refusal) -> Text { refusal.text() }

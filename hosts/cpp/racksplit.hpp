@@ -1,0 +1,99 @@
+// The C++20 interface of racksplit: spans and exceptions over the generated C header.
+#pragma once
+
+#include <cstdint>
+#include <new>
+#include <span>
+#include <stdexcept>
+#include <string>
+
+#include "racksplit.h"
+
+namespace racksplit {
+
+// The links of item i are the entries of `neighbors` and `weights` from offsets[i] up to
+// offsets[i + 1]. Each is traffic in one direction.
+struct Graph {
+  std::span<const int64_t> offsets;
+  std::span<const uint32_t> neighbors;
+  std::span<const int64_t> weights;
+  std::span<const int64_t> sizes;
+};
+
+struct Limits {
+  std::span<const int64_t> capacities;  // One for each rack.
+  std::span<const uint8_t> pinned;      // One for each item, which stays put unless this is 0.
+  int64_t move_budget;                  // The most that the moved items' sizes may add up to.
+};
+
+struct Report {
+  int64_t crossing_before;  // The total weight of the links between racks, before the call.
+  int64_t crossing_after;   // The same now. It's lower exactly if the placement was overwritten.
+  int64_t moved_size;       // The total size of the items that now have another rack.
+};
+
+// The message names the array and the entry that are at fault.
+struct Malformed : std::runtime_error {
+  using runtime_error::runtime_error;
+};
+
+// A rack was over its capacity already, and no placement was found that keeps every limit and also
+// has less crossing weight.
+struct OverCapacity : std::runtime_error {
+  OverCapacity(const std::string &message, uint32_t which) : runtime_error(message), rack(which) {}
+  uint32_t rack;
+};
+
+namespace detail {
+
+// The memory of one call. Outside racksplit_TRY, a panic or a lack of memory would abort the planner.
+struct __attribute__((visibility("hidden"))) CallHeap : racksplit_Heap {
+  CallHeap() : racksplit_Heap{} {}
+  ~CallHeap() { racksplit_free_heap(this); }
+};
+
+inline void throw_if_stopped(racksplit_TryStatus status) {
+  if (status == racksplit_OUT_OF_MEMORY) throw std::bad_alloc();
+  if (status != racksplit_RETURNED) throw std::logic_error(racksplit_stopped());
+}
+
+inline std::string describe(const racksplit_Refusal &refusal) {
+  CallHeap heap;
+  racksplit_Text text{};
+  throw_if_stopped(racksplit_TRY(&heap, text = racksplit_describe(&refusal)));
+  return {text.data, text.size};
+}
+
+[[noreturn]] inline void refuse(const racksplit_Refusal &refusal) {
+  if (refusal.kind == racksplit_Refusal_malformed) throw Malformed(describe(refusal));
+  throw OverCapacity(describe(refusal), static_cast<uint32_t>(refusal.over_capacity));
+}
+
+}  // namespace detail
+
+// Overwrites `placement`, which has each item's rack, if a placement with less crossing weight is
+// found within the limits. If this throws, `placement` is unchanged.
+inline Report improve(const Graph &graph, const Limits &limits, std::span<uint32_t> placement) {
+  const racksplit_Graph c_graph{
+      .offsets = {graph.offsets.data(), graph.offsets.size()},
+      .neighbors = {graph.neighbors.data(), graph.neighbors.size()},
+      .weights = {graph.weights.data(), graph.weights.size()},
+      .sizes = {graph.sizes.data(), graph.sizes.size()},
+  };
+  const racksplit_Limits c_limits{
+      .capacities = {limits.capacities.data(), limits.capacities.size()},
+      .pinned = {limits.pinned.data(), limits.pinned.size()},
+      .move_budget = limits.move_budget,
+  };
+  const racksplit_MutableU32Slice c_placement{placement.data(), placement.size()};
+
+  detail::CallHeap heap;
+  racksplit_ReportOrRefusal result{};
+  detail::throw_if_stopped(
+      racksplit_TRY(&heap, result = racksplit_improve(&c_graph, &c_limits, c_placement)));
+
+  if (result.kind != racksplit_ReportOrRefusal_ok) detail::refuse(result.failed);
+  return {result.ok.crossing_before, result.ok.crossing_after, result.ok.moved_size};
+}
+
+}  // namespace racksplit

@@ -1,0 +1,18 @@
+#!/bin/sh
+set -eu
+# Builds the library, and runs its C++ callers. It runs in the package's folder.
+
+stet build --lib c racksplit.stet -o dist/c
+for program in planner tests; do
+  c++ -std=c++20 -O2 -Wall -Wextra -Werror -Idist/c "hosts/cpp/$program.cpp" \
+    dist/c/libracksplit.a -pthread -o "dist/$program"
+done
+
+dist/tests
+
+dist/planner > dist/planner.txt
+diff - dist/planner.txt <<END
+crossing weight 33 -> 1, moved size 40
+move item 2 to rack 0
+move item 3 to rack 1
+END
