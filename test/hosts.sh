@@ -3,12 +3,13 @@ set -eu
 # Builds the library, and runs its C++ callers. It runs in the package's folder.
 
 stet build --lib c racksplit.stet -o dist/c
-for program in planner tests; do
+for program in planner tests bench; do
   c++ -std=c++20 -O2 -Wall -Wextra -Werror -Idist/c "hosts/cpp/$program.cpp" \
     dist/c/libracksplit.a -pthread -o "dist/$program"
 done
 
 dist/tests
+dist/bench 50000
 
 dist/planner > dist/planner.txt
 diff - dist/planner.txt <<END

@@ -1,0 +1,129 @@
+// Times the library on generated graphs, checks every rule, and compares what it finds with the
+// placement that each graph was built around.
+//
+//   bench [ITEMS [PART OF A CASE'S NAME]]
+#include <algorithm>
+#include <chrono>
+#include <cmath>
+#include <numeric>
+#include <random>
+
+#include "job.hpp"
+
+constexpr uint32_t racks_per_side = 8;
+constexpr uint32_t rack_count = racks_per_side * racks_per_side;
+
+using Rng = std::mt19937_64;
+
+// Returns a number below `limit` that's usually small, so that a few items become hubs.
+static uint32_t skewed(Rng &rng, uint32_t limit) {
+  double uniform = (rng() >> 11) * 0x1p-53;
+  return uniform * uniform * uniform * limit;
+}
+
+// Communities of 20 to 500 people, numbered at random. Each person has 10 links, of which about 8
+// stay in the community. Whole communities are put on racks.
+static Job social_graph(uint32_t item_count, Rng &rng) {
+  struct Community { uint32_t first, size, rack; };
+  std::vector<uint32_t> people(item_count), headcounts(rack_count);
+  std::iota(people.begin(), people.end(), 0);
+  for (uint32_t i = 1; i < item_count; i++) std::swap(people[i], people[rng() % (i + 1)]);
+
+  std::vector<Community> community_of(item_count);
+  for (uint32_t first = 0; first < item_count;) {
+    uint32_t size = std::min(20 + skewed(rng, 480), item_count - first);
+    uint32_t rack = std::ranges::min_element(headcounts) - headcounts.begin();
+    for (uint32_t i = 0; i < size; i++) community_of[people[first + i]] = {first, size, rack};
+    headcounts[rack] += size;
+    first += size;
+  }
+
+  Job job;
+  for (auto [first, size, rack] : community_of) {
+    job.add_item(1 + skewed(rng, 20), rack);
+    for (int link = 0; link < 10; link++) {
+      uint32_t neighbor = rng() % 5 ? people[first + skewed(rng, size)] : skewed(rng, item_count);
+      job.add_link(neighbor, 1 + skewed(rng, 10));
+    }
+  }
+  return job;
+}
+
+// A square grid, which is cut into square blocks. It has no communities for coarsening to find.
+static Job grid_graph(uint32_t item_count, Rng &) {
+  const uint32_t block = std::sqrt(item_count / rack_count), side = block * racks_per_side;
+  Job job;
+  for (uint32_t y = 0; y < side; y++) {
+    for (uint32_t x = 0; x < side; x++) {
+      job.add_item(1, y / block * racks_per_side + x / block);
+      if (x + 1 < side) job.add_link(y * side + x + 1, 1);
+      if (y + 1 < side) job.add_link((y + 1) * side + x, 1);
+    }
+  }
+  return job;
+}
+
+struct Case {
+  std::string name;
+  Job (*build)(uint32_t, Rng &);
+  double scattered;  // The share of the items that trade racks at random before the call.
+  double headroom;   // Each rack's spare room, as a share of its load.
+  double budget;     // As a share of the total size.
+  double pinned;     // The share of the items that are pinned.
+};
+
+static const Case cases[] = {
+    {"social, drifted", social_graph, 0.1, 0.03, 0.15, 0},
+    {"social, drifted, small budget", social_graph, 0.1, 0.03, 0.02, 0},
+    {"social, drifted, full racks", social_graph, 0.1, 0, 0.15, 0},
+    {"social, hashed", social_graph, 1, 0.03, 1, 0},
+    {"social, hashed, small budget", social_graph, 1, 0.03, 0.1, 0},
+    {"social, hashed, half budget", social_graph, 1, 0.03, 0.5, 0},
+    {"social, hashed, full racks", social_graph, 1, 0, 1, 0},
+    {"social, hashed, pins", social_graph, 1, 0.03, 1, 0.02},
+    {"grid, drifted, full racks", grid_graph, 0.1, 0, 0.15, 0},
+    {"grid, hashed", grid_graph, 1, 0.03, 1, 0},
+};
+
+static void disturb(Job &job, const Case &how, Rng &rng) {
+  std::vector<size_t> scattered;
+  for (size_t item = 0; item < job.sizes.size(); item++) {
+    job.pinned[item] = rng() % 1000 < how.pinned * 1000;
+    if (rng() % 1000 >= how.scattered * 1000) continue;
+    scattered.push_back(item);
+    std::swap(job.current[item], job.current[scattered[rng() % scattered.size()]]);
+  }
+
+  job.capacities.resize(rack_count);
+  job.capacities = job.loads(job.current);
+  for (int64_t &capacity : job.capacities) capacity += capacity * how.headroom;
+  job.move_budget = how.budget * std::reduce(job.sizes.begin(), job.sizes.end());
+}
+
+static void run(const Case &how, uint32_t item_count) {
+  Rng rng(1);
+  Job job = how.build(item_count, rng);
+  const int64_t planted = job.crossing(job.current);
+  disturb(job, how, rng);
+
+  Placement placement = job.current;
+  const auto start = std::chrono::steady_clock::now();
+  const racksplit::Report report = racksplit::improve(job.graph(), job.limits(), placement);
+  const std::chrono::duration<double> time = std::chrono::steady_clock::now() - start;
+
+  const double weight = std::reduce(job.weights.begin(), job.weights.end());
+  const double size = std::reduce(job.sizes.begin(), job.sizes.end());
+  std::printf("%-30s %7.2f%% %7.2f%% %7.2f%% %7.2f%% %7.2fs\n", how.name.c_str(),
+              100 * report.crossing_before / weight, 100 * report.crossing_after / weight,
+              100 * planted / weight, 100 * report.moved_size / size, time.count());
+  job.check_rules(placement, report);
+}
+
+int main(int argc, char **argv) {
+  const long item_count = argc > 1 ? std::atol(argv[1]) : 100'000;
+  CHECK(rack_count <= item_count && item_count <= UINT32_MAX);
+  std::printf("%-30s %8s %8s %8s %8s %8s\n", "", "before", "after", "planted", "moved", "time");
+  for (const Case &how : cases) {
+    if (argc < 3 || how.name.find(argv[2]) != std::string::npos) run(how, item_count);
+  }
+}
