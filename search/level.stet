@@ -19,6 +19,8 @@ pub data Level {
   // Each node has at least one home, and they're in order of rack.
   homes: Rows<Home>,
   sizes: List<Int>,
+  // The total weight of the links of a node's items, including those to each other.
+  volumes: List<F32>,
   is_pinned: List<Bool>,
 }
 
@@ -38,12 +40,20 @@ pub fn finest(graph: Graph, limits: Limits, placement: [u32]) -> Level {
     homes.end_row()
   }
 
+  links = merge_repeats(at_both_ends(graph), graph.sizes.size)
   Level {
-    links: merge_repeats(at_both_ends(graph), graph.sizes.size),
+    links,
     homes,
     sizes: graph.sizes,
+    volumes: List.filled_by(links.count(), item => total_weight(links.row(item))),
     is_pinned: limits.pinned.map(pin => pin != 0),
   }
+}
+
+fn total_weight(links: [Link]) -> F32 {
+  var total = 0.0
+  for link in links { total += link.weight }
+  F32(total)
 }
 
 fn at_both_ends(graph: Graph) -> Rows<Link> {

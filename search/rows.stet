@@ -2,6 +2,8 @@
 
 pub data Rows<T: Plain> { starts: List<Int> = [0], entries: List<T> = [] }
 
+pub fn Rows.count(self) -> Size { @starts.size - 1 }
+
 pub fn Rows.row(self, index: Int) -> [T] { @entries[@starts[index]..@starts[index + 1]] }
 
 // Adds an entry to the row that's being built.
