@@ -1,4 +1,4 @@
-import ./tests/jobs { Job, random_job }
+import ./tests/jobs { Edge, Job, random_job }
 
 // Improves the job's placement, checks every rule against the plain model, and returns the result.
 fn improved(job: Job) -> List<u32> {
@@ -43,4 +43,19 @@ test "malformed arrays are refused before anything is written" {
   var placement = copy job.placement
   expect improve(job.graph(), job.limits(), edit placement) fails :malformed(:unknown_neighbor(1))
   expect placement == [0, 1]
+}
+
+// Returns links between every two of the items in `first..end`.
+fn clique(first: Int, end: Int) -> List<Edge> {
+  var edges = List<Edge>()
+  for a in first..end {
+    for b in first..a { edges.push((a, b, 10)) }
+  }
+
+  edges
+}
+
+test "a tight group moves as one, though each of its items would lose by going first" {
+  job = Job.new(clique(0, 8) + [(0, 8, 1)], [0, 0, 0, 0, 0, 0, 0, 0, 1], [8, 20])
+  expect improved(job).all(rack => rack == 1)
 }

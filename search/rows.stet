@@ -6,6 +6,10 @@ pub fn Rows.count(self) -> Size { @starts.size - 1 }
 
 pub fn Rows.row(self, index: Int) -> [T] { @entries[@starts[index]..@starts[index + 1]] }
 
+pub fn Rows.map<T: Plain, U: Plain>(self, f: fn([T]) -> U) -> List<U> {
+  List.filled_by(@count(), index => f(@row(index)))
+}
+
 // Adds an entry to the row that's being built.
 pub fn Rows.push(edit self, entry: T) { @entries.push(entry) }
 
