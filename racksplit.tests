@@ -59,3 +59,34 @@ test "a tight group moves as one, though each of its items would lose by going f
   job = Job.new(clique(0, 8) + [(0, 8, 1)], [0, 0, 0, 0, 0, 0, 0, 0, 1], [8, 20])
   expect improved(job).all(rack => rack == 1)
 }
+
+test "items trade places between full racks, if the budget covers both" {
+  job = Job { ..Job.new([(0, 2, 5), (1, 3, 5)], [0, 0, 1, 1], [2, 2]), pinned: [1, 0, 0, 1] }
+  expect improved(Job { ..job, move_budget: 2 }) == [0, 1, 0, 1]
+  expect improved(Job { ..job, move_budget: 1 }) == [0, 0, 1, 1]
+}
+
+test "items go round a ring of three full racks" {
+  job = Job.new([(3, 1, 5), (4, 2, 5), (5, 0, 5)], [0, 1, 2, 0, 1, 2], [2, 2, 2])
+  expect improved(Job { ..job, pinned: [1, 1, 1, 0, 0, 0], move_budget: 3 }) == [0, 1, 2, 1, 2, 0]
+}
+
+test "an overfull rack is relieved if the crossing weight falls overall" {
+  // Splitting items 0 and 1 costs 2, and joining items 2 and 3 saves 3.
+  job = Job.new([(0, 1, 2), (2, 3, 3)], [0, 0, 1, 2], [1, 3, 1])
+  expect job.crossing(improved(job)) == 2
+}
+
+test "an overfull job either ends within every limit or is refused" (seed: Int, shortfall: u8) {
+  var job = random_job(seed, 20)
+  job.capacities[0] = max(job.capacities[0] - shortfall % 16, 0)
+  _ = improved(job) catch refusal {
+    expect refusal == :over_capacity(0) and job.rooms(job.placement)[0] < 0
+  }
+}
+
+test "relieving a rack doesn't go over the budget" {
+  job = Job.new([(0, 2, 5)], [0, 0, 1], [1, 2])
+  expect improved(Job { ..job, move_budget: 1 }) == [1, 0, 1]
+  expect improved(Job { ..job, move_budget: 0 }) fails :over_capacity(0)
+}

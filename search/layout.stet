@@ -93,6 +93,7 @@ pub fn Layout.has_room_for(self, move: Move) -> Bool { @level.sizes[move.node] <
 // Whatever is over a rack's capacity will have to move too, so that much of the budget is held
 // back.
 pub fn Layout.can_afford(self, move: Move) -> Bool {
+  if move.cost > max(@unspent, 0) { return false }
   growth = @excess_growth(move)
   move.cost <= -growth or @excess + growth <= @unspent - move.cost
 }

@@ -1,4 +1,4 @@
-// A queue of nodes that gives the highest score first, and lets a node's score be changed.
+// A queue of nodes, or of racks, that gives the highest score first and lets a score be changed.
 
 data Entry { score: F32, node: u32 }
 
@@ -8,6 +8,8 @@ pub type Queue { heap: List<Entry>, places: List<u32> }
 pub fn Queue.new(node_count: Size) -> Queue {
   Queue { heap: [], places: List.filled(node_count, u32(0)) }
 }
+
+pub fn Queue.first(self) -> u32? { @heap.first()?.node }
 
 pub fn Queue.has_better_than(self, score: F64) -> Bool {
   @heap.first() is some(top) and top.score > F32(score)

@@ -3,10 +3,10 @@
 import random { Rng }
 import /core/input { Graph, Limits }
 import /core/recount
-import ./climb { Terms }
 import ./coarsen
 import ./layout { Layout }
 import ./level { Level }
+import ./refine
 
 type Search { limits: Limits, max_group_size: Int, rng: Rng }
 
@@ -26,7 +26,7 @@ pub fn propose(graph: Graph, limits: Limits, placement: [u32]) -> List<u32>? {
 // Coarsens within each rack, improves the small graph, and refines each level on the way back.
 fn Search.adjust(edit self, fine: Level, racks: [u32]) -> List<u32> {
   var refined = Layout.new(fine, @limits, @adjust_coarser(fine, racks) else copy racks)
-  climb.climb(edit refined, Terms { price: 0.0 })
+  refine.refine(edit refined, 0.0, edit @rng)
   refined.into_racks()
 }
 

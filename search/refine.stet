@@ -1,0 +1,42 @@
+// Improves the placement of one level.
+
+import random { Rng }
+import ./climb { Terms }
+import ./layout { Layout }
+import ./repair
+
+// No single move fits between full racks. So each round lets racks overfill by one of these shares,
+// and then repairs them, which finds swaps and longer cycles of moves.
+const overfill_shares = [0.2, 0.03, 0.0]
+
+pub fn refine(edit layout: Layout, price: F64, edit rng: Rng) {
+  settle(edit layout, price)
+
+  // A round that didn't pay would only repeat itself, so those after it open half of the racks.
+  var open_share = 1.0
+  for share in overfill_shares {
+    start = layout.move_count()
+    excess = layout.excess
+    overfills = layout.capacities.map(capacity => if rng.chance(open_share) {
+      some(share * F64(capacity))
+    } else {
+      none
+    })
+
+    terms = Terms { price, overfills }
+    climb.climb(edit layout, terms)
+    if layout.move_count() == start and open_share == 1.0 { return }
+
+    settle(edit layout, price)
+    (gain, cost) = layout.change_since(start)
+    if layout.excess > excess or (layout.excess == excess and terms.profit(gain, cost) <= 0.0) {
+      layout.roll_back_to(start)
+      open_share = 0.5
+    }
+  }
+}
+
+fn settle(edit layout: Layout, price: F64) {
+  repair.relieve_racks(edit layout, Terms { price })
+  climb.climb(edit layout, Terms { price })
+}

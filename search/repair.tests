@@ -1,0 +1,21 @@
+import /tests/jobs { Job }
+
+fn relieved(job: Job) -> List<u32> {
+  items = job.finest()
+  var layout = Layout.new(items, job.limits(), job.placement)
+  relieve_racks(edit layout, Terms { price: 0.0 })
+  layout.into_racks()
+}
+
+// Three items in a row, on a rack that holds two. The last is the most loosely tied.
+fn crowded() -> Job { Job.new([(0, 1, 5), (1, 2, 3)], [0, 0, 0], [2, 0, 1]) }
+
+test "the most loosely tied item that's free to leave goes to a rack with room" {
+  expect relieved(crowded()) == [0, 0, 2]
+  expect relieved(Job { ..crowded(), pinned: [0, 0, 1] }) == [2, 0, 0]
+}
+
+test "nothing leaves without room and budget" {
+  expect relieved(Job { ..crowded(), capacities: [2, 0, 0] }) == [0, 0, 0]
+  expect relieved(Job { ..crowded(), move_budget: 0 }) == [0, 0, 0]
+}
