@@ -90,3 +90,10 @@ test "relieving a rack doesn't go over the budget" {
   expect improved(Job { ..job, move_budget: 1 }) == [1, 0, 1]
   expect improved(Job { ..job, move_budget: 0 }) fails :over_capacity(0)
 }
+
+test "a small budget goes to the moves that gain the most for their size" {
+  // Item 1 gains the most, but the same budget moves items 2 to 4.
+  star = Job.new([(1, 0, 10), (2, 0, 6), (3, 0, 6), (4, 0, 6)], [0, 1, 1, 1, 1], [99, 99])
+  job = Job { ..star, sizes: [1, 3, 1, 1, 1], pinned: [1, 0, 0, 0, 0], move_budget: 3 }
+  expect improved(job) == [0, 1, 0, 0, 0]
+}

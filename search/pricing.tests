@@ -1,0 +1,18 @@
+import /tests/jobs { Job }
+
+// Items 1 to 3 have size 2, and would gain 8, 6 and 2 by joining item 0.
+fn rate(move_budget: Int, racks: [u32]) -> F64 {
+  star = Job.new([(1, 0, 8), (2, 0, 6), (3, 0, 2)], [0, 1, 1, 1], [9, 9])
+  job = Job { ..star, sizes: [2, 2, 2, 2], pinned: [1, 0, 0, 0], move_budget }
+  items = job.finest()
+  var layout = Layout.new(items, job.limits(), racks)
+  going_rate(edit layout, move_budget)
+}
+
+test "the first move that the budget can't cover sets the rate" {
+  expect rate(2, [0, 1, 1, 1]) == 3.0
+  expect rate(5, [0, 1, 1, 1]) == 1.0
+  expect rate(6, [0, 1, 1, 1]) == 0.0
+}
+
+test "an item that has moved has to compete to stay" { expect rate(2, [0, 1, 1, 0]) == 3.0 }
