@@ -1,3 +1,4 @@
+import random
 import ./tests/jobs { Edge, Job, random_job }
 
 // Improves the job's placement, checks every rule against the plain model, and returns the result.
@@ -96,4 +97,18 @@ test "a small budget goes to the moves that gain the most for their size" {
   star = Job.new([(1, 0, 10), (2, 0, 6), (3, 0, 6), (4, 0, 6)], [0, 1, 1, 1, 1], [99, 99])
   job = Job { ..star, sizes: [1, 3, 1, 1, 1], pinned: [1, 0, 0, 0, 0], move_budget: 3 }
   expect improved(job) == [0, 1, 0, 0, 0]
+}
+
+test "communities that are scattered over full racks are brought together" (seed: Int) {
+  // Four cliques of 12 are joined in a ring by four light links.
+  var edges = List<Edge>(), placement = List.filled_by(48, item => u32(item % 4))
+  for first in 0..48 by 12 {
+    edges += clique(first, first + 12) + [(first, (first + 13) % 48, 1)]
+  }
+
+  var rng = random.new(seed)
+  rng.shuffle(edit placement)
+
+  job = Job.new(edges, placement, [12, 12, 12, 12])
+  expect job.crossing(improved(job)) == 4
 }

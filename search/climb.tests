@@ -4,7 +4,7 @@ fn climbed(job: Job, terms: Terms = Terms { price: 0.0 }) -> List<u32> {
   items = job.finest()
   var layout = Layout.new(items, job.limits(), job.placement)
   climb(edit layout, terms)
-  layout.into_racks()
+  layout.racks
 }
 
 test "a climb takes a loss on the way to a larger gain" {

@@ -84,10 +84,6 @@ fn least_cost(level: Level, node: u32, rack: u32) -> F32 {
   F32(here - elsewhere)
 }
 
-pub fn Layout.into_racks(take self) -> List<u32> { take @racks }
-
-pub fn Layout.keeps_limits(self) -> Bool { @excess == 0 and @unspent >= 0 }
-
 pub fn Layout.has_room_for(self, move: Move) -> Bool { @level.sizes[move.node] <= @rooms[move.to] }
 
 // Whatever is over a rack's capacity will have to move too, so that much of the budget is held

@@ -3,6 +3,7 @@
 import ./agenda { Agenda }
 import ./climb { Terms }
 import ./layout { Layout, Offer }
+import ./pricing
 import ./queue { Queue }
 
 // Moves nodes off the racks that are over capacity, until they fit or nothing else can leave.
@@ -47,4 +48,28 @@ fn weigh_eviction(edit layout: Layout, terms: Terms, node: u32, roomiest: u32?) 
   layout.best_offer(node, roomiest, (now, move) => {
     if terms.allow(now, move) { terms.profit(move.gain, move.cost) / F64(relief) } else { none }
   })
+}
+
+// Sends nodes home until the budget covers what has moved, and what will have to leave the racks
+// that this overfills.
+pub fn get_within_budget(edit layout: Layout) {
+  if layout.excess <= layout.unspent { return }
+
+  var candidates = Agenda.new(layout.level.is_pinned)
+  for node in 0..u32(layout.racks.size) { suggest_refund(layout, node, edit candidates) }
+
+  while layout.excess > layout.unspent {
+    move = candidates.next_move(edit layout, pricing.best_refund) else return
+    layout.make(move)
+    for link in layout.level.links.row(move.node) {
+      suggest_refund(layout, link.to, edit candidates)
+    }
+  }
+}
+
+fn suggest_refund(layout: Layout, node: u32, edit candidates: Agenda) {
+  outlook = layout.outlooks[node]
+  if outlook.least_cost < 0.0 {
+    candidates.suggest(node, outlook.most_gain / -outlook.least_cost)
+  }
 }

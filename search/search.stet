@@ -2,11 +2,13 @@
 
 import random { Rng }
 import /core/input { Graph, Limits }
+import /core/recount
 import ./coarsen
 import ./layout { Layout }
-import ./level { Level }
+import ./level { Home, Level }
 import ./pricing
 import ./refine
+import ./repair
 
 // Moves that tie with the going rate should still look worthwhile.
 const discount = 0.95
@@ -29,8 +31,21 @@ pub fn propose(graph: Graph, limits: Limits, placement: [u32]) -> List<u32>? {
   }
 
   items = level.finest(graph, limits, placement)
-  adjusted = search.adjust(items, placement)
-  if adjusted.keeps_limits() { adjusted.into_racks() } else { none }
+  adjusted = judge(graph, search.adjust(items, placement))
+  best = better(adjusted, judge(graph, search.rebuild(items)))
+  if best.excess == 0 { best.racks } else { none }
+}
+
+data Candidate { racks: List<u32>, excess: Int, crossing: Int, unspent: Int }
+
+fn judge(graph: Graph, found: Layout) -> Candidate {
+  crossing = recount.count_crossing(graph, found.racks)
+  Candidate { racks: found.racks, excess: found.excess, crossing, unspent: found.unspent }
+}
+
+// Fitting the racks comes first, then less traffic, and then moving less data.
+fn better(take a: Candidate, take b: Candidate) -> Candidate {
+  if (b.excess, b.crossing, -b.unspent) < (a.excess, a.crossing, -a.unspent) { b } else { a }
 }
 
 // Improves a placement with the budget at its going rate, and then spends what's left.
@@ -54,4 +69,29 @@ fn Search.adjust_level(edit self, fine: Level, racks: [u32], price: F64) -> Layo
   var refined = Layout.new(fine, @limits, expanded)
   refine.refine(edit refined, price, edit @rng)
   refined
+}
+
+// Finds the graph's communities wherever their items are now, which adjusting can't do if they're
+// scattered. It places them as if there were no budget, and then takes back the moves that matter
+// least.
+fn Search.rebuild(edit self, items: Level) -> Layout {
+  var rebuilt = Layout.new(items, @limits, @rebuild_level(items))
+  repair.get_within_budget(edit rebuilt)
+  refine.refine(edit rebuilt, @token_price, edit @rng)
+  rebuilt
+}
+
+// Returns a placement that's been refined on each coarser level, but not yet on this one.
+fn Search.rebuild_level(edit self, fine: Level) -> List<u32> {
+  one_zone = List.filled(fine.node_count(), u32(0))
+  coarser = coarsen.coarsen(fine, one_zone, @max_group_size, edit @rng)
+    else return fine.homes.map(main_rack)
+  no_budget = Limits { ..@limits, move_budget: Int.max_value() }
+  var coarse = Layout.new(coarser.level, no_budget, @rebuild_level(coarser.level))
+  refine.refine(edit coarse, @token_price, edit @rng)
+  coarser.parents.map(parent => coarse.racks[parent])
+}
+
+fn main_rack(homes: [Home]) -> u32 {
+  (homes.max_by(home => home.size) else panic("every node has a home")).rack
 }
