@@ -3,11 +3,16 @@
 import ./core/input { Graph, Limits, is_well_formed }
 import ./core/recount { crossing_weight, fits, load, moved_size }
 import ./core/review { Refusal, Report, keeps_pins }
-import ./search/search
+import ./search/search { Options }
 
 // Looks for a placement with less crossing weight, and overwrites `placement` if it finds one.
 // `placement` has each item's rack, as a position in the capacities.
-export fn improve(graph: Graph, limits: Limits, edit placement: [u32]) -> Report fails Refusal {
+export fn improve(
+  graph: Graph,
+  limits: Limits,
+  edit placement: [u32],
+  options: Options = Options {},
+) -> Report fails Refusal {
   // **Capacity.** Every item is on a real rack, and no rack holds more than it may.
   claim if succeeds {
     every rack in placement { rack < limits.capacities.size }
@@ -42,7 +47,7 @@ export fn improve(graph: Graph, limits: Limits, edit placement: [u32]) -> Report
   }
 
   if input.find_flaw(graph, limits, placement) is some(flaw) { fail :malformed(flaw) }
-  proposal = search.propose(graph, limits, placement)
+  proposal = search.propose(graph, limits, placement, options)
   review.adopt_if_better(graph, limits, edit placement, proposal)
 }
 

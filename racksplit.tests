@@ -2,9 +2,9 @@ import random
 import ./tests/jobs { Edge, Job, random_job }
 
 // Improves the job's placement, checks every rule against the plain model, and returns the result.
-fn improved(job: Job) -> List<u32> {
+fn improved(job: Job, options: Options = Options {}) -> List<u32> {
   var placement = job.placement
-  report = improve(job.graph(), job.limits(), edit placement)
+  report = improve(job.graph(), job.limits(), edit placement, options)
 
   expect job.rooms(placement).all(room => room >= 0)
   for item, pin in job.pinned { expect pin == 0 or placement[item] == job.placement[item] }
@@ -111,4 +111,10 @@ test "communities that are scattered over full racks are brought together" (seed
 
   job = Job.new(edges, placement, [12, 12, 12, 12])
   expect job.crossing(improved(job)) == 4
+}
+
+test "extra cycles never make the result worse" (seed: u32) {
+  job = random_job(seed, 40)
+  plain = improved(job, Options { seed })
+  expect job.crossing(improved(job, Options { seed, extra_cycles: 2 })) <= job.crossing(plain)
 }

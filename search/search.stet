@@ -13,6 +13,15 @@ import ./repair
 // Moves that tie with the going rate should still look worthwhile.
 const discount = 0.95
 
+// All zeros are the defaults, so that C gets them too.
+pub data Options {
+  // The same input and options always give the same placement, and another seed may give another.
+  seed: u64 = 0,
+  // Each one searches again, for most of the time of a plain call, and never makes the result
+  // worse.
+  extra_cycles: u32 = 0,
+}
+
 type Search {
   limits: Limits,
   max_group_size: Int,
@@ -22,17 +31,22 @@ type Search {
 }
 
 // Returns the best placement that it found within the limits, if any.
-pub fn propose(graph: Graph, limits: Limits, placement: [u32]) -> List<u32>? {
+pub fn propose(graph: Graph, limits: Limits, placement: [u32], options: Options) -> List<u32>? {
   var search = Search {
     limits,
     max_group_size: (try limits.capacities.max()) / 2,
     token_price: 0.5 / (F64(graph.sizes.sum()) + 1.0),
-    rng: random.new(0),
+    rng: random.new(options.seed),
   }
 
   items = level.finest(graph, limits, placement)
-  adjusted = judge(graph, search.adjust(items, placement))
-  best = better(adjusted, judge(graph, search.rebuild(items)))
+  var best = judge(graph, search.adjust(items, placement))
+  for _ in 0..=options.extra_cycles {
+    best = better(best, judge(graph, search.rebuild(items)))
+    polished = judge(graph, search.adjust(items, best.racks))
+    best = better(best, polished)
+  }
+
   if best.excess == 0 { best.racks } else { none }
 }
 

@@ -26,6 +26,11 @@ struct Limits {
   int64_t move_budget;                  // The most that the moved items' sizes may add up to.
 };
 
+struct Options {
+  uint64_t seed = 0;          // The same input and options always give the same placement.
+  uint32_t extra_cycles = 0;  // Each one searches again, and never makes the result worse.
+};
+
 struct Report {
   int64_t crossing_before;  // The total weight of the links between racks, before the call.
   int64_t crossing_after;   // The same now. It's lower exactly if the placement was overwritten.
@@ -73,7 +78,8 @@ inline std::string describe(const racksplit_Refusal &refusal) {
 
 // Overwrites `placement`, which has each item's rack, if a placement with less crossing weight is
 // found within the limits. If this throws, `placement` is unchanged.
-inline Report improve(const Graph &graph, const Limits &limits, std::span<uint32_t> placement) {
+inline Report improve(const Graph &graph, const Limits &limits, std::span<uint32_t> placement,
+                      const Options &options = {}) {
   const racksplit_Graph c_graph{
       .offsets = {graph.offsets.data(), graph.offsets.size()},
       .neighbors = {graph.neighbors.data(), graph.neighbors.size()},
@@ -86,11 +92,12 @@ inline Report improve(const Graph &graph, const Limits &limits, std::span<uint32
       .move_budget = limits.move_budget,
   };
   const racksplit_MutableU32Slice c_placement{placement.data(), placement.size()};
+  const racksplit_Options c_options{.seed = options.seed, .extra_cycles = options.extra_cycles};
 
   detail::CallHeap heap;
   racksplit_ReportOrRefusal result{};
-  detail::throw_if_stopped(
-      racksplit_TRY(&heap, result = racksplit_improve(&c_graph, &c_limits, c_placement)));
+  detail::throw_if_stopped(racksplit_TRY(
+      &heap, result = racksplit_improve(&c_graph, &c_limits, c_placement, &c_options)));
 
   if (result.kind != racksplit_ReportOrRefusal_ok) detail::refuse(result.failed);
   return {result.ok.crossing_before, result.ok.crossing_after, result.ok.moved_size};

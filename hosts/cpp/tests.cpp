@@ -3,9 +3,9 @@
 
 #include "job.hpp"
 
-static Placement improved(const Job &job) {
+static Placement improved(const Job &job, const racksplit::Options &options = {}) {
   Placement placement = job.current;
-  racksplit::Report report = racksplit::improve(job.graph(), job.limits(), placement);
+  racksplit::Report report = racksplit::improve(job.graph(), job.limits(), placement, options);
   job.check_rules(placement, report);
   return placement;
 }
@@ -44,6 +44,17 @@ static void overwrites_the_placement() {
   CHECK(improved(job) == Placement({0, 0, 1, 1}));
 }
 
+static void passes_the_seed_on() {
+  Job ring;
+  ring.capacities.assign(8, 130);
+  for (uint32_t item = 0; item < 1000; item++) {
+    ring.add_item(1, item % 8);
+    ring.add_link((item + 1) % 1000, 1);
+  }
+  CHECK(improved(ring, {.seed = 1}) == improved(ring, {.seed = 1}));
+  CHECK(improved(ring, {.seed = 1}) != improved(ring, {.seed = 2}));
+}
+
 static void accepts_empty_vectors() { CHECK(improved(Job{}).empty()); }
 
 static void names_a_malformed_entry() {
@@ -75,6 +86,7 @@ static void threads_can_share_a_graph() {
 
 int main() {
   overwrites_the_placement();
+  passes_the_seed_on();
   accepts_empty_vectors();
   names_a_malformed_entry();
   names_an_overfull_rack();
