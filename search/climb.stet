@@ -7,8 +7,11 @@ import ./layout { Layout, Move, Offer }
 // A run gives up after this many moves without a new best point.
 const patience = 24
 
-// A move is only tried if it loses at most this share of the weight of the node's links.
-const loss_tolerance = 0.25
+// A climb gives up after this many runs in a row have found nothing.
+const max_misses = 100
+
+// A move is only tried if it loses at most this share of the node's links within its rack.
+const loss_tolerance = 0.4
 
 pub data Terms {
   // The gain that a move has to bring for each unit of the budget that it takes.
@@ -50,17 +53,22 @@ pub fn climb(edit layout: Layout, terms: Terms) {
   // Each losing move starts a run of its own, which stays close to it. In one run for all of them,
   // unrelated losses would use up the patience before any had paid off.
   long_shots.sort_by(offer => -offer.score)
+  var misses = 0
   for offer in long_shots {
+    start = layout.move_count()
     candidates.suggest(offer.move.node, offer.score)
     run(edit layout, terms, edit candidates)
+    misses = if layout.move_count() == start { misses + 1 } else { 0 }
+    if misses == max_misses { return }
   }
 }
 
 fn is_worth_trying(layout: Layout, node: u32, profit: F64) -> Bool {
-  profit >= -loss_tolerance * layout.outlooks[node].link_total
+  profit >= -loss_tolerance * layout.outlooks[node].inside
 }
 
 fn weigh(edit layout: Layout, terms: Terms, node: u32) -> Offer? {
+  if layout.outlooks[node].least_cost > F32(max(layout.unspent, 0)) { return none }
   offer = try layout.best_offer(node, none, (now, move) => {
     if terms.allow(now, move) { terms.profit(move.gain, move.cost) } else { none }
   })

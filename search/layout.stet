@@ -17,8 +17,13 @@ pub data Move {
 // A move, with the score that some part of the search gave it.
 pub data Offer { move: Move, score: F64 }
 
-// Bounds on a node's moves, which let the search skip most nodes without reading their links.
-pub data Outlook { most_gain: F32, least_cost: F32, link_total: F32 }
+// A summary of a node's moves, which lets the search skip most nodes without reading their links.
+pub data Outlook {
+  most_gain: F32,
+  least_cost: F32,
+  // The weight of the node's links within its own rack.
+  inside: F32,
+}
 
 pub type Layout {
   pub readonly level: read Level,
@@ -44,7 +49,7 @@ pub fn Layout.new(level: Level, limits: Limits, take racks: List<u32>) -> Layout
   }
 
   excess = rooms.sum(overflow_of)
-  outlooks = List.filled_by(racks.size, node => first_outlook(level, racks, u32(node)))
+  outlooks = List.filled_by(racks.size, node => rough_outlook(level, racks, u32(node)))
   pulls = Tally.new(rooms.size)
   Layout {
     level,
@@ -61,7 +66,7 @@ pub fn Layout.new(level: Level, limits: Limits, take racks: List<u32>) -> Layout
 
 fn overflow_of(room: Int) -> Int { max(-room, 0) }
 
-fn first_outlook(level: Level, racks: [u32], node: u32) -> Outlook {
+fn rough_outlook(level: Level, racks: [u32], node: u32) -> Outlook {
   var link_total = 0.0, inside = 0.0
   for link in level.links.row(node) {
     link_total += link.weight
@@ -71,7 +76,7 @@ fn first_outlook(level: Level, racks: [u32], node: u32) -> Outlook {
   Outlook {
     most_gain: F32(link_total - 2.0 * inside),
     least_cost: least_cost(level, node, racks[node]),
-    link_total: F32(link_total),
+    inside: F32(inside),
   }
 }
 
@@ -131,7 +136,9 @@ fn Layout.measure_pulls(edit self, node: u32) {
     if rack != @racks[node] { strongest = max(strongest, @pulls.total(rack)) }
   }
 
-  @outlooks[node].most_gain = F32(strongest - @pulls.total(@racks[node]))
+  inside = @pulls.total(@racks[node])
+  @outlooks[node].most_gain = F32(strongest - inside)
+  @outlooks[node].inside = F32(inside)
 }
 
 inline fn Layout.consider(
@@ -188,13 +195,14 @@ fn Layout.relocate(edit self, move: Move) {
   @unspent -= move.cost
   @racks[move.node] = move.to
 
-  @outlooks[move.node].most_gain = @outlooks[move.node].link_total
-  @outlooks[move.node].least_cost = least_cost(@level, move.node, move.to)
+  @outlooks[move.node] = rough_outlook(@level, @racks, move.node)
   for link in @level.links.row(move.node) {
     // A neighbor that's left behind can gain twice the link's weight more than it could, one that's
     // joined can gain that weight less, and any other can gain that weight more.
-    rack = @racks[link.to]
-    @outlooks[link.to].most_gain += link.weight
-      * F32(1 + Int(rack == from) - 2 * Int(rack == move.to))
+    left = Int(@racks[link.to] == from)
+    joined = Int(@racks[link.to] == move.to)
+    edit outlook = @outlooks[link.to]
+    outlook.most_gain += link.weight * F32(1 + left - 2 * joined)
+    outlook.inside += link.weight * F32(joined - left)
   }
 }
