@@ -28,7 +28,18 @@ pub fn Terms.most_profit(self, layout: Layout, node: u32) -> F64 {
   outlook.most_gain - @price * outlook.least_cost
 }
 
-pub fn Terms.allow(self, layout: Layout, move: Move) -> Bool {
+// Returns the node's most profitable move of those that the terms allow, scored by its profit.
+pub fn Terms.best_offer(self, edit layout: Layout, node: u32, spare_rack: u32? = none) -> Offer? {
+  if layout.outlooks[node].least_cost > F32(max(layout.unspent, 0)) { return none }
+  layout.best_offer(
+    node,
+    spare_rack,
+    move => @profit(move.gain, move.cost),
+    (now, move) => @allow(now, move),
+  )
+}
+
+fn Terms.allow(self, layout: Layout, move: Move) -> Bool {
   (layout.has_room_for(move) or @allow_overfill(layout, move)) and layout.can_afford(move)
 }
 
@@ -68,11 +79,7 @@ fn is_worth_trying(layout: Layout, node: u32, profit: F64) -> Bool {
 }
 
 fn weigh(edit layout: Layout, terms: Terms, node: u32) -> Offer? {
-  if layout.outlooks[node].least_cost > F32(max(layout.unspent, 0)) { return none }
-  offer = try layout.best_offer(node, none, (now, move) => {
-    if terms.allow(now, move) { terms.profit(move.gain, move.cost) } else { none }
-  })
-
+  offer = try terms.best_offer(edit layout, node)
   if is_worth_trying(layout, node, offer.score) { offer } else { none }
 }
 

@@ -37,8 +37,12 @@ pub type Layout {
   pub readonly unspent: Int,
   pub readonly outlooks: List<Outlook>,
   // The reverse of each move that was made, oldest first.
-  history: List<Move>,
+  history: List<Move> = [],
+
+  // Scratch space for weighing one node. `sizes_at_home` is by rack, and all 0 between calls.
   pulls: Tally,
+  sizes_at_home: List<Int>,
+  targets: List<u32> = [],
 }
 
 pub fn Layout.new(level: Level, limits: Limits, take racks: List<u32>) -> Layout {
@@ -48,19 +52,16 @@ pub fn Layout.new(level: Level, limits: Limits, take racks: List<u32>) -> Layout
     unspent -= size - level.size_at_home(u32(node), racks[node])
   }
 
-  excess = rooms.sum(overflow_of)
-  outlooks = List.filled_by(racks.size, node => rough_outlook(level, racks, u32(node)))
-  pulls = Tally.new(rooms.size)
   Layout {
     level,
     capacities: limits.capacities,
+    excess: rooms.sum(overflow_of),
+    unspent,
+    outlooks: List.filled_by(racks.size, node => rough_outlook(level, racks, u32(node))),
+    pulls: Tally.new(rooms.size),
+    sizes_at_home: List.filled(rooms.size, 0),
     racks,
     rooms,
-    excess,
-    unspent,
-    outlooks,
-    history: [],
-    pulls,
   }
 }
 
@@ -105,24 +106,46 @@ fn Layout.excess_growth(self, move: Move) -> Int {
   added - min(size, overflow_of(@rooms[@racks[move.node]]))
 }
 
-// Returns the node's move with the highest score, where a score of none rules a move out. It tries
-// the racks of the node's neighbors, the node's homes, and `spare_rack`.
+// Returns the node's move with the highest score, among those that are allowed. It tries the racks
+// of the node's neighbors, the node's homes, and `spare_rack`.
 pub fn Layout.best_offer(
   edit self,
   node: u32,
   spare_rack: u32?,
-  score: fn(Layout, Move) -> F64?,
+  score: fn(Move) -> F64,
+  is_allowed: fn(Layout, Move) -> Bool,
 ) -> Offer? {
   if @level.is_pinned[node] { return none }
   @measure_pulls(node)
 
-  var best: Offer? = none
-  for rack in @pulls.used_keys() { @consider(node, rack, score, edit best) }
-  for home in @level.homes.row(node) {
-    if @pulls.total(home.rack) == 0.0 { @consider(node, home.rack, score, edit best) }
+  homes = @level.homes.row(node)
+  @targets.clear()
+  @targets.extend(@pulls.used_keys())
+  for home in homes {
+    @sizes_at_home[home.rack] = home.size
+    if @pulls.total(home.rack) == 0.0 { @targets.push(home.rack) }
   }
 
-  if spare_rack is some(rack) { @consider(node, rack, score, edit best) }
+  if spare_rack is some(rack) { @targets.push(rack) }
+
+  from = @racks[node]
+  (pull_here, size_here) = (@pulls.total(from), @sizes_at_home[from])
+  var best: Offer? = none, best_score = -F64.infinity()
+  for to in @targets {
+    move = Move {
+      node,
+      to,
+      gain: @pulls.total(to) - pull_here,
+      cost: size_here - @sizes_at_home[to],
+    }
+
+    points = score(move)
+    if points > best_score and to != from and is_allowed(self, move) {
+      (best, best_score) = (Offer { move, score: points }, points)
+    }
+  }
+
+  for home in homes { @sizes_at_home[home.rack] = 0 }
   best
 }
 
@@ -139,29 +162,6 @@ fn Layout.measure_pulls(edit self, node: u32) {
   inside = @pulls.total(@racks[node])
   @outlooks[node].most_gain = F32(strongest - inside)
   @outlooks[node].inside = F32(inside)
-}
-
-inline fn Layout.consider(
-  self,
-  node: u32,
-  to: u32,
-  score: fn(Layout, Move) -> F64?,
-  edit best: Offer?,
-) {
-  from = @racks[node]
-  if to == from { return }
-
-  gain = @pulls.total(to) - @pulls.total(from)
-  move = Move {
-    node,
-    to,
-    gain,
-    cost: @level.size_at_home(node, from) - @level.size_at_home(node, to),
-  }
-
-  points = score(self, move) else return
-  if best is some(offer) and offer.score >= points { return }
-  best = Offer { move, score: points }
 }
 
 // The move has to come from `best_offer`, with no other move made since.

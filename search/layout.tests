@@ -16,7 +16,7 @@ test "the running totals and bounds hold through any moves" (seed: Int, moves: L
     node = u32(node_choice % 12)
     rack = u32(rack_choice % job.capacities.size)
     outlook = layout.outlooks[node]
-    found = layout.best_offer(node, rack, (_, move) => if move.to == rack { 0.0 } else { none })
+    found = layout.best_offer(node, rack, _ => 0.0, (_, move) => move.to == rack)
     expect (found is none) == (job.pinned[node] != 0 or layout.racks[node] == rack)
 
     offer = found else continue

@@ -1,7 +1,7 @@
 // Puts a price on the budget. Without one, the coarse levels would spend it all on large groups
 // that gain little, before the finer levels got to the items that gain the most.
 
-import ./layout { Layout, Offer }
+import ./layout { Layout, Move, Offer }
 
 // A claim on some of the budget, which gains `rate` for each unit.
 data Bid { rate: F64, amount: Int }
@@ -32,15 +32,16 @@ pub fn going_rate(edit layout: Layout, budget: Int) -> F64 {
 
 // Returns the move toward home that loses the least for each unit that it gives back.
 pub fn best_refund(edit layout: Layout, node: u32) -> Offer? {
-  layout.best_offer(node, none, (_, move) => if move.cost < 0 {
-    move.gain / F64(-move.cost)
-  } else {
-    none
-  })
+  layout.best_offer(node, none, gain_per_unit, (_, move) => move.cost < 0)
 }
 
 fn best_purchase(edit layout: Layout, node: u32, budget: Int) -> Offer? {
-  layout.best_offer(node, none, (_, move) => {
-    if move.gain > 0.0 and 0 < move.cost <= budget { move.gain / F64(move.cost) } else { none }
-  })
+  layout.best_offer(
+    node,
+    none,
+    gain_per_unit,
+    (_, move) => move.gain > 0.0 and 0 < move.cost <= budget,
+  )
 }
+
+fn gain_per_unit(move: Move) -> F64 { move.gain / F64(move.cost).abs() }

@@ -45,9 +45,8 @@ fn suggest_eviction(layout: Layout, terms: Terms, node: u32, edit candidates: Ag
 fn weigh_eviction(edit layout: Layout, terms: Terms, node: u32, roomiest: u32?) -> Offer? {
   relief = relief_from(layout, node)
   if relief == 0 { return none }
-  layout.best_offer(node, roomiest, (now, move) => {
-    if terms.allow(now, move) { terms.profit(move.gain, move.cost) / F64(relief) } else { none }
-  })
+  offer = try terms.best_offer(edit layout, node, roomiest)
+  Offer { ..offer, score: offer.score / F64(relief) }
 }
 
 // Sends nodes home until the budget covers what has moved, and what will have to leave the racks
