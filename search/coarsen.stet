@@ -56,7 +56,10 @@ fn collapse(fine: Level, grouping: Grouping) -> Level {
   for node, volume in fine.volumes { volumes[grouping.group_of[node]] += volume }
 
   Level {
-    links: merge_links(fine.links, grouping),
+    links: rows.in_batches(
+      members.count(),
+      (first, end) => merge_links(fine.links, grouping, first, end),
+    ),
     homes: merge_homes(fine.homes, members),
     sizes: members.map(nodes => nodes.sum(node => fine.sizes[node])),
     volumes,
@@ -64,9 +67,9 @@ fn collapse(fine: Level, grouping: Grouping) -> Level {
   }
 }
 
-fn merge_links(links: Rows<Link>, grouping: Grouping) -> Rows<Link> {
+fn merge_links(links: Rows<Link>, grouping: Grouping, first: Int, end: Int) -> Rows<Link> {
   var merged = Rows<Link> {}, weights = Tally.new(grouping.members.count())
-  for group in 0..grouping.members.count() {
+  for group in first..end {
     for node in grouping.members.row(group) {
       for link in links.row(node) { weights.add(grouping.group_of[link.to], link.weight) }
     }

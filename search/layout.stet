@@ -1,6 +1,7 @@
 // A placement of one level's nodes, which the search changes a move at a time and can roll back. It
 // may break the capacities or the budget for a while, and knows by how much.
 
+import parallel
 import /core/input { Limits }
 import ./level { Level }
 import ./tally { Tally }
@@ -57,7 +58,7 @@ pub fn Layout.new(level: Level, limits: Limits, take racks: List<u32>) -> Layout
     capacities: limits.capacities,
     excess: rooms.sum(overflow_of),
     unspent,
-    outlooks: List.filled_by(racks.size, node => rough_outlook(level, racks, u32(node))),
+    outlooks: parallel.filled_by(racks.size, node => rough_outlook(level, racks, u32(node))),
     pulls: Tally.new(rooms.size),
     sizes_at_home: List.filled(rooms.size, 0),
     racks,

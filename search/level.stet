@@ -40,7 +40,7 @@ pub fn finest(graph: Graph, limits: Limits, placement: [u32]) -> Level {
     homes.end_row()
   }
 
-  links = merge_repeats(at_both_ends(graph), graph.sizes.size)
+  links = undirected_links(graph)
   Level {
     links,
     homes,
@@ -54,6 +54,11 @@ fn total_weight(links: [Link]) -> F32 {
   var total = 0.0
   for link in links { total += link.weight }
   F32(total)
+}
+
+fn undirected_links(graph: Graph) -> Rows<Link> {
+  repeated = at_both_ends(graph)
+  rows.in_batches(repeated.count(), (first, end) => merge_repeats(repeated, first, end))
 }
 
 fn at_both_ends(graph: Graph) -> Rows<Link> {
@@ -85,9 +90,9 @@ fn each_link_that_can_cross(graph: Graph, visit: fn(u32, Link)) {
   }
 }
 
-fn merge_repeats(links: Rows<Link>, node_count: Size) -> Rows<Link> {
-  var merged = Rows<Link> {}, weights = Tally.new(node_count)
-  for node in 0..node_count {
+fn merge_repeats(links: Rows<Link>, first: Int, end: Int) -> Rows<Link> {
+  var merged = Rows<Link> {}, weights = Tally.new(links.count())
+  for node in first..end {
     for link in links.row(node) { weights.add(link.to, link.weight) }
     for to in weights.used_keys() { merged.push(Link { to, weight: F32(weights.total(to)) }) }
     merged.end_row()

@@ -1,5 +1,6 @@
 // Looks for a placement with less crossing weight. What it finds is only a proposal.
 
+import parallel
 import random { Rng }
 import /core/input { Graph, Limits }
 import /core/recount
@@ -17,7 +18,7 @@ const discount = 0.95
 pub data Options {
   // The same input and options always give the same placement, and another seed may give another.
   seed: u64 = 0,
-  // Each one searches again, for most of the time of a plain call, and never makes the result
+  // Each one searches again, for about as long as a plain call, and never makes the result
   // worse.
   extra_cycles: u32 = 0,
 }
@@ -30,20 +31,30 @@ type Search {
   rng: Rng,
 }
 
+fn Search.new(graph: Graph, limits: Limits, take rng: Rng) -> Search {
+  Search {
+    limits,
+    max_group_size: (limits.capacities.max() else 0) / 2,
+    token_price: 0.5 / (F64(graph.sizes.sum()) + 1.0),
+    rng,
+  }
+}
+
 // Returns the best placement that it found within the limits, if any.
 pub fn propose(graph: Graph, limits: Limits, placement: [u32], options: Options) -> List<u32>? {
-  var search = Search {
-    limits,
-    max_group_size: (try limits.capacities.max()) / 2,
-    token_price: 0.5 / (F64(graph.sizes.sum()) + 1.0),
-    rng: random.new(options.seed),
-  }
-
   items = level.finest(graph, limits, placement)
-  var best = judge(graph, search.adjust(items, placement))
+  var adjuster = Search.new(graph, limits, random.stream(options.seed, 0))
+  var rebuilder = Search.new(graph, limits, random.stream(options.seed, 1))
+  var best = judge(graph, Layout.new(items, limits, placement))
+
   for _ in 0..=options.extra_cycles {
-    best = better(best, judge(graph, search.rebuild(items)))
-    polished = judge(graph, search.adjust(items, best.racks))
+    (adjusted, rebuilt) = parallel.both_complete(
+      () => judge(graph, adjuster.adjust(items, best.racks)),
+      () => judge(graph, rebuilder.rebuild(items)),
+    )
+
+    best = better(best, better(adjusted, rebuilt))
+    polished = judge(graph, adjuster.adjust(items, best.racks))
     best = better(best, polished)
   }
 

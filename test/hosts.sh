@@ -3,9 +3,10 @@ set -eu
 # Builds the library, and runs its C++ callers. It runs in the package's folder.
 
 stet build --lib c racksplit.stet -o dist/c
+cc -O2 -c dist/c/racksplit_rt.c -o dist/racksplit_rt.o
 for program in planner tests bench; do
   c++ -std=c++20 -O2 -Wall -Wextra -Werror -Idist/c "hosts/cpp/$program.cpp" \
-    dist/c/libracksplit.a -pthread -o "dist/$program"
+    dist/racksplit_rt.o dist/c/libracksplit.a -pthread -o "dist/$program"
 done
 
 dist/tests

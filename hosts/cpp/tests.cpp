@@ -79,7 +79,10 @@ static void survives_a_placement_that_overlaps_the_graph() {
 
 static void threads_can_share_a_graph() {
   const Job job = split_pairs(50'000);
+  racksplit_limit_threads(1);  // The answer mustn't depend on how many helpers a call has.
   const Placement expected = improved(job);
+  racksplit_limit_threads(0);
+
   std::vector<std::jthread> threads;
   for (int i = 0; i < 4; i++) threads.emplace_back([&] { CHECK(improved(job) == expected); });
 }
