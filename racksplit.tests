@@ -118,3 +118,64 @@ test "extra cycles never make the result worse" (seed: u32) {
   plain = improved(job, Options { seed })
   expect job.crossing(improved(job, Options { seed, extra_cycles: 2 })) <= job.crossing(plain)
 }
+
+// Tries every placement.
+fn least_crossing(job: Job) -> Int {
+  rack_count = job.capacities.size
+  var least = job.crossing(job.placement)
+  for code in 0..rack_count.pow(job.sizes.size) {
+    racks = List.filled_by(job.sizes.size, item => {
+      if job.pinned[item] != 0 {
+        job.placement[item]
+      } else {
+        u32(code / rack_count.pow(item) % rack_count)
+      }
+    })
+
+    if job.moved(racks) <= job.move_budget and job.rooms(racks).all(room => room >= 0) {
+      least = min(least, job.crossing(racks))
+    }
+  }
+
+  least
+}
+
+test "nine in ten of the small jobs that can be improved get the best placement there is" {
+  var improvable = 0, solved = 0
+  for seed in 0..400 {
+    job = random_job(seed, 6)
+    least = least_crossing(job)
+    if least == job.crossing(job.placement) { continue }
+    improvable += 1
+    solved += Int(job.crossing(improved(job)) == least)
+  }
+
+  expect improvable > 100 and solved * 10 >= improvable * 9
+}
+
+test "the rules hold when the totals are close to the largest Int" (seed: Int) {
+  job = random_job(seed, 12)
+  weight_scale = Int.max_value() / max(job.weights.sum(), 1)
+  total_size = max(job.sizes.sum(), 1)
+  size_scale = Int.max_value() / total_size
+  _ = improved(Job {
+    ..job,
+    weights: job.weights.map(weight => weight * weight_scale),
+    sizes: job.sizes.map(size => size * size_scale),
+    capacities: job.capacities.map(capacity => min(capacity, total_size) * size_scale),
+    move_budget: job.move_budget * size_scale,
+  })
+}
+
+test "a loss that the search's rounding shows as a gain isn't adopted" {
+  // Item 0's link to item 1 rounds down by 3, so its links to rack 1 look 2 heavier and not 1
+  // lighter.
+  heavy = 1 << 40
+  job = Job.new([(0, 1, heavy + 3), (0, 2, heavy), (0, 3, 2)], [0, 0, 1, 1], [9, 9])
+  expect improved(Job { ..job, pinned: [0, 1, 1, 1] }) == [0, 0, 1, 1]
+}
+
+test "data that has nothing to gain stays where it is, whatever the budget" {
+  job = Job.new(clique(0, 4) + clique(4, 8), [0, 0, 0, 1, 1, 1, 1, 1, 2], [99, 99, 99])
+  expect improved(job) == [0, 0, 0, 0, 1, 1, 1, 1, 2]
+}

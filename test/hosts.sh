@@ -11,6 +11,7 @@ done
 
 dist/tests
 dist/bench 50000
+dist/bench 1000000 "hashed, pins"
 
 dist/planner > dist/planner.txt
 diff - dist/planner.txt <<END

@@ -13,6 +13,9 @@
 constexpr uint32_t racks_per_side = 8;
 constexpr uint32_t rack_count = racks_per_side * racks_per_side;
 
+// In a smaller graph, a rack holds too little for the goals below to be met.
+constexpr uint32_t min_items_for_goals = 50'000;
+
 using Rng = std::mt19937_64;
 
 // Returns a number below `limit` that's usually small, so that a few items become hubs.
@@ -70,19 +73,20 @@ struct Case {
   double headroom;   // Each rack's spare room, as a share of its load.
   double budget;     // As a share of the total size.
   double pinned;     // The share of the items that are pinned.
+  double goal;       // The share of the weight that may still cross afterward.
 };
 
 static const Case cases[] = {
-    {"social, drifted", social_graph, 0.1, 0.03, 0.15, 0},
-    {"social, drifted, small budget", social_graph, 0.1, 0.03, 0.02, 0},
-    {"social, drifted, full racks", social_graph, 0.1, 0, 0.15, 0},
-    {"social, hashed", social_graph, 1, 0.03, 1, 0},
-    {"social, hashed, small budget", social_graph, 1, 0.03, 0.1, 0},
-    {"social, hashed, half budget", social_graph, 1, 0.03, 0.5, 0},
-    {"social, hashed, full racks", social_graph, 1, 0, 1, 0},
-    {"social, hashed, pins", social_graph, 1, 0.03, 1, 0.02},
-    {"grid, drifted, full racks", grid_graph, 0.1, 0, 0.15, 0},
-    {"grid, hashed", grid_graph, 1, 0.03, 1, 0},
+    {"social, drifted", social_graph, 0.1, 0.03, 0.15, 0, 0.21},
+    {"social, drifted, small budget", social_graph, 0.1, 0.03, 0.02, 0, 0.26},
+    {"social, drifted, full racks", social_graph, 0.1, 0, 0.15, 0, 0.21},
+    {"social, hashed", social_graph, 1, 0.03, 1, 0, 0.21},
+    {"social, hashed, small budget", social_graph, 1, 0.03, 0.1, 0, 0.77},
+    {"social, hashed, half budget", social_graph, 1, 0.03, 0.5, 0, 0.41},
+    {"social, hashed, full racks", social_graph, 1, 0, 1, 0, 0.21},
+    {"social, hashed, pins", social_graph, 1, 0.03, 1, 0.02, 0.24},
+    {"grid, drifted, full racks", grid_graph, 0.1, 0, 0.15, 0, 0.035},
+    {"grid, hashed", grid_graph, 1, 0.03, 1, 0, 0.042},
 };
 
 static void disturb(Job &job, const Case &how, Rng &rng) {
@@ -117,6 +121,7 @@ static void run(const Case &how, uint32_t item_count) {
               100 * report.crossing_before / weight, 100 * report.crossing_after / weight,
               100 * planted / weight, 100 * report.moved_size / size, time.count());
   job.check_rules(placement, report);
+  if (item_count >= min_items_for_goals) CHECK(report.crossing_after <= how.goal * weight);
 }
 
 int main(int argc, char **argv) {

@@ -1,4 +1,5 @@
-// Tests what only a C++ caller can see: the arrays that cross over, exceptions and threads.
+// Tests what only a C++ caller can see: its arrays, exceptions, memory and threads.
+#include <atomic>
 #include <thread>
 
 #include "job.hpp"
@@ -77,6 +78,45 @@ static void survives_a_placement_that_overlaps_the_graph() {
   CHECK(job.crossing(improved(job)) == 0);
 }
 
+// The library's allocations fail once this runs out.
+static std::atomic<int64_t> allocations_left = INT64_MAX;
+static const racksplit_Allocator rationed_allocator{
+    .allocate = [](size_t size) { return allocations_left-- > 0 ? std::malloc(size) : nullptr; },
+    .allocate_zeros =
+        [](size_t size) { return allocations_left-- > 0 ? std::calloc(1, size) : nullptr; },
+    .resize = [](void *block, size_t size) {
+      return allocations_left-- > 0 ? std::realloc(block, size) : nullptr;
+    },
+    .release = std::free,
+};
+
+static void survives_running_out_of_memory() {
+  const Job job = split_pairs(5'000);
+  for (int64_t ration = 0;; ration += 1 + ration / 4) {
+    Placement placement = job.current;
+    allocations_left = ration;
+    try {
+      racksplit::improve(job.graph(), job.limits(), placement);
+      CHECK(ration > 0 && job.crossing(placement) == 0);
+      break;
+    } catch (const std::bad_alloc &) {
+      CHECK(placement == job.current);
+    }
+  }
+  allocations_left = INT64_MAX;
+}
+
+// This would take quadratic time if the hub's links were read for each follower that moves.
+static void copes_with_a_hub() {
+  Job star;
+  star.capacities.assign(10, 31'000);
+  for (uint32_t item = 0; item < 300'000; item++) {
+    star.add_item(1, item % 10);
+    star.add_link(0, 1);
+  }
+  CHECK(star.crossing(improved(star)) == 300'000 - 31'000);
+}
+
 static void threads_can_share_a_graph() {
   const Job job = split_pairs(50'000);
   racksplit_limit_threads(1);  // The answer mustn't depend on how many helpers a call has.
@@ -88,12 +128,15 @@ static void threads_can_share_a_graph() {
 }
 
 int main() {
+  racksplit_use_allocator(&rationed_allocator);
   overwrites_the_placement();
   passes_the_seed_on();
   accepts_empty_vectors();
   names_a_malformed_entry();
   names_an_overfull_rack();
   survives_a_placement_that_overlaps_the_graph();
+  survives_running_out_of_memory();
+  copes_with_a_hub();
   threads_can_share_a_graph();
   std::puts("C++ tests passed");
 }
