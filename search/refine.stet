@@ -13,27 +13,26 @@ pub fn refine(edit layout: Layout, price: F64, edit rng: Rng) {
   settle(edit layout, price)
 
   // A round that didn't pay would only repeat itself, so those after it open half of the racks.
-  var open_share = 1.0
+  var open_chance = 1.0
   for share in overfill_shares {
     start = layout.move_count()
     excess = layout.excess
-    overfills = layout.capacities.map(capacity => if rng.chance(open_share) {
-      some(share * F64(capacity))
-    } else {
-      none
-    })
-
-    terms = Terms { price, overfills }
+    terms = Terms { price, overfills: open_racks(layout.capacities, open_chance, share, edit rng) }
     climb.climb(edit layout, terms)
-    if layout.move_count() == start and open_share == 1.0 { return }
+    if layout.move_count() == start and open_chance == 1.0 { return }
 
     settle(edit layout, price)
     (gain, cost) = layout.change_since(start)
     if layout.excess > excess or (layout.excess == excess and terms.profit(gain, cost) <= 0.0) {
       layout.roll_back_to(start)
-      open_share = 0.5
+      open_chance = 0.5
     }
   }
+}
+
+// Gives each rack a chance of being allowed to overfill, by a share of its capacity.
+fn open_racks(capacities: [Int], chance: F64, share: F64, edit rng: Rng) -> List<F64?> {
+  capacities.map(capacity => if rng.chance(chance) { some(share * F64(capacity)) } else { none })
 }
 
 fn settle(edit layout: Layout, price: F64) {

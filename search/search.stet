@@ -18,8 +18,7 @@ const discount = 0.95
 pub data Options {
   // The same input and options always give the same placement, and another seed may give another.
   seed: u64 = 0,
-  // Each one searches again, for about as long as a plain call, and never makes the result
-  // worse.
+  // Each one searches again, for as long as a plain call, and never makes the result worse.
   extra_cycles: u32 = 0,
 }
 
@@ -61,6 +60,7 @@ pub fn propose(graph: Graph, limits: Limits, placement: [u32], options: Options)
   if best.excess == 0 { best.racks } else { none }
 }
 
+// A placement of the items that keeps the pins and the budget, but may overfill racks.
 data Candidate { racks: List<u32>, excess: Int, crossing: Int, unspent: Int }
 
 fn judge(graph: Graph, found: Layout) -> Candidate {
