@@ -15,3 +15,9 @@
 6. **Fair refusal.** Malformed arrays are refused, and well-formed ones whose placement fits never are.
 
 ## Other rules
+- An item counts against the budget once, if it ends on another rack, however often the search moved it. An item of size 0 moves for free, even with a budget of 0.
+- Within the budget, less crossing weight always wins, however much more data it moves. Only ties go to the placement that moves less. So the budget is the only brake on migration.
+- Repeated links add up. A link from an item to itself, or of weight 0, is accepted and has no effect.
+- A graph with no items is accepted, even with no racks. There may be up to 2^32 - 1 items, and as many racks.
+- The search rounds weights to 24 significant bits, so it may miss a gain that's smaller than that. Reports, limits and the decision to overwrite are exact.
+- With the same seed, more `extra_cycles` never give more crossing weight.
