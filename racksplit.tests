@@ -113,10 +113,22 @@ test "communities that are scattered over full racks are brought together" (seed
   expect job.crossing(improved(job)) == 4
 }
 
+// Returns the crossing weight after 0, 1 and 2 extra cycles.
+fn crossings_by_cycles(job: Job, seed: u64) -> List<Int> {
+  List.filled_by(3, extra => job.crossing(improved(job, Options {
+    seed,
+    extra_cycles: u32(extra),
+  })))
+}
+
 test "extra cycles never make the result worse" (seed: u32) {
-  job = random_job(seed, 40)
-  plain = improved(job, Options { seed })
-  expect job.crossing(improved(job, Options { seed, extra_cycles: 2 })) <= job.crossing(plain)
+  expect crossings_by_cycles(random_job(seed, 40), seed).reversed().is_sorted()
+}
+
+test "each extra cycle finds less crossing weight for some jobs" {
+  runs = List.filled_by(100, seed => crossings_by_cycles(random_job(seed, 40), 0))
+  expect runs.any(crossings => crossings[1] < crossings[0])
+  expect runs.any(crossings => crossings[2] < crossings[1])
 }
 
 // Tries every placement.

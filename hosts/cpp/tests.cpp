@@ -45,15 +45,34 @@ static void overwrites_the_placement() {
   CHECK(improved(job) == Placement({0, 0, 1, 1}));
 }
 
-static void passes_the_seed_on() {
-  Job ring;
-  ring.capacities.assign(8, 130);
+// It has no communities, so one search seldom finds the best placement.
+static Job scattered_torus() {
+  Job torus;
+  torus.capacities.assign(8, 130);
   for (uint32_t item = 0; item < 1000; item++) {
-    ring.add_item(1, item % 8);
-    ring.add_link((item + 1) % 1000, 1);
+    torus.add_item(1, item % 8);
+    torus.add_link((item + 1) % 1000, 1);
+    torus.add_link((item + 31) % 1000, 1);
   }
-  CHECK(improved(ring, {.seed = 1}) == improved(ring, {.seed = 1}));
-  CHECK(improved(ring, {.seed = 1}) != improved(ring, {.seed = 2}));
+  return torus;
+}
+
+static void passes_the_seed_on() {
+  const Job torus = scattered_torus();
+  CHECK(improved(torus, {.seed = 1}) == improved(torus, {.seed = 1}));
+  CHECK(improved(torus, {.seed = 1}) != improved(torus, {.seed = 2}));
+}
+
+static void passes_extra_cycles_on() {
+  const Job torus = scattered_torus();
+  int64_t total_gain = 0;  // One seed may be lucky in its first cycle.
+  for (uint64_t seed = 0; seed < 5; seed++) {
+    const int64_t gain = torus.crossing(improved(torus, {.seed = seed})) -
+                         torus.crossing(improved(torus, {.seed = seed, .extra_cycles = 8}));
+    CHECK(gain >= 0);
+    total_gain += gain;
+  }
+  CHECK(total_gain > 0);
 }
 
 static void accepts_empty_vectors() { CHECK(improved(Job{}).empty()); }
@@ -131,6 +150,7 @@ int main() {
   racksplit_use_allocator(&rationed_allocator);
   overwrites_the_placement();
   passes_the_seed_on();
+  passes_extra_cycles_on();
   accepts_empty_vectors();
   names_a_malformed_entry();
   names_an_overfull_rack();
