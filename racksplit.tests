@@ -131,6 +131,32 @@ test "each extra cycle finds less crossing weight for some jobs" {
   expect runs.any(crossings => crossings[2] < crossings[1])
 }
 
+test "an extra cycle that finds no less crossing weight never moves more, and may move less" {
+  var moved_less = 0
+  for seed in 0..200 {
+    job = random_job(seed, 20)
+    (plain, longer) = (improved(job), improved(job, Options { extra_cycles: 1 }))
+    if job.crossing(longer) < job.crossing(plain) { continue }
+    expect job.moved(longer) <= job.moved(plain)
+    moved_less += Int(job.moved(longer) < job.moved(plain))
+  }
+
+  expect moved_less > 0
+}
+
+test "of two moves that gain the same, the smaller is made" (seed: u64) {
+  job = Job.new([(0, 1, 5)], [0, 1], [20, 20])
+  expect improved(Job { ..job, sizes: [3, 4] }, Options { seed }) == [1, 1]
+  expect improved(Job { ..job, sizes: [4, 3] }, Options { seed }) == [0, 0]
+}
+
+test "less crossing weight wins, however much more data it moves" {
+  // The budget covers item 1 or item 2, whose link is just a little heavier.
+  star = Job.new([(1, 0, 100), (2, 0, 101)], [0, 1, 1], [9_999, 9_999])
+  job = Job { ..star, sizes: [1, 1, 1_000], pinned: [1, 0, 0], move_budget: 1_000 }
+  expect improved(job) == [0, 1, 0]
+}
+
 // Tries every placement.
 fn least_crossing(job: Job) -> Int {
   rack_count = job.capacities.size

@@ -70,7 +70,16 @@ fn judge(graph: Graph, found: Layout) -> Candidate {
 
 // Fitting the racks comes first, then less traffic, and then moving less data.
 fn better(take a: Candidate, take b: Candidate) -> Candidate {
+  claim result == a or result == b
+  claim is_no_worse(result, a) and is_no_worse(result, b)
+
   if (b.excess, b.crossing, -b.unspent) < (a.excess, a.crossing, -a.unspent) { b } else { a }
+}
+
+spec fn is_no_worse(a: Candidate, b: Candidate) -> Bool {
+  if a.excess != b.excess { return a.excess < b.excess }
+  if a.crossing != b.crossing { return a.crossing < b.crossing }
+  a.unspent >= b.unspent
 }
 
 // Improves a placement with the budget at its going rate, and then spends what's left.

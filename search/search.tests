@@ -1,0 +1,10 @@
+test "fitting the racks outranks traffic, which outranks the budget" {
+  plain = Candidate { racks: [], excess: 1, crossing: 5, unspent: 5 }
+  winner = each(
+    Candidate { ..plain, excess: 0, crossing: 99, unspent: 0 },
+    Candidate { ..plain, crossing: 4, unspent: 0 },
+    Candidate { ..plain, unspent: 6 },
+  )
+
+  expect better(plain, winner) == winner and better(winner, plain) == winner
+}
