@@ -1,12 +1,12 @@
 import random
-import ./tests/jobs { Edge, Job, random_job }
+import ./tests/jobs { Edge, Job, overfull_job, random_job }
 
 // Improves the job's placement, checks every rule against the plain model, and returns the result.
 fn improved(job: Job, options: Options = Options {}) -> List<u32> {
   var placement = job.placement
   report = improve(job.graph(), job.limits(), edit placement, options)
 
-  expect job.rooms(placement).all(room => room >= 0)
+  expect job.fits(placement)
   for item, pin in job.pinned { expect pin == 0 or placement[item] == job.placement[item] }
   expect report.moved_size == job.moved(placement) and report.moved_size <= job.move_budget
   expect report.crossing_before == job.crossing(job.placement)
@@ -86,6 +86,25 @@ test "an overfull job either ends within every limit or is refused" (seed: Int, 
   }
 }
 
+// Ten cliques of 2 to 6 items have a rack each, which holds just that clique. Some items have
+// strayed to the first rack, and the budget is just enough to send them back.
+test "strays are always sent home from an overfull rack, with no room or budget to spare" (
+  seed: Int,
+) {
+  var rng = random.new(seed), edges = List<Edge>(), homes = List<u32>(), placement = List<u32>()
+  capacities = List.filled_by(10, _ => 2 + rng.below(5))
+  for rack, size in capacities {
+    edges += clique(homes.size, homes.size + size)
+    strays = 1 + rng.below(size / 2)
+    homes.grow_by(size, u32(rack))
+    placement.grow_by(strays, 0)
+    placement.grow_by(size - strays, u32(rack))
+  }
+
+  job = Job.new(edges, placement, capacities)
+  expect improved(Job { ..job, move_budget: job.moved(homes) }) == homes
+}
+
 test "relieving a rack doesn't go over the budget" {
   job = Job.new([(0, 2, 5)], [0, 0, 1], [1, 2])
   expect improved(Job { ..job, move_budget: 1 }) == [1, 0, 1]
@@ -157,7 +176,7 @@ test "less crossing weight wins, however much more data it moves" {
   expect improved(job) == [0, 1, 0]
 }
 
-// Tries every placement.
+// Tries every placement. If none that keeps the limits is better, it returns the job's own weight.
 fn least_crossing(job: Job) -> Int {
   rack_count = job.capacities.size
   var least = job.crossing(job.placement)
@@ -170,7 +189,7 @@ fn least_crossing(job: Job) -> Int {
       }
     })
 
-    if job.moved(racks) <= job.move_budget and job.rooms(racks).all(room => room >= 0) {
+    if job.moved(racks) <= job.move_budget and job.fits(racks) {
       least = min(least, job.crossing(racks))
     }
   }
@@ -189,6 +208,26 @@ test "nine in ten of the small jobs that can be improved get the best placement 
   }
 
   expect improvable > 100 and solved * 10 >= improvable * 9
+}
+
+test "19 in 20 of the small overfull jobs that can be relieved are, and the rest are refused" {
+  var relievable = 0, relieved = 0, solved = 0
+  for seed in 0..1_500 {
+    job = overfull_job(seed, 6)
+    if job.fits(job.placement) { continue }
+
+    least = least_crossing(job)
+    relievable += Int(least < job.crossing(job.placement))
+    placement = improved(job) catch refusal {
+      expect refusal is :over_capacity(rack) and job.rooms(job.placement)[rack] < 0
+      continue
+    }
+
+    relieved += 1
+    solved += Int(job.crossing(placement) == least)
+  }
+
+  expect relievable > 150 and relieved * 20 >= relievable * 19 and solved * 10 >= relievable * 9
 }
 
 test "the rules hold when the totals are close to the largest Int" (seed: Int) {

@@ -65,7 +65,19 @@ pub fn random_job(seed: Int, item_count: Size) -> Job {
   Job { ..Job.new(edges, placement, capacities), sizes, pinned, move_budget }
 }
 
-// These three are a plain model of the spec's terms, and call nothing of the library's.
+// The same, but rack 0 and a fifth of the others are a little over capacity, unless they're empty.
+pub fn overfull_job(seed: Int, item_count: Size) -> Job {
+  var job = random_job(seed, item_count), rng = random.stream(u64.wrap(seed), 1)
+  for rack, room in job.rooms(job.placement) {
+    if rack == 0 or rng.chance(0.2) {
+      job.capacities[rack] = max(job.capacities[rack] - room - 1 - rng.below(3), 0)
+    }
+  }
+
+  job
+}
+
+// These are a plain model of the spec's terms, and call nothing of the library's.
 pub fn Job.crossing(self, placement: [u32]) -> Int {
   var total = 0, item = 0
   for link, neighbor in @neighbors {
@@ -81,6 +93,8 @@ pub fn Job.rooms(self, placement: [u32]) -> List<Int> {
   for item, rack in placement { rooms[rack] -= @sizes[item] }
   rooms
 }
+
+pub fn Job.fits(self, placement: [u32]) -> Bool { @rooms(placement).all(room => room >= 0) }
 
 pub fn Job.moved(self, placement: [u32]) -> Int {
   List.filled_by(@sizes.size, item => @sizes[item] * Int(placement[item] != @placement[item])).sum()

@@ -74,17 +74,20 @@ struct Case {
   double budget;     // As a share of the total size.
   double pinned;     // The share of the items that are pinned.
   double goal;       // The share of the weight that may still cross afterward.
+  double shrunk = 0;  // The share of its capacity that every eighth rack has lost.
 };
 
 static const Case cases[] = {
     {"social, drifted", social_graph, 0.1, 0.03, 0.15, 0, 0.21},
     {"social, drifted, small budget", social_graph, 0.1, 0.03, 0.02, 0, 0.26},
     {"social, drifted, full racks", social_graph, 0.1, 0, 0.15, 0, 0.21},
+    {"social, drifted, overfull", social_graph, 0.1, 0.03, 0.15, 0, 0.21, 0.15},
     {"social, hashed", social_graph, 1, 0.03, 1, 0, 0.21},
     {"social, hashed, small budget", social_graph, 1, 0.03, 0.1, 0, 0.77},
     {"social, hashed, half budget", social_graph, 1, 0.03, 0.5, 0, 0.41},
     {"social, hashed, full racks", social_graph, 1, 0, 1, 0, 0.21},
     {"social, hashed, pins", social_graph, 1, 0.03, 1, 0.02, 0.24},
+    {"social, hashed, overfull", social_graph, 1, 0.03, 0.1, 0.02, 0.77, 0.15},
     {"grid, drifted, full racks", grid_graph, 0.1, 0, 0.15, 0, 0.035},
     {"grid, hashed", grid_graph, 1, 0.03, 1, 0, 0.042},
 };
@@ -101,6 +104,7 @@ static void disturb(Job &job, const Case &how, Rng &rng) {
   job.capacities.resize(rack_count);
   job.capacities = job.loads(job.current);
   for (int64_t &capacity : job.capacities) capacity += capacity * how.headroom;
+  for (uint32_t rack = 0; rack < rack_count; rack += 8) job.capacities[rack] *= 1 - how.shrunk;
   job.move_budget = how.budget * std::reduce(job.sizes.begin(), job.sizes.end());
 }
 
