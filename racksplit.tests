@@ -1,5 +1,5 @@
 import random
-import ./tests/jobs { Edge, Job, overfull_job, random_job }
+import ./tests/jobs { Edge, Job, overfull_job, random_job, wild_job }
 
 // Improves the job's placement, checks every rule against the plain model, and returns the result.
 fn improved(job: Job, options: Options = Options {}) -> List<u32> {
@@ -17,6 +17,38 @@ fn improved(job: Job, options: Options = Options {}) -> List<u32> {
 
 test "the rules hold for any job whose placement fits" (seed: Int, item_count: u8) {
   _ = improved(random_job(seed, item_count))
+}
+
+// Only a rack that was over capacity already may lead to a refusal.
+fn expect_fair_treatment(job: Job, options: Options) {
+  _ = improved(job, options) catch refusal {
+    expect refusal is :over_capacity(rack) and job.rooms(job.placement)[rack] < 0
+  }
+}
+
+test "the rules hold for odd jobs too" (seed: Int, item_count: u8, search_seed: u64, again: Bool) {
+  options = Options { seed: search_seed, extra_cycles: u32(Int(again)) }
+  expect_fair_treatment(wild_job(seed, item_count), options)
+}
+
+test "the rules hold for thousands of small odd jobs, and some that are split into batches" {
+  for seed in 0..3_000 { expect_fair_treatment(wild_job(seed, seed % 12), Options {}) }
+  for seed in 0..12 { expect_fair_treatment(wild_job(seed, 1_500), Options {}) }
+}
+
+test "links of weight 0 and links to the item itself have no effect" (seed: Int) {
+  job = random_job(seed, 30)
+  var rng = random.new(seed), edges = List<Edge>()
+  for item in 0..30 {
+    edges += [(item, item, 1_000), (item, rng.below(30), 0)]
+    for at in job.offsets[item]..job.offsets[item + 1] {
+      edges.push((item, job.neighbors[at], job.weights[at]))
+    }
+  }
+
+  noisy = Job.new(edges, job.placement, job.capacities)
+  same = Job { ..noisy, sizes: job.sizes, pinned: job.pinned, move_budget: job.move_budget }
+  expect improved(same) == improved(job)
 }
 
 test "there may be no items, no racks or no links" {

@@ -1,6 +1,6 @@
 // Builds the inputs that the tests use.
 
-import random
+import random { Rng }
 import /core/input { Graph, Limits }
 import /search/level { Level }
 
@@ -75,6 +75,57 @@ pub fn overfull_job(seed: Int, item_count: Size) -> Job {
   }
 
   job
+}
+
+// A job that's well formed, but may be odd in any way: hubs, more racks than items, numbers from 0
+// to the largest Int side by side, nearly everything pinned, or racks that are far over capacity.
+pub fn wild_job(seed: Int, item_count: Size) -> Job {
+  var rng = random.new(seed)
+  rack_count = 1 + rng.below(1 << rng.below(7))
+  used_racks = 1 + rng.below(rack_count)
+  hub_count = 1 + rng.below(max(item_count >> rng.below(6), 1))
+  edges = wild_amounts(item_count * rng.below(6), edit rng)
+    .map(weight => { (rng.below(item_count), rng.below(hub_count), weight) })
+
+  placement = List.filled_by(item_count, _ => u32(rng.below(used_racks)))
+  pin_chance = [0.0, 0.1, 0.9][rng.below(3)]
+  var job = Job {
+    ..Job.new(edges, placement, List.filled(rack_count, 0)),
+    sizes: wild_amounts(item_count, edit rng),
+    pinned: List.filled_by(item_count, _ => u8(Int(rng.chance(pin_chance)) << rng.below(8))),
+  }
+
+  total_size = job.sizes.sum()
+  shrink_chance = [0.0, 0.0, 0.3][rng.below(3)]
+  job.capacities = job.rooms(placement).map(room => {
+    load = -room
+    if rng.chance(shrink_chance) { return load - wild_share(load, edit rng) }
+    load.saturating_add(wild_share([total_size, Int.max_value()][rng.below(2)], edit rng))
+  })
+
+  job.move_budget = wild_share([total_size, Int.max_value()][rng.below(2)], edit rng)
+  job
+}
+
+// Returns amounts of very different sizes, which may add up to the largest Int.
+fn wild_amounts(count: Size, edit rng: Rng) -> List<Int> {
+  most = [1, 9, 1 << 25, Int.max_value() / max(count, 1)][rng.below(4)]
+  var amounts = List.filled_by(count, _ => wild_share(most, edit rng))
+  if count > 0 and rng.chance(0.2) {
+    rest = Int.max_value() - amounts.sum()
+    amounts[rng.below(count)] += rest
+  }
+
+  amounts
+}
+
+fn wild_share(whole: Int, edit rng: Rng) -> Int {
+  match rng.below(4) {
+    0 => 0
+    1 => whole
+    2 => whole >> rng.below(63)
+    else => rng.below(max(whole, 1))
+  }
 }
 
 // These are a plain model of the spec's terms, and call nothing of the library's.
