@@ -1,5 +1,7 @@
 // What the planner passes in, and the check that it's well formed.
 
+must only panic explicitly
+
 // Items are numbered from 0. The links of item i are the entries of `neighbors` and `weights` from
 // offsets[i] up to offsets[i + 1]. Each is traffic in one direction, so a link needn't be listed at
 // its other end too.
@@ -53,13 +55,19 @@ pub Flaw is Shown {
 // Items and racks are numbered and counted in 32 bits.
 const max_count = 0xffff_ffff
 
-// Every link and every item can be looked up.
-spec fn has_shape(graph: Graph, placement: [u32]) -> Bool {
-  graph.offsets.size == graph.sizes.size + 1
+// Every link and every item can be looked up, and no total overflows.
+pub spec fn is_graph(graph: Graph) -> Bool {
+  graph.sizes.size < 1 << 32
+    and graph.offsets.size == graph.sizes.size + 1
     and graph.weights.size == graph.neighbors.size
-    and placement.size == graph.sizes.size
-    and (every offset in graph.offsets { 0 <= offset <= graph.neighbors.size })
+    and rises_to(graph.offsets, graph.neighbors.size)
     and (every neighbor in graph.neighbors { neighbor < graph.sizes.size })
+    and can_be_totaled(graph.weights)
+    and can_be_totaled(graph.sizes)
+}
+
+pub spec fn is_placement(placement: [u32], item_count: Int, rack_count: Int) -> Bool {
+  placement.size == item_count and every rack in placement { rack < rack_count }
 }
 
 spec fn rises_to(offsets: [Int], end: Int) -> Bool {
@@ -70,19 +78,15 @@ spec fn rises_to(offsets: [Int], end: Int) -> Bool {
     and (every at in 1..offsets.size { offsets[at - 1] <= offsets[at] })
 }
 
-spec fn can_be_totaled(amounts: [Int]) -> Bool {
+pub spec fn can_be_totaled(amounts: [Int]) -> Bool {
   (every amount in amounts { amount >= 0 }) and amounts.sum() < 1 << 63
 }
 
 pub spec fn is_well_formed(graph: Graph, limits: Limits, placement: [u32]) -> Bool {
-  has_shape(graph, placement)
+  is_graph(graph)
+    and is_placement(placement, graph.sizes.size, limits.capacities.size)
     and limits.pinned.size == graph.sizes.size
-    and graph.sizes.size < 1 << 32
     and limits.capacities.size < 1 << 32
-    and rises_to(graph.offsets, graph.neighbors.size)
-    and (every rack in placement { rack < limits.capacities.size })
-    and can_be_totaled(graph.weights)
-    and can_be_totaled(graph.sizes)
     and (every capacity in limits.capacities { capacity >= 0 })
     and limits.move_budget >= 0
 }

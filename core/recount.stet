@@ -1,7 +1,9 @@
 // Measures a placement exactly, from the planner's own arrays. The spec functions define the terms
 // that the library's claims use, and each count is proved to equal its definition.
 
-import ./input { Graph }
+must only panic explicitly
+
+import ./input { Graph, can_be_totaled, is_graph, is_placement }
 
 // The total weight of the links whose two ends are on different racks.
 pub spec fn crossing_weight(graph: Graph, placement: [u32]) -> Int {
@@ -45,19 +47,29 @@ spec fn size_if_moved(sizes: [Int], before: [u32], after: [u32], item: Int) -> I
 }
 
 pub fn count_crossing(graph: Graph, placement: [u32]) -> Int {
+  proved require is_graph(graph) and placement.size == graph.sizes.size
   claim result == crossing_weight(graph, placement)
 
   var total = 0
-  for item in 0..placement.size { total += count_crossing_from(graph, placement, item) }
+  for item in 0..placement.size {
+    invariant 0 <= total <= graph.weights[..graph.offsets[item]].sum()
+
+    total += count_crossing_from(graph, placement, item)
+  }
+
   total
 }
 
 fn count_crossing_from(graph: Graph, placement: [u32], item: Size) -> Int {
+  proved require is_graph(graph) and item < placement.size == graph.sizes.size
   claim result == crossing_from(graph, placement, item)
+  claim 0 <= result <= graph.weights[graph.offsets[item]..graph.offsets[item + 1]].sum()
 
   rack = placement[item]
   var total = 0
   for link in graph.offsets[item]..graph.offsets[item + 1] {
+    invariant 0 <= total <= graph.weights[graph.offsets[item]..link].sum()
+
     weight = graph.weights[link]
     total += if placement[graph.neighbors[link]] == rack { 0 } else { weight }
   }
@@ -66,11 +78,13 @@ fn count_crossing_from(graph: Graph, placement: [u32], item: Size) -> Int {
 }
 
 pub fn count_loads(sizes: [Int], placement: [u32], rack_count: Size) -> List<Int> {
+  proved require can_be_totaled(sizes) and is_placement(placement, sizes.size, rack_count)
   claim result.size == rack_count
   claim every rack in 0..rack_count { result[rack] == load(sizes, placement, rack) }
 
   var loads = List.filled(rack_count, 0)
   for item, size in sizes {
+    invariant every load in loads { 0 <= load <= sizes[..item].sum() }
     invariant every rack in 0..rack_count {
       loads[rack] == range_list(0, item).sum(each => size_if_on(sizes, placement, rack, each))
     }
@@ -82,6 +96,7 @@ pub fn count_loads(sizes: [Int], placement: [u32], rack_count: Size) -> List<Int
 }
 
 pub fn find_overfull_rack(sizes: [Int], capacities: [Int], placement: [u32]) -> Size? {
+  proved require can_be_totaled(sizes) and is_placement(placement, sizes.size, capacities.size)
   claim (result is none) == fits(sizes, capacities, placement)
   claim if result is some(rack) {
     rack < capacities.size and load(sizes, placement, rack) > capacities[rack]
@@ -96,10 +111,13 @@ pub fn find_overfull_rack(sizes: [Int], capacities: [Int], placement: [u32]) -> 
 }
 
 pub fn count_moved(sizes: [Int], before: [u32], after: [u32]) -> Int {
+  proved require can_be_totaled(sizes) and before.size == after.size == sizes.size
   claim result == moved_size(sizes, before, after)
 
   var total = 0
   for item, size in sizes {
+    invariant 0 <= total <= sizes[..item].sum()
+
     if before[item] != after[item] { total += size }
   }
 

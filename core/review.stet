@@ -1,7 +1,9 @@
 // Decides whether a proposed placement replaces the planner's. This is the only code that writes to
 // the planner's array, and it trusts nothing that the search says.
 
-import ./input { Graph, Limits, Flaw }
+must only panic explicitly
+
+import ./input { Graph, Limits, Flaw, can_be_totaled, is_well_formed }
 import ./recount { crossing_weight, fits, load, moved_size }
 
 pub data Report {
@@ -39,6 +41,8 @@ pub fn adopt_if_better(
   edit placement: [u32],
   proposal: List<u32>?,
 ) -> Report fails Refusal {
+  proved require is_well_formed(graph, limits, placement)
+
   crossing_before = recount.count_crossing(graph, placement)
   if proposal is some(proposed) {
     if not keeps_limits(graph.sizes, limits, placement, proposed) {
@@ -61,6 +65,7 @@ pub fn adopt_if_better(
 }
 
 fn keeps_limits(sizes: [Int], limits: Limits, before: [u32], after: [u32]) -> Bool {
+  proved require can_be_totaled(sizes) and before.size == sizes.size == limits.pinned.size
   claim result
     == (after.size == before.size
       and (every rack in after { rack < limits.capacities.size })
