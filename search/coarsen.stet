@@ -68,7 +68,7 @@ fn collapse(fine: Level, grouping: Grouping) -> Level {
 }
 
 fn merge_links(links: Rows<Link>, grouping: Grouping, first: Int, end: Int) -> Rows<Link> {
-  var merged = Rows<Link> {}, weights = Tally.new(grouping.members.count())
+  var merged = Rows<Link>(), weights = Tally.new(grouping.members.count())
   for group in first..end {
     for node in grouping.members.row(group) {
       for link in links.row(node) { weights.add(grouping.group_of[link.to], link.weight) }
@@ -86,7 +86,7 @@ fn merge_links(links: Rows<Link>, grouping: Grouping, first: Int, end: Int) -> R
 }
 
 fn merge_homes(homes: Rows<Home>, members: Rows<u32>) -> Rows<Home> {
-  var merged = Rows<Home> {}, gathered = List<Home>()
+  var merged = Rows<Home>(), gathered = List<Home>()
   for group in 0..members.count() {
     gathered.clear()
     for node in members.row(group) { gathered.extend(homes.row(node)) }

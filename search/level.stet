@@ -1,7 +1,11 @@
 // The graph as the search sees it. A node is one item on the finest level, and a group of items on
 // the coarser ones.
 
-import /core/input { Graph, Limits }
+part proofs/level
+
+must only panic explicitly
+
+import /core/input { Graph, Limits, can_be_totaled, is_graph, is_well_formed }
 import ./rows { Rows }
 import ./tally { Tally }
 
@@ -16,7 +20,6 @@ pub data Home { rack: u32, size: Int }
 pub data Level {
   // Each link is listed at both of its ends, once at each.
   links: Rows<Link>,
-  // Each node has at least one home, and they're in order of rack.
   homes: Rows<Home>,
   sizes: List<Int>,
   // The total weight of the links of a node's items, including those to each other.
@@ -24,21 +27,74 @@ pub data Level {
   is_pinned: List<Bool>,
 }
 
+pub spec fn Level.is_valid(self, rack_count: Int) -> Bool {
+  @sizes.size < 1 << 32
+    and rack_count < 1 << 32
+    and @links.count() == @homes.count() == @volumes.size == @is_pinned.size == @sizes.size
+    and can_be_totaled(@sizes)
+    and are_links(@links.entries, @sizes.size)
+    and every node in 0..@sizes.size {
+      are_homes(@homes.row(node), @sizes[node], rack_count)
+        and (not @is_pinned[node] or @homes.row(node).size == 1)
+    }
+}
+
+pub spec fn are_links(links: [Link], node_count: Int) -> Bool {
+  every link in links { link.to < node_count and link.weight >= 1.0 }
+}
+
+// A node has at least one home. They're in order of rack, and hold all of its data between them.
+pub spec fn are_homes(homes: [Home], size: Int, rack_count: Int) -> Bool {
+  homes.size > 0
+    and (every home in homes { home.rack < rack_count and home.size >= 0 })
+    and is_in_rack_order(homes)
+    and homes.sum(home => home.size) == size
+}
+
+pub spec fn is_in_rack_order(homes: [Home]) -> Bool {
+  every later in 0..homes.size {
+    every earlier in 0..later { homes[earlier].rack < homes[later].rack }
+  }
+}
+
+pub spec fn size_on(homes: [Home], rack: Int) -> Int {
+  homes.sum(home => if home.rack == rack { home.size } else { 0 })
+}
+
+// A rack has at most one of a node's homes.
+pub proof fn size_on_is_listed(homes: [Home], rack: Int) {
+  require is_in_rack_order(homes)
+  claim every home in homes { home.rack != rack or size_on(homes, rack) == home.size }
+  claim (any home in homes { home.rack == rack }) or size_on(homes, rack) == 0
+
+  if homes.size > 0 { size_on_is_listed(homes[..homes.size - 1], rack) }
+}
+
 pub fn Level.node_count(self) -> Size { @sizes.size }
 
 // Returns how much of a node's data needn't move if the node is put on this rack.
 pub fn Level.size_at_home(self, node: u32, rack: u32) -> Int {
+  proved require node < @homes.count() and is_in_rack_order(@homes.row(node))
+  claim result == size_on(@homes.row(node), rack)
+
   homes = @homes.row(node)
+  proof size_on_is_listed(homes, rack)
   at = homes.partition_point(home => home.rack < rack)
   if at < homes.size and homes[at].rack == rack { homes[at].size } else { 0 }
 }
 
 pub fn finest(graph: Graph, limits: Limits, placement: [u32]) -> Level {
-  var homes = Rows<Home> {}
-  for item, size in graph.sizes {
-    homes.push(Home { rack: placement[item], size })
-    homes.end_row()
+  proved require is_well_formed(graph, limits, placement)
+  claim result.is_valid(limits.capacities.size) and result.sizes == graph.sizes
+  claim every item in 0..placement.size {
+    result.homes.row(item) == [Home { rack: placement[item], size: graph.sizes[item] }]
+      and result.is_pinned[item] == (limits.pinned[item] != 0)
   }
+
+  homes = Rows.of(
+    List.filled_by(placement.size + 1, item => item),
+    List.filled_by(placement.size, item => Home { rack: placement[item], size: graph.sizes[item] }),
+  )
 
   links = undirected_links(graph)
   Level {
@@ -57,44 +113,112 @@ fn total_weight(links: [Link]) -> F32 {
 }
 
 fn undirected_links(graph: Graph) -> Rows<Link> {
+  proved require is_graph(graph)
+  claim result.count() == graph.sizes.size and are_links(result.entries, graph.sizes.size)
+
   repeated = at_both_ends(graph)
   rows.in_batches(repeated.count(), (first, end) => merge_repeats(repeated, first, end))
 }
 
 fn at_both_ends(graph: Graph) -> Rows<Link> {
-  var starts = List.filled(graph.offsets.size, 0)
-  each_link_that_can_cross(graph, (item, link) => {
-    starts[item] += 1
-    starts[link.to] += 1
-  })
+  proved require is_graph(graph)
+  claim result.count() == graph.sizes.size and are_links(result.entries, graph.sizes.size)
+
+  var starts = count_ends(graph)
+  spec degrees = starts
+  for at in 1..starts.size {
+    invariant starts.size == degrees.size
+    invariant every node, start in starts {
+      start == if node < at { degrees[..node + 1].sum() } else { degrees[node] }
+    }
+
+    prove degrees[..at + 1].sum() <= degrees.sum()
+    starts[at] += starts[at - 1]
+  }
 
   // Each row is filled from its end, which leaves its position at its start.
-  for at in 1..starts.size { starts[at] += starts[at - 1] }
-  var entries = List.filled(starts[starts.size - 1], Link { to: 0, weight: 0.0 })
-  each_link_that_can_cross(graph, (item, link) => {
-    starts[item] -= 1
-    entries[starts[item]] = link
-    starts[link.to] -= 1
-    entries[starts[link.to]] = Link { to: item, weight: link.weight }
-  })
+  spec ends = starts
+  prove every node, end in ends { degrees[node] <= end <= ends[ends.size - 1] }
+  prove ends[0] == degrees[0]
+    and every node in 1..ends.size { ends[node] == ends[node - 1] + degrees[node] }
+  var entries = List.filled(starts[starts.size - 1], Link { to: 0, weight: 1.0 })
+  for item in 0..u32(graph.sizes.size) {
+    invariant starts.size == ends.size and entries.size == ends[ends.size - 1]
+    invariant are_links(entries, graph.sizes.size)
+    invariant every node, start in starts { start == ends[node] - ends_before(graph, item, node) }
 
-  Rows { starts, entries }
-}
-
-fn each_link_that_can_cross(graph: Graph, visit: fn(u32, Link)) {
-  for item in 0..graph.sizes.size {
     for at in graph.offsets[item]..graph.offsets[item + 1] {
+      invariant starts.size == ends.size and entries.size == ends[ends.size - 1]
+      invariant are_links(entries, graph.sizes.size)
+      invariant every node, start in starts {
+        start == ends[node] - ends_before(graph, item, node) - ends_from(graph, item, at, node)
+      }
+
+      if not can_cross(graph, item, at) { continue }
       link = Link { to: graph.neighbors[at], weight: F32(graph.weights[at]) }
-      if link.to != item and link.weight > 0.0 { visit(u32(item), link) }
+      proof has_room(graph, item, at, item)
+      proof has_room(graph, item, at, link.to)
+      starts[item] -= 1
+      entries[starts[item]] = link
+      starts[link.to] -= 1
+      entries[starts[link.to]] = Link { to: item, weight: link.weight }
     }
   }
+
+  Rows.of(starts, entries)
+}
+
+// Returns how many links that can cross have an end at each item, and then a 0.
+fn count_ends(graph: Graph) -> List<Int> {
+  proved require is_graph(graph)
+  claim result.size == graph.offsets.size
+    and every node, count in result { count == degree(graph, node) }
+  claim (every count in result { count >= 0 }) and result.sum() <= 2 * graph.neighbors.size
+
+  var counts = List.filled(graph.offsets.size, 0)
+  for item in 0..u32(graph.sizes.size) {
+    invariant counts.size == graph.offsets.size and counts.sum() <= 2 * graph.offsets[item]
+    invariant every node, count in counts {
+      count == ends_before(graph, item, node) <= graph.offsets[item]
+    }
+
+    for at in graph.offsets[item]..graph.offsets[item + 1] {
+      invariant counts.size == graph.offsets.size and counts.sum() <= 2 * at
+      invariant every node, count in counts {
+        count == ends_before(graph, item, node) + ends_from(graph, item, at, node) <= at
+      }
+
+      if not can_cross(graph, item, at) { continue }
+      counts[item] += 1
+      counts[graph.neighbors[at]] += 1
+    }
+  }
+
+  counts
+}
+
+fn can_cross(graph: Graph, item: u32, at: Int) -> Bool {
+  proved require 0 <= at < graph.neighbors.size == graph.weights.size
+
+  graph.neighbors[at] != item and graph.weights[at] > 0
 }
 
 fn merge_repeats(links: Rows<Link>, first: Int, end: Int) -> Rows<Link> {
-  var merged = Rows<Link> {}, weights = Tally.new(links.count())
+  proved require 0 <= first <= end <= links.count() and are_links(links.entries, links.count())
+  claim result.count() == end - first and are_links(result.entries, links.count())
+
+  var merged = Rows<Link>(), weights = Tally.new(links.count())
   for node in first..end {
+    invariant weights.totals.size == links.count()
+    invariant merged.count() == node - first and are_links(merged.entries, links.count())
+
     for link in links.row(node) { weights.add(link.to, link.weight) }
-    for to in weights.used_keys() { merged.push(Link { to, weight: F32(weights.total(to)) }) }
+    for to in weights.used_keys() {
+      invariant merged.count() == node - first and are_links(merged.entries, links.count())
+
+      merged.push(Link { to, weight: F32(weights.total(to)) })
+    }
+
     merged.end_row()
     weights.clear()
   }

@@ -80,7 +80,7 @@ fn strongest_links(level: Level, suitors: [Suitor], node: u32, room: F32) -> (u3
 }
 
 fn number_groups(level: Level, suitors: [Suitor]) -> Grouping {
-  var grouping = Grouping { group_of: List.filled(suitors.size, nobody), members: Rows {} }
+  var grouping = Grouping { group_of: List.filled(suitors.size, nobody), members: Rows() }
   var pinned_by_rack = Map<u32, List<u32>>()
   for node in 0..u32(suitors.size) {
     partner = suitors[node].partner

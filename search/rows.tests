@@ -1,7 +1,7 @@
 test "rows that are built in batches come out whole and in order" {
   count = each(0, 1, 511, 512, 3001)
   built = in_batches(count, (first, end) => {
-    var batch = Rows<Int> {}
+    var batch = Rows<Int>()
     for index in first..end {
       for _ in 0..index % 3 { batch.push(index) }
       batch.end_row()
