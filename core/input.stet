@@ -86,9 +86,13 @@ pub spec fn is_well_formed(graph: Graph, limits: Limits, placement: [u32]) -> Bo
   is_graph(graph)
     and is_placement(placement, graph.sizes.size, limits.capacities.size)
     and limits.pinned.size == graph.sizes.size
-    and limits.capacities.size < 1 << 32
-    and (every capacity in limits.capacities { capacity >= 0 })
-    and limits.move_budget >= 0
+    and are_limits(limits.capacities, limits.move_budget)
+}
+
+pub spec fn are_limits(capacities: [Int], move_budget: Int) -> Bool {
+  capacities.size < 1 << 32
+    and (every capacity in capacities { capacity >= 0 })
+    and move_budget >= 0
 }
 
 pub fn find_flaw(graph: Graph, limits: Limits, placement: [u32]) -> Flaw? {

@@ -25,7 +25,7 @@ pub spec fn load(sizes: [Int], placement: [u32], rack: Int) -> Int {
   range_list(0, sizes.size).sum(item => size_if_on(sizes, placement, rack, item))
 }
 
-spec fn size_if_on(sizes: [Int], placement: [u32], rack: Int, item: Int) -> Int {
+pub spec fn size_if_on(sizes: [Int], placement: [u32], rack: Int, item: Int) -> Int {
   if placement.get(item) is some(its_rack) and its_rack == rack {
     sizes.get(item) else 0
   } else {

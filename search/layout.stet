@@ -1,9 +1,14 @@
 // A placement of one level's nodes, which the search changes a move at a time and can roll back. It
 // may break the capacities or the budget for a while, and knows by how much.
 
+part proofs/layout
+
+must only panic explicitly
+
 import parallel
-import /core/input { Limits }
-import ./level { Level }
+import /core/input { Limits, are_limits, can_be_totaled, is_placement }
+import /core/recount { load, size_if_on }
+import ./level { Home, Level, are_homes, is_in_rack_order, size_on, size_on_is_listed }
 import ./tally { Tally }
 
 pub data Move {
@@ -26,9 +31,13 @@ pub data Outlook {
   inside: F32,
 }
 
+// A move that was made: where the node was, and what was unspent then.
+data Step { node: u32, from: u32, gain: F64, unspent: Int }
+
 pub type Layout {
   pub readonly level: read Level,
   pub readonly capacities: [Int],
+  pub readonly budget: Int,
   pub readonly racks: List<u32>,
   // Each rack's capacity less its load.
   pub readonly rooms: List<Int>,
@@ -37,26 +46,99 @@ pub type Layout {
   // The budget less the size that has moved.
   pub readonly unspent: Int,
   pub readonly outlooks: List<Outlook>,
-  // The reverse of each move that was made, oldest first.
-  history: List<Move> = [],
+  // Oldest first.
+  history: List<Step> = [],
 
-  // Scratch space for weighing one node. `sizes_at_home` is by rack, and all 0 between calls.
+  // Scratch space for weighing one node. `sizes_at_home` is by rack, and 0 except at the targets.
   pulls: Tally,
   sizes_at_home: List<Int>,
   targets: List<u32> = [],
 }
+  claim @level.is_valid(@capacities.size) and are_limits(@capacities, @budget)
+  claim @level.admits(@racks, @capacities.size)
+  // The running totals are exact.
+  claim are_rooms(@rooms, @level.sizes, @capacities, @racks) and @excess == total_overflow(@rooms)
+  claim @unspent == @budget - @level.moved_size(@racks)
+  claim can_be_undone(@history, @level, @capacities.size, @budget, @racks)
+  claim every step in @history { @budget - Int.max_value() <= step.unspent <= @budget }
+  claim shows_refunds(@outlooks, @level, @racks)
+  claim @pulls.totals.size == @sizes_at_home.size == @capacities.size
+  claim is_zero_except(@sizes_at_home, @targets) and every size in @sizes_at_home { size >= 0 }
+
+pub spec fn are_rooms(rooms: [Int], sizes: [Int], capacities: [Int], racks: [u32]) -> Bool {
+  rooms.size == capacities.size
+    and every rack, room in rooms { room == capacities[rack] - load(sizes, racks, rack) }
+}
+
+// The node is free to go to another rack, and the cost is exact.
+pub spec fn is_legal(move: Move, level: Level, rack_count: Int, racks: [u32]) -> Bool {
+  move.node < racks.size
+    and move.to < rack_count
+    and move.to != racks[move.node]
+    and level.is_pinned.get(move.node) == false
+    and move.cost == cost_of(level, move.node, racks[move.node], move.to)
+}
+
+pub spec fn cost_of(level: Level, node: Int, from: Int, to: Int) -> Int {
+  size_on(level.homes_of(node), from) - size_on(level.homes_of(node), to)
+}
+
+pub spec fn Layout.can_make(self, move: Move) -> Bool {
+  is_legal(move, @level, @capacities.size, @racks)
+}
+
+// Whether the node has more of its data at home on some other rack.
+pub spec fn has_refund(level: Level, node: Int, rack: Int) -> Bool {
+  any home in level.homes_of(node) { home.size > size_on(level.homes_of(node), rack) }
+}
+
+// It's within the budget, and would be after any roll back.
+pub spec fn Layout.is_solvent(self) -> Bool {
+  @unspent >= 0 and every step in @history { step.unspent >= 0 }
+}
+
+// What the steps that refine a layout promise: they undo no moves but their own, and don't
+// overspend.
+pub spec fn Layout.follows(self, earlier: Layout) -> Bool {
+  @history.size >= earlier.history.size and (@is_solvent() or not earlier.is_solvent())
+}
 
 pub fn Layout.new(level: Level, limits: Limits, take racks: List<u32>) -> Layout {
+  spec given = old racks
+
+  proved require level.is_valid(limits.capacities.size)
+  proved require are_limits(limits.capacities, limits.move_budget)
+  proved require level.admits(racks, limits.capacities.size)
+  claim identical(result.level, level) and result.racks == given
+  claim result.capacities == limits.capacities and result.budget == limits.move_budget
+  claim result.is_solvent() == (level.moved_size(given) <= limits.move_budget)
+
   var rooms = copy limits.capacities, unspent = limits.move_budget
   for node, size in level.sizes {
+    invariant rooms.size == limits.capacities.size
+    invariant every rack, room in rooms {
+      room
+          == limits.capacities[rack]
+            - range_list(0, node).sum(each => size_if_on(level.sizes, racks, rack, each))
+        and room >= -level.sizes[..node].sum()
+    }
+
+    invariant unspent
+      == limits.move_budget
+        - range_list(0, node).sum(each => level.size_away(each, racks.get(each) else 0))
+    invariant unspent >= -level.sizes[..node].sum()
+
+    proof size_on_is_bounded(level, limits.capacities.size, node, racks[node])
     rooms[racks[node]] -= size
     unspent -= size - level.size_at_home(u32(node), racks[node])
   }
 
+  proof rooms_are_bounded(rooms, level.sizes, limits.capacities, racks)
   Layout {
     level,
     capacities: limits.capacities,
-    excess: rooms.sum(overflow_of),
+    budget: limits.move_budget,
+    excess: count_excess(rooms),
     unspent,
     outlooks: parallel.filled_by(racks.size, node => rough_outlook(level, racks, u32(node))),
     pulls: Tally.new(rooms.size),
@@ -66,9 +148,30 @@ pub fn Layout.new(level: Level, limits: Limits, take racks: List<u32>) -> Layout
   }
 }
 
-fn overflow_of(room: Int) -> Int { max(-room, 0) }
+fn count_excess(rooms: [Int]) -> Int {
+  proved require total_overflow(rooms) <= Int.max_value()
+  claim result == total_overflow(rooms)
+
+  var excess = 0
+  for at, room in rooms {
+    invariant excess == total_overflow(rooms[..at])
+
+    prove total_overflow(rooms[..at + 1]) <= total_overflow(rooms)
+    excess += overflow_of(room)
+  }
+
+  excess
+}
+
+inline fn overflow_of(room: Int) -> Int { max(-room, 0) }
 
 fn rough_outlook(level: Level, racks: [u32], node: u32) -> Outlook {
+  proved require node < racks.size and racks.size == level.links.count() == level.homes.count()
+  proved require every link in level.links.entries { link.to < racks.size }
+  proved require is_in_rack_order(level.homes_of(node))
+    and every home in level.homes_of(node) { home.size >= 0 }
+  claim result.least_cost < 0.0 or not has_refund(level, node, racks[node])
+
   var link_total = 0.0, inside = 0.0
   for link in level.links.row(node) {
     link_total += link.weight
@@ -77,31 +180,52 @@ fn rough_outlook(level: Level, racks: [u32], node: u32) -> Outlook {
 
   Outlook {
     most_gain: F32(link_total - 2.0 * inside),
-    least_cost: least_cost(level, node, racks[node]),
+    least_cost: least_cost(level.homes.row(node), racks[node]),
     inside: F32(inside),
   }
 }
 
-fn least_cost(level: Level, node: u32, rack: u32) -> F32 {
+fn least_cost(homes: [Home], rack: u32) -> F32 {
+  proved require is_in_rack_order(homes) and every home in homes { home.size >= 0 }
+  claim result < 0.0 or every home in homes { home.size <= size_on(homes, rack) }
+
+  proof size_on_is_listed(homes, rack)
   var here = 0, elsewhere = 0
-  for home in level.homes.row(node) {
+  for at, home in homes {
+    invariant here >= 0 and elsewhere >= 0 and (here == 0 or here == size_on(homes, rack))
+    invariant every each in homes[..at] { each.rack == rack or each.size <= elsewhere }
+    invariant every each in homes[..at] { each.rack != rack or each.size == here }
+
     if home.rack == rack { here = home.size } else { elsewhere = max(elsewhere, home.size) }
   }
 
   F32(here - elsewhere)
 }
 
-pub fn Layout.has_room_for(self, move: Move) -> Bool { @level.sizes[move.node] <= @rooms[move.to] }
+pub fn Layout.has_room_for(self, move: Move) -> Bool {
+  proved require @can_make(move)
+
+  @level.sizes[move.node] <= @rooms[move.to]
+}
 
 // Whatever is over a rack's capacity will have to move too, so that much of the budget is held
 // back.
 pub fn Layout.can_afford(self, move: Move) -> Bool {
+  proved require @can_make(move)
+  claim if result { move.cost <= max(@unspent, 0) }
+
   if move.cost > max(@unspent, 0) { return false }
+  proof totals_after(self, move)
   growth = @excess_growth(move)
   move.cost <= -growth or @excess + growth <= @unspent - move.cost
 }
 
 fn Layout.excess_growth(self, move: Move) -> Int {
+  proved require @can_make(move)
+  claim @excess + result == total_overflow(rooms_after(self, move))
+  claim 0 <= @excess + result <= Int.max_value() and @excess <= Int.max_value() and @excess >= 0
+
+  proof totals_after(self, move)
   size = @level.sizes[move.node]
   added = overflow_of(@rooms[move.to] - size) - overflow_of(@rooms[move.to])
   added - min(size, overflow_of(@rooms[@racks[move.node]]))
@@ -116,42 +240,59 @@ pub fn Layout.best_offer(
   score: fn(Move) -> F64,
   is_allowed: fn(Layout, Move) -> Bool,
 ) -> Offer? {
-  if @level.is_pinned[node] { return none }
-  @measure_pulls(node)
-
-  homes = @level.homes.row(node)
-  @targets.clear()
-  @targets.extend(@pulls.used_keys())
-  for home in homes {
-    @sizes_at_home[home.rack] = home.size
-    if @pulls.total(home.rack) == 0.0 { @targets.push(home.rack) }
+  proved require node < @racks.size and (spare_rack is not some(rack) or rack < @capacities.size)
+  claim if result is some(offer) {
+    offer.move.node == node and @can_make(offer.move) and is_allowed(self, offer.move)
   }
 
-  if spare_rack is some(rack) { @targets.push(rack) }
+  // No home is overlooked.
+  claim if result is none and not @level.is_pinned[node] {
+    every home in @level.homes_of(node) {
+      home.rack == @racks[node]
+        or (@can_make(@move_to(node, home.rack))
+          and not is_allowed(self, @move_to(node, home.rack)))
+    }
+  }
+
+  if @level.is_pinned[node] { return none }
+  @measure_pulls(node)
+  @list_targets(node, spare_rack)
 
   from = @racks[node]
-  (pull_here, size_here) = (@pulls.total(from), @sizes_at_home[from])
-  var best: Offer? = none, best_score = -F64.infinity()
-  for to in @targets {
-    move = Move {
-      node,
-      to,
-      gain: @pulls.total(to) - pull_here,
-      cost: size_here - @sizes_at_home[to],
+  var best: Offer? = none, best_score = 0.0
+  for at, to in @targets {
+    invariant if best is some(offer) {
+      offer.move.node == node and @can_make(offer.move) and is_allowed(self, offer.move)
+    } else {
+      every tried in @targets[..at] {
+        tried == from
+          or (@can_make(@move_to(node, tried)) and not is_allowed(self, @move_to(node, tried)))
+      }
     }
 
+    move = @move_to(node, to)
     points = score(move)
-    if points > best_score and to != from and is_allowed(self, move) {
+    if (points > best_score or best is none) and to != from and is_allowed(self, move) {
       (best, best_score) = (Offer { move, score: points }, points)
     }
   }
 
-  for home in homes { @sizes_at_home[home.rack] = 0 }
   best
+}
+
+// The node's targets have to be listed first.
+pub fn Layout.move_to(self, node: u32, to: u32) -> Move {
+  proved require node < @racks.size and to < @capacities.size
+
+  from = @racks[node]
+  gain = @pulls.total(to) - @pulls.total(from)
+  Move { node, to, gain, cost: @sizes_at_home[from] - @sizes_at_home[to] }
 }
 
 // Adds up the node's links to each rack, and tightens its outlook.
 fn Layout.measure_pulls(edit self, node: u32) {
+  proved require node < @racks.size
+
   @pulls.clear()
   for link in @level.links.row(node) { @pulls.add(@racks[link.to], link.weight) }
 
@@ -165,44 +306,134 @@ fn Layout.measure_pulls(edit self, node: u32) {
   @outlooks[node].inside = F32(inside)
 }
 
-// The move has to come from `best_offer`, with no other move made since.
+// The node's pulls have to be measured first.
+fn Layout.list_targets(edit self, node: u32, spare_rack: u32?) {
+  proved require node < @racks.size and (spare_rack is not some(rack) or rack < @capacities.size)
+  claim every rack, size in @sizes_at_home { size == size_on(@level.homes_of(node), rack) }
+  claim every home in @level.homes_of(node) { @targets.has(home.rack) }
+
+  for at, rack in @targets {
+    invariant @sizes_at_home.size == @capacities.size
+    invariant every each, size in @sizes_at_home {
+      size == 0 or any later in at..@targets.size { @targets[later] == each }
+    }
+
+    @sizes_at_home[rack] = 0
+  }
+
+  @targets.clear()
+  @targets.extend(@pulls.used_keys())
+  homes = @level.homes.row(node)
+  for at, home in homes {
+    invariant @sizes_at_home.size == @capacities.size and is_zero_except(@sizes_at_home, @targets)
+    invariant every rack, size in @sizes_at_home { size == size_on(homes[..at], rack) >= 0 }
+    invariant every each in homes[..at] { @targets.has(each.rack) }
+    invariant every rack, total in @pulls.totals {
+      total == 0.0 or any target in @targets { target == rack }
+    }
+
+    proof size_on_is_listed(homes[..at], home.rack)
+    @sizes_at_home[home.rack] = home.size
+    if @pulls.total(home.rack) == 0.0 { @targets.push(home.rack) }
+  }
+
+  if spare_rack is some(rack) { @targets.push(rack) }
+}
+
 pub fn Layout.make(edit self, move: Move) {
-  @history.push(Move { node: move.node, to: @racks[move.node], gain: -move.gain, cost: -move.cost })
-  @relocate(move)
+  proved require @can_make(move)
+  claim @racks == (old @racks).with_item_at(move.node, move.to)
+  claim @move_count() == (old self).move_count() + 1
+  claim if move.cost <= max(old @unspent, 0) { @follows(old self) }
+
+  @relocate(move, is_undo: false)
 }
 
 pub fn Layout.move_count(self) -> Size { @history.size }
 
 // Returns the total gain and cost of the moves after the first `move_count`.
 pub fn Layout.change_since(self, move_count: Size) -> (F64, Int) {
-  var gain = 0.0, cost = 0
-  for undo in @history[move_count..] {
-    gain -= undo.gain
-    cost -= undo.cost
-  }
+  proved require move_count <= @move_count()
 
-  (gain, cost)
+  var gain = 0.0
+  for step in @history[move_count..] { gain += step.gain }
+  proof moved_is_bounded(@level, @capacities.size, @racks)
+  (gain, (@history.get(move_count)?.unspent else @unspent) - @unspent)
 }
 
 pub fn Layout.roll_back_to(edit self, move_count: Size) {
-  while @history.size > move_count and @history.pop() is some(undo) { @relocate(undo) }
+  claim @move_count() == min(move_count, (old self).move_count())
+  claim if (old self).is_solvent() { @is_solvent() }
+
+  while @history.size > move_count {
+    invariant min(move_count, (old self).move_count()) <= @history.size <= (old self).move_count()
+    invariant if (old self).is_solvent() { @is_solvent() }
+    decreases @history.size
+
+    step = @history[@history.size - 1]
+    proof moved_is_bounded(@level, @capacities.size, @racks)
+    undo = Move { node: step.node, to: step.from, gain: -step.gain, cost: @unspent - step.unspent }
+    proof moved_after(@level, @racks, step.node, step.from)
+    @relocate(undo, is_undo: true)
+  }
 }
 
-fn Layout.relocate(edit self, move: Move) {
+// The moves so far can no longer be rolled back.
+pub fn Layout.forget_moves(edit self) {
+  claim @is_solvent() == (@unspent >= 0)
+
+  @history.clear()
+}
+
+fn Layout.relocate(edit self, move: Move, is_undo: Bool) {
+  proved require @can_make(move)
+  proved require not is_undo
+    or (@history.last() is some(step) and step.node == move.node and step.from == move.to)
+  claim @racks == (old @racks).with_item_at(move.node, move.to)
+    and @unspent == old @unspent - move.cost
+  claim if is_undo {
+    identical(@history, (old @history)[..old @history.size - 1])
+  } else {
+    @history.size == old @history.size + 1
+      and identical(@history[..@history.size - 1], old @history)
+      and @history[@history.size - 1].unspent == old @unspent
+  }
+
+  proof totals_after(self, move)
   from = @racks[move.node]
   @excess += @excess_growth(move)
+  if is_undo {
+    _ = @history.pop()
+  } else {
+    @history.push(Step { node: move.node, from, gain: move.gain, unspent: @unspent })
+  }
+
   @rooms[from] += @level.sizes[move.node]
   @rooms[move.to] -= @level.sizes[move.node]
   @unspent -= move.cost
   @racks[move.node] = move.to
+  prove @racks.with_item_at(move.node, from) == old @racks
+  update_outlooks(edit @outlooks, @level, @racks, move.node, from)
+}
 
-  @outlooks[move.node] = rough_outlook(@level, @racks, move.node)
-  for link in @level.links.row(move.node) {
+fn update_outlooks(edit outlooks: List<Outlook>, level: Level, racks: [u32], node: u32, from: u32) {
+  proved require node < racks.size and racks.size == level.links.count() == level.homes.count()
+  proved require every link in level.links.entries { link.to < racks.size }
+  proved require is_in_rack_order(level.homes_of(node))
+    and every home in level.homes_of(node) { home.size >= 0 }
+  proved require shows_refunds(outlooks, level, racks.with_item_at(node, from))
+  claim shows_refunds(outlooks, level, racks)
+
+  to = racks[node]
+  outlooks[node] = rough_outlook(level, racks, node)
+  for link in level.links.row(node) {
+    invariant shows_refunds(outlooks, level, racks)
+
     // A neighbor that's left behind can gain twice the link's weight more than it could, one that's
     // joined can gain that weight less, and any other can gain that weight more.
-    left = Int(@racks[link.to] == from)
-    joined = Int(@racks[link.to] == move.to)
-    edit outlook = @outlooks[link.to]
+    left = Int(racks[link.to] == from)
+    joined = Int(racks[link.to] == to)
+    edit outlook = outlooks[link.to]
     outlook.most_gain += link.weight * F32(1 + left - 2 * joined)
     outlook.inside += link.weight * F32(joined - left)
   }

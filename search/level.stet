@@ -5,7 +5,7 @@ part proofs/level
 
 must only panic explicitly
 
-import /core/input { Graph, Limits, can_be_totaled, is_graph, is_well_formed }
+import /core/input { Graph, Limits, can_be_totaled, is_graph, is_placement, is_well_formed }
 import ./rows { Rows }
 import ./tally { Tally }
 
@@ -34,8 +34,8 @@ pub spec fn Level.is_valid(self, rack_count: Int) -> Bool {
     and can_be_totaled(@sizes)
     and are_links(@links.entries, @sizes.size)
     and every node in 0..@sizes.size {
-      are_homes(@homes.row(node), @sizes[node], rack_count)
-        and (not @is_pinned[node] or @homes.row(node).size == 1)
+      are_homes(@homes_of(node), @sizes[node], rack_count)
+        and (not @is_pinned[node] or @homes_of(node).size == 1)
     }
 }
 
@@ -72,10 +72,32 @@ pub proof fn size_on_is_listed(homes: [Home], rack: Int) {
 
 pub fn Level.node_count(self) -> Size { @sizes.size }
 
+pub spec fn Level.homes_of(self, node: Int) -> [Home] {
+  if 0 <= node < @homes.count() { @homes.row(node) } else { [] }
+}
+
+// The total size of the data that isn't at home, if the nodes are on these racks.
+pub spec fn Level.moved_size(self, racks: [u32]) -> Int {
+  range_list(0, racks.size).sum(node => @size_away(node, racks.get(node) else 0))
+}
+
+pub spec fn Level.size_away(self, node: Int, rack: Int) -> Int {
+  (@sizes.get(node) else 0) - size_on(@homes_of(node), rack)
+}
+
+// Each node is on a real rack, and each pinned node is at home.
+pub spec fn Level.admits(self, racks: [u32], rack_count: Int) -> Bool {
+  is_placement(racks, @sizes.size, rack_count) and every node, rack in racks {
+    if @is_pinned.get(node) == true {
+      every home in @homes_of(node) { home.rack == rack }
+    }
+  }
+}
+
 // Returns how much of a node's data needn't move if the node is put on this rack.
 pub fn Level.size_at_home(self, node: u32, rack: u32) -> Int {
-  proved require node < @homes.count() and is_in_rack_order(@homes.row(node))
-  claim result == size_on(@homes.row(node), rack)
+  proved require node < @homes.count() and is_in_rack_order(@homes_of(node))
+  claim result == size_on(@homes_of(node), rack)
 
   homes = @homes.row(node)
   proof size_on_is_listed(homes, rack)
@@ -87,7 +109,7 @@ pub fn finest(graph: Graph, limits: Limits, placement: [u32]) -> Level {
   proved require is_well_formed(graph, limits, placement)
   claim result.is_valid(limits.capacities.size) and result.sizes == graph.sizes
   claim every item in 0..placement.size {
-    result.homes.row(item) == [Home { rack: placement[item], size: graph.sizes[item] }]
+    result.homes_of(item) == [Home { rack: placement[item], size: graph.sizes[item] }]
       and result.is_pinned[item] == (limits.pinned[item] != 0)
   }
 

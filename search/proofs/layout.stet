@@ -1,0 +1,156 @@
+// Shows that a layout's running totals stay exact through any move, and so can't overflow.
+
+part of layout
+
+spec fn total_overflow(rooms: [Int]) -> Int { rooms.sum(room => max(-room, 0)) }
+
+// Taking back the last step gives a layout with what was unspent then, and so on to the first.
+spec fn can_be_undone(
+  history: [Step],
+  level: Level,
+  rack_count: Int,
+  budget: Int,
+  racks: [u32],
+) -> Bool {
+  step = history.last() else return true
+  if step.node >= racks.size { return false }
+  before = racks.with_item_at(step.node, step.from)
+  step.from < rack_count
+    and step.from != racks[step.node]
+    and level.is_pinned.get(step.node) == false
+    and step.unspent == budget - level.moved_size(before)
+    and can_be_undone(history[..history.size - 1], level, rack_count, budget, before)
+}
+
+spec fn shows_refunds(outlooks: [Outlook], level: Level, racks: [u32]) -> Bool {
+  outlooks.size == racks.size and every node, rack in racks {
+    outlooks[node].least_cost < 0.0 or not has_refund(level, node, rack)
+  }
+}
+
+spec fn is_zero_except(sizes: [Int], targets: [u32]) -> Bool {
+  (every target in targets { target < sizes.size }) and every rack, size in sizes {
+    size == 0 or any target in targets { target == rack }
+  }
+}
+
+spec fn rooms_after(layout: Layout, move: Move) -> [Int] {
+  size = layout.level.sizes.get(move.node) else 0
+  from = layout.racks.get(move.node) else 0
+  if from >= layout.rooms.size or move.to >= layout.rooms.size { return [] }
+  layout.rooms
+    .with_item_at(from, layout.rooms[from] + size)
+    .with_item_at(move.to, layout.rooms[move.to] - size)
+}
+
+pub proof fn size_on_is_bounded(level: Level, rack_count: Int, node: Int, rack: Int) {
+  require level.is_valid(rack_count), 0 <= node < level.sizes.size
+  claim 0 <= size_on(level.homes_of(node), rack) <= level.sizes[node]
+}
+
+pub proof fn moved_is_bounded(level: Level, rack_count: Int, racks: [u32]) {
+  require level.is_valid(rack_count), racks.size == level.sizes.size
+  claim 0 <= level.moved_size(racks) <= level.sizes.sum()
+
+  prove every node in 0..racks.size {
+    0 <= level.size_away(node, racks.get(node) else 0) <= level.sizes[node]
+  } by {
+    size_on_is_bounded(level, rack_count, node, racks[node])
+  }
+}
+
+proof fn moved_after(level: Level, racks: [u32], node: Int, to: u32) {
+  require 0 <= node < racks.size
+  claim level.moved_size(racks.with_item_at(node, to))
+    == level.moved_size(racks) + cost_of(level, node, racks[node], to)
+
+  after = racks.with_item_at(node, to)
+  sum_differs_at(
+    range_list(0, racks.size),
+    node,
+    each => level.size_away(each, racks.get(each) else 0),
+    each => level.size_away(each, after.get(each) else 0),
+  )
+}
+
+proof fn load_after(sizes: [Int], racks: [u32], node: Int, to: u32, rack: Int) {
+  require 0 <= node < racks.size == sizes.size
+  claim load(sizes, racks.with_item_at(node, to), rack)
+    == load(sizes, racks, rack)
+      - (if racks[node] == rack { sizes[node] } else { 0 })
+      + (if to == rack { sizes[node] } else { 0 })
+
+  after = racks.with_item_at(node, to)
+  sum_differs_at(
+    range_list(0, sizes.size),
+    node,
+    each => size_if_on(sizes, racks, rack, each),
+    each => size_if_on(sizes, after, rack, each),
+  )
+}
+
+proof fn rooms_are_bounded(rooms: [Int], sizes: [Int], capacities: [Int], racks: [u32]) {
+  require are_rooms(rooms, sizes, capacities, racks),
+    can_be_totaled(sizes),
+    racks.size == sizes.size
+  require every capacity in capacities { capacity >= 0 }
+  claim every rack, room in rooms { -sizes.sum() <= room <= capacities[rack] }
+  claim 0 <= total_overflow(rooms) <= sizes.sum()
+
+  all_racks = range_list(0, rooms.size)
+  nodes = range_list(0, sizes.size)
+  prove every rack in 0..rooms.size { 0 <= load(sizes, racks, rack) <= sizes.sum() }
+  sum_by_rows_or_columns(
+    all_racks,
+    nodes,
+    (rack, node) => size_if_on(sizes, racks, rack, node),
+    rack => load(sizes, racks, rack),
+    node => all_racks.sum(rack => size_if_on(sizes, racks, rack, node)),
+  )
+  prove every node in 0..sizes.size {
+    all_racks.sum(rack => size_if_on(sizes, racks, rack, node)) <= sizes[node]
+  } by {
+    is_on_one_rack(sizes, racks, node, rooms.size)
+  }
+
+  prove all_racks.sum(rack => load(sizes, racks, rack)) <= sizes.sum()
+  prove total_overflow(rooms) <= all_racks.sum(rack => load(sizes, racks, rack))
+}
+
+proof fn is_on_one_rack(sizes: [Int], racks: [u32], node: Int, rack_count: Int) {
+  require 0 <= node < racks.size == sizes.size, rack_count >= 0
+  claim range_list(0, rack_count).sum(rack => size_if_on(sizes, racks, rack, node))
+    == if racks[node] < rack_count { sizes[node] } else { 0 }
+
+  if rack_count > 0 { is_on_one_rack(sizes, racks, node, rack_count - 1) }
+}
+
+proof fn totals_after(layout: Layout, move: Move) {
+  require layout.can_make(move)
+
+  spec after = layout.racks.with_item_at(move.node, move.to)
+  spec size = layout.level.sizes[move.node]
+  spec from = layout.racks[move.node]
+
+  claim are_rooms(rooms_after(layout, move), layout.level.sizes, layout.capacities, after)
+  claim layout.level.moved_size(after) == layout.level.moved_size(layout.racks) + move.cost
+  claim 0 <= layout.level.moved_size(after) <= Int.max_value()
+  claim 0 <= layout.level.moved_size(layout.racks) <= Int.max_value()
+  claim 0 <= layout.excess <= Int.max_value()
+    and 0 <= total_overflow(rooms_after(layout, move)) <= Int.max_value()
+  claim layout.rooms[from] >= -Int.max_value() and layout.rooms[from] + size <= Int.max_value()
+  claim layout.rooms[move.to] - size >= -Int.max_value()
+
+  prove every rack in 0..layout.rooms.size {
+    rooms_after(layout, move)[rack]
+      == layout.capacities[rack] - load(layout.level.sizes, after, rack)
+  } by {
+    load_after(layout.level.sizes, layout.racks, move.node, move.to, rack)
+  }
+
+  rooms_are_bounded(layout.rooms, layout.level.sizes, layout.capacities, layout.racks)
+  rooms_are_bounded(rooms_after(layout, move), layout.level.sizes, layout.capacities, after)
+  moved_after(layout.level, layout.racks, move.node, move.to)
+  moved_is_bounded(layout.level, layout.capacities.size, layout.racks)
+  moved_is_bounded(layout.level, layout.capacities.size, after)
+}
