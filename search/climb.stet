@@ -1,6 +1,8 @@
 // Refines the boundaries between racks, in the manner of Fiduccia and Mattheyses. A run makes the
 // best move again and again, even at a loss, and then rolls back to the best point that it passed.
 
+must only panic explicitly
+
 import ./agenda { Agenda }
 import ./layout { Layout, Move, Offer }
 
@@ -24,12 +26,19 @@ pub fn Terms.profit(self, gain: F64, cost: Int) -> F64 { gain - @price * F64(cos
 
 // Returns a bound on the profit of any of the node's moves.
 pub fn Terms.most_profit(self, layout: Layout, node: u32) -> F64 {
+  proved require node < layout.racks.size
+
   outlook = layout.outlooks[node]
   outlook.most_gain - @price * outlook.least_cost
 }
 
 // Returns the node's most profitable move of those that the terms allow, scored by its profit.
 pub fn Terms.best_offer(self, edit layout: Layout, node: u32, spare_rack: u32? = none) -> Offer? {
+  proved require node < layout.racks.size
+  proved require spare_rack is not some(rack) or rack < layout.capacities.size
+  claim layout.follows(old layout)
+  claim if result is some(offer) { offer.move.node == node and layout.can_pay_for(offer.move) }
+
   if layout.outlooks[node].least_cost > F32(max(layout.unspent, 0)) { return none }
   layout.best_offer(
     node,
@@ -40,10 +49,16 @@ pub fn Terms.best_offer(self, edit layout: Layout, node: u32, spare_rack: u32? =
 }
 
 fn Terms.allow(self, layout: Layout, move: Move) -> Bool {
+  proved require layout.can_make(move)
+  claim if result { layout.can_pay_for(move) }
+
   (layout.has_room_for(move) or @allow_overfill(layout, move)) and layout.can_afford(move)
 }
 
 fn Terms.allow_overfill(self, layout: Layout, move: Move) -> Bool {
+  proved require layout.can_make(move)
+
+  proof layout.totals_are_bounded()
   overfill = @overfills.get(move.to) else return false
   overfill is some(amount)
     and F64(-layout.rooms[move.to]) <= amount
@@ -52,8 +67,13 @@ fn Terms.allow_overfill(self, layout: Layout, move: Move) -> Bool {
 
 // Moves each node at most once, and keeps only moves that together make a profit.
 pub fn climb(edit layout: Layout, terms: Terms) {
+  claim layout.follows(old layout)
+
   var candidates = Agenda.new(layout.level.is_pinned), long_shots = List<Offer>()
   for node in 0..u32(layout.racks.size) {
+    invariant layout.follows(old layout)
+      and every offer in long_shots { offer.move.node < layout.racks.size }
+
     if not is_worth_trying(layout, node, terms.most_profit(layout, node)) { continue }
     offer = weigh(edit layout, terms, node) else continue
     if offer.score > 0.0 { candidates.suggest(node, offer.score) } else { long_shots.push(offer) }
@@ -66,6 +86,8 @@ pub fn climb(edit layout: Layout, terms: Terms) {
   long_shots.sort_by(offer => -offer.score)
   var misses = 0
   for offer in long_shots {
+    invariant layout.follows(old layout) and candidates.looks_left.size == layout.racks.size
+
     start = layout.move_count()
     candidates.suggest(offer.move.node, offer.score)
     run(edit layout, terms, edit candidates)
@@ -75,24 +97,39 @@ pub fn climb(edit layout: Layout, terms: Terms) {
 }
 
 fn is_worth_trying(layout: Layout, node: u32, profit: F64) -> Bool {
+  proved require node < layout.racks.size
+
   profit >= -loss_tolerance * layout.outlooks[node].inside
 }
 
 fn weigh(edit layout: Layout, terms: Terms, node: u32) -> Offer? {
+  proved require node < layout.racks.size
+  claim layout.follows(old layout)
+  claim if result is some(offer) { offer.move.node == node and layout.can_pay_for(offer.move) }
+
   offer = try terms.best_offer(edit layout, node)
   if is_worth_trying(layout, node, offer.score) { offer } else { none }
 }
 
 fn run(edit layout: Layout, terms: Terms, edit candidates: Agenda) {
+  proved require candidates.looks_left.size == layout.racks.size
+  claim layout.follows(old layout) and candidates.looks_left.size == layout.racks.size
+
   var best_point = layout.move_count()
   while layout.move_count() - best_point < patience {
-    move =
-      candidates.next_move(edit layout, (edit now, node) => weigh(edit now, terms, node)) else break
-    layout.make(move)
+    invariant layout.follows(old layout) and candidates.looks_left.size == layout.racks.size
+    invariant (old layout).move_count() <= best_point <= layout.move_count()
+    decreases candidates.looks_left.sum()
+
+    node = candidates.next_node() else break
+    offer = weigh(edit layout, terms, node) else continue
+    if not candidates.accept(node, offer.score) { continue }
+
+    layout.make(offer.move)
     (gain, cost) = layout.change_since(best_point)
     if terms.profit(gain, cost) > 0.0 { best_point = layout.move_count() }
 
-    for link in layout.level.links.row(move.node) {
+    for link in layout.level.links.row(node) {
       hope = terms.most_profit(layout, link.to)
       if is_worth_trying(layout, link.to, hope) { candidates.suggest(link.to, hope) }
     }

@@ -83,8 +83,19 @@ pub spec fn cost_of(level: Level, node: Int, from: Int, to: Int) -> Int {
   size_on(level.homes_of(node), from) - size_on(level.homes_of(node), to)
 }
 
+pub proof fn Layout.totals_are_bounded(self) {
+  claim @excess >= 0 and every room in @rooms { room >= -Int.max_value() }
+
+  rooms_are_bounded(@rooms, @level.sizes, @capacities, @racks)
+}
+
 pub spec fn Layout.can_make(self, move: Move) -> Bool {
   is_legal(move, @level, @capacities.size, @racks)
+}
+
+// The move takes no more of the budget than is left.
+pub spec fn Layout.can_pay_for(self, move: Move) -> Bool {
+  @can_make(move) and move.cost <= max(@unspent, 0)
 }
 
 // Whether the node has more of its data at home on some other rack.
@@ -241,6 +252,7 @@ pub fn Layout.best_offer(
   is_allowed: fn(Layout, Move) -> Bool,
 ) -> Offer? {
   proved require node < @racks.size and (spare_rack is not some(rack) or rack < @capacities.size)
+  claim @follows(old self) and @move_count() == (old self).move_count()
   claim if result is some(offer) {
     offer.move.node == node and @can_make(offer.move) and is_allowed(self, offer.move)
   }

@@ -1,7 +1,9 @@
 // Puts a price on the budget. Without one, the coarse levels would spend it all on large groups
 // that gain little, before the finer levels got to the items that gain the most.
 
-import ./layout { Layout, Move, Offer }
+must only panic explicitly
+
+import ./layout { Layout, Move, Offer, has_refund, size_on_is_bounded }
 
 // A claim on some of the budget, which gains `rate` for each unit.
 data Bid { rate: F64, amount: Int }
@@ -11,6 +13,12 @@ data Bid { rate: F64, amount: Int }
 pub fn going_rate(edit layout: Layout, budget: Int) -> F64 {
   var bids = List<Bid>(), supply = layout.unspent
   for node in 0..u32(layout.racks.size) {
+    invariant every bid in bids { bid.amount > 0 }
+    invariant layout.unspent
+      <= supply
+      <= layout.unspent + layout.level.moved_size(layout.racks[..node])
+
+    proof next_is_moved(layout, node)
     outlook = layout.outlooks[node]
     if outlook.least_cost < 0.0 and best_refund(edit layout, node) is some(refund) {
       bids.push(Bid { rate: -refund.score, amount: -refund.move.cost })
@@ -32,10 +40,20 @@ pub fn going_rate(edit layout: Layout, budget: Int) -> F64 {
 
 // Returns the move toward home that loses the least for each unit that it gives back.
 pub fn best_refund(edit layout: Layout, node: u32) -> Offer? {
+  proved require node < layout.racks.size
+  claim if result is some(offer) {
+    offer.move.node == node and layout.can_make(offer.move) and offer.move.cost < 0
+  } else {
+    not has_refund(layout.level, node, layout.racks[node])
+  }
+
   layout.best_offer(node, none, gain_per_unit, (_, move) => move.cost < 0)
 }
 
 fn best_purchase(edit layout: Layout, node: u32, budget: Int) -> Offer? {
+  proved require node < layout.racks.size
+  claim if result is some(offer) { offer.move.cost > 0 }
+
   layout.best_offer(
     node,
     none,
@@ -45,3 +63,26 @@ fn best_purchase(edit layout: Layout, node: u32, budget: Int) -> Offer? {
 }
 
 fn gain_per_unit(move: Move) -> F64 { move.gain / F64(move.cost).abs() }
+
+// A node can't give back more than it has taken, so the supply stays within the budget.
+proof fn next_is_moved(layout: Layout, node: Int) {
+  spec level = layout.level
+
+  require 0 <= node < layout.racks.size
+
+  claim level.moved_size(layout.racks[..node + 1])
+    == level.moved_size(layout.racks[..node]) + level.size_away(node, layout.racks[node])
+  claim level.moved_size(layout.racks[..node + 1]) <= level.moved_size(layout.racks)
+  claim every rack in 0..layout.capacities.size {
+    0 <= level.size_away(node, rack) <= level.sizes[node]
+  } by {
+    size_on_is_bounded(level, layout.capacities.size, node, rack)
+  }
+
+  prove every each in 0..layout.racks.size { level.size_away(each, layout.racks[each]) >= 0 } by {
+    size_on_is_bounded(level, layout.capacities.size, each, layout.racks[each])
+  }
+
+  prove level.moved_size(layout.racks[..node + 1])
+    == range_list(0, node + 1).sum(each => level.size_away(each, layout.racks.get(each) else 0))
+}

@@ -1,5 +1,7 @@
 // Improves the placement of one level.
 
+must only panic explicitly
+
 import random { Rng }
 import ./climb { Terms }
 import ./layout { Layout }
@@ -10,11 +12,15 @@ import ./repair
 const overfill_shares = [0.2, 0.03, 0.0]
 
 pub fn refine(edit layout: Layout, price: F64, edit rng: Rng) {
+  claim layout.follows(old layout)
+
   settle(edit layout, price)
 
   // A round that didn't pay would only repeat itself, so those after it open half of the racks.
   var open_chance = 1.0
   for share in overfill_shares {
+    invariant layout.follows(old layout)
+
     start = layout.move_count()
     excess = layout.excess
     terms = Terms { price, overfills: open_racks(layout.capacities, open_chance, share, edit rng) }
@@ -36,6 +42,8 @@ fn open_racks(capacities: [Int], chance: F64, share: F64, edit rng: Rng) -> List
 }
 
 fn settle(edit layout: Layout, price: F64) {
+  claim layout.follows(old layout)
+
   repair.relieve_racks(edit layout, Terms { price })
   climb.climb(edit layout, Terms { price })
 }
