@@ -1,8 +1,9 @@
 // Collapses pairs of nodes, to make a smaller graph with the same traffic.
 
 import random { Rng }
+import ./grouping { Grouping }
 import ./level { Home, Level, Link }
-import ./pairing { Grouping }
+import ./pairing
 import ./rows { Rows }
 import ./tally { Tally }
 

@@ -27,12 +27,18 @@ pub data Level {
   is_pinned: List<Bool>,
 }
 
-pub spec fn Level.is_valid(self, rack_count: Int) -> Bool {
+// Every node, link and first home can be looked up.
+pub spec fn Level.has_shape(self) -> Bool {
   @sizes.size < 1 << 32
-    and rack_count < 1 << 32
     and @links.count() == @homes.count() == @volumes.size == @is_pinned.size == @sizes.size
-    and can_be_totaled(@sizes)
     and are_links(@links.entries, @sizes.size)
+    and every node in 0..@sizes.size { @homes_of(node).size > 0 }
+}
+
+pub spec fn Level.is_valid(self, rack_count: Int) -> Bool {
+  @has_shape()
+    and rack_count < 1 << 32
+    and can_be_totaled(@sizes)
     and every node in 0..@sizes.size {
       are_homes(@homes_of(node), @sizes[node], rack_count)
         and (not @is_pinned[node] or @homes_of(node).size == 1)
@@ -74,6 +80,15 @@ pub fn Level.node_count(self) -> Size { @sizes.size }
 
 pub spec fn Level.homes_of(self, node: Int) -> [Home] {
   if 0 <= node < @homes.count() { @homes.row(node) } else { [] }
+}
+
+// The rack that a node is pinned to, or -1 if it's free.
+pub spec fn Level.pin_of(self, node: Int) -> Int {
+  if @is_pinned.get(node) == true and @homes_of(node).size > 0 {
+    @homes_of(node)[0].rack
+  } else {
+    -1
+  }
 }
 
 // The total size of the data that isn't at home, if the nodes are on these racks.

@@ -1,8 +1,10 @@
 // Chooses the strongly linked pairs that become the nodes of the next coarser level.
 
+must only panic explicitly
+
 import random { Rng }
+import ./grouping { Grouping, nobody }
 import ./level { Level }
-import ./rows { Rows }
 
 // A node turns down a partner whose link is weaker than this share of its strongest, since a bad
 // pair hides good moves from every coarser level.
@@ -11,20 +13,22 @@ const least_strength_share: F32 = 0.5
 // Nodes are shuffled within blocks of this many, so that their links are read from the cache.
 const shuffle_block = 1024
 
-const nobody = u32.max_value()
-
-pub data Grouping { group_of: List<u32>, members: Rows<u32> }
-
-// What a neighbor needs to know about a node, kept together so that it takes one cache miss.
+// What a neighbor needs to know about a node, kept together so that it takes one cache miss. Until
+// it's paired, it's its own partner.
 data Suitor { zone: u32, partner: u32, volume: F32, size: F32 }
 
 // Two nodes only pair if they have the same zone, and their sizes add up to about `max_size` at
 // most. Pinned nodes don't pair, as they'd hold their partners down. Instead, all those on a rack
 // form one group.
 pub fn pair_up(level: Level, zones: [u32], max_size: Int, edit rng: Rng) -> Grouping {
+  proved require level.has_shape() and zones.size == level.node_count()
+  proved require every zone in zones { zone != nobody }
+  claim result.group_of.size == level.node_count() and result.is_complete()
+  claim only_joins_alike(result.group_of, level, zones)
+
   var suitors = List.filled_by(level.node_count(), node => Suitor {
     zone: if level.is_pinned[node] { nobody } else { zones[node] },
-    partner: nobody,
+    partner: u32(node),
     volume: level.volumes[node],
     size: F32(level.sizes[node]),
   })
@@ -32,7 +36,12 @@ pub fn pair_up(level: Level, zones: [u32], max_size: Int, edit rng: Rng) -> Grou
   // A hub can only take one partner, so the others that wanted it pair with each other.
   var waiting_for = List.filled(suitors.size, nobody)
   for node in visiting_order(suitors.size, edit rng) {
-    if level.is_pinned[node] or suitors[node].partner != nobody { continue }
+    invariant are_paired(suitors, level, zones) and waiting_for.size == suitors.size
+    invariant every hub, waiting in waiting_for {
+      waiting == nobody or (waiting < suitors.size and suitors[waiting].zone == suitors[hub].zone)
+    }
+
+    if level.is_pinned[node] or suitors[node].partner != node { continue }
     room = F32(max_size) - suitors[node].size
     (favorite, best_free) = strongest_links(level, suitors, node, room)
     if favorite == nobody { continue }
@@ -43,18 +52,46 @@ pub fn pair_up(level: Level, zones: [u32], max_size: Int, edit rng: Rng) -> Grou
       replace(edit waiting_for[favorite], node)
     }
 
-    if partner != nobody and suitors[partner].partner == nobody and suitors[partner].size <= room {
+    if partner != nobody and suitors[partner].partner == partner and suitors[partner].size <= room {
       suitors[node].partner = partner
       suitors[partner].partner = node
     }
   }
 
-  number_groups(level, suitors)
+  number_groups(level, suitors, proof_only(zones))
+}
+
+// The nodes of a group are all pinned to the same rack, or all free and in the same zone.
+pub spec fn only_joins_alike(group_of: [u32], level: Level, zones: [u32]) -> Bool {
+  every a, a_group in group_of {
+    every b, b_group in group_of {
+      if a_group == b_group and a_group != nobody {
+        level.pin_of(a) == level.pin_of(b)
+          and (level.pin_of(a) >= 0 or zones.get(a) == zones.get(b))
+      }
+    }
+  }
+}
+
+// Partners have chosen each other, and share a zone.
+spec fn are_paired(suitors: [Suitor], level: Level, zones: [u32]) -> Bool {
+  suitors.size == zones.size == level.is_pinned.size and every node, suitor in suitors {
+    suitor.zone == (if level.is_pinned[node] { nobody } else { zones[node] })
+      and zones[node] != nobody
+      and suitor.partner < suitors.size
+      and suitors[suitor.partner].partner == node
+      and suitors[suitor.partner].zone == suitor.zone
+  }
 }
 
 fn visiting_order(node_count: Size, edit rng: Rng) -> List<u32> {
+  proved require node_count < 1 << 32
+  claim every node in result { node < node_count }
+
   var order = List.filled_by(node_count, node => u32(node))
   for start in 0..node_count by shuffle_block {
+    invariant order.size == node_count and every node in order { node < node_count }
+
     rng.shuffle(edit order[start..min(start + shuffle_block, node_count)])
   }
 
@@ -65,13 +102,20 @@ fn visiting_order(node_count: Size, edit rng: Rng) -> List<u32> {
 // accept of those still free. Either may be `nobody`. A link's strength is its share of the
 // neighbor's traffic, so that a hub doesn't attract nodes from outside its own community.
 fn strongest_links(level: Level, suitors: [Suitor], node: u32, room: F32) -> (u32, u32) {
+  proved require level.has_shape() and node < suitors.size == level.node_count()
+  claim is_in_zone(suitors, result.0, suitors[node].zone)
+    and is_in_zone(suitors, result.1, suitors[node].zone)
+
   zone = suitors[node].zone
   var favorite = nobody, favorite_strength = F32(0), free = nobody, free_strength = F32(0)
   for link in level.links.row(node) {
+    invariant is_in_zone(suitors, favorite, zone) and is_in_zone(suitors, free, zone)
+    invariant favorite_strength >= 0.0 and free_strength >= 0.0
+
     other = suitors[link.to]
     strength = link.weight / other.volume * F32(Int((other.zone == zone) & (other.size <= room)))
     if strength > favorite_strength { (favorite, favorite_strength) = (link.to, strength) }
-    if (strength > free_strength) & (other.partner == nobody) {
+    if (strength > free_strength) & (other.partner == link.to) {
       (free, free_strength) = (link.to, strength)
     }
   }
@@ -79,29 +123,81 @@ fn strongest_links(level: Level, suitors: [Suitor], node: u32, room: F32) -> (u3
   (favorite, if free_strength >= least_strength_share * favorite_strength { free } else { nobody })
 }
 
-fn number_groups(level: Level, suitors: [Suitor]) -> Grouping {
-  var grouping = Grouping { group_of: List.filled(suitors.size, nobody), members: Rows() }
-  var pinned_by_rack = Map<u32, List<u32>>()
+spec fn is_in_zone(suitors: [Suitor], node: u32, zone: u32) -> Bool {
+  node == nobody or (node < suitors.size and suitors[node].zone == zone)
+}
+
+fn number_groups(level: Level, suitors: [Suitor], zones: ProofOnly<[u32]>) -> Grouping {
+  proved require level.has_shape() and are_paired(suitors, level, zones)
+  claim result.group_of.size == level.node_count() and result.is_complete()
+  claim only_joins_alike(result.group_of, level, zones)
+
+  var grouping = Grouping.new(suitors.size)
   for node in 0..u32(suitors.size) {
+    invariant grouping.group_of.size == suitors.size
+      and only_joins_alike(grouping.group_of, level, zones)
+    invariant every each, group in grouping.group_of {
+      (group != nobody) == (not level.is_pinned[each] and min(each, suitors[each].partner) < node)
+    }
+
     partner = suitors[node].partner
-    if level.is_pinned[node] {
-      pinned_by_rack.get_or_insert(level.homes.row(node)[0].rack, []).push(node)
-    } else if partner == nobody {
-      grouping.add([node])
-    } else if node < partner {
-      grouping.add([node, partner])
+    if level.is_pinned[node] or partner < node { continue }
+    if partner == node { grouping.add([node]) } else { grouping.add([node, partner]) }
+  }
+
+  by_rack = pinned_by_rack(level)
+  for rack, nodes in by_rack {
+    invariant grouping.group_of.size == suitors.size
+      and only_joins_alike(grouping.group_of, level, zones)
+    invariant every node, group in grouping.group_of {
+      (group == nobody) == (level.is_pinned[node] and _rest.has(level.homes_of(node)[0].rack))
+    }
+
+    spec before = grouping
+    prove every node in nodes { node < suitors.size and level.pin_of(node) == rack }
+    prove every node in 0..suitors.size {
+      level.pin_of(node) != rack or any each in nodes { each == node }
+    }
+
+    grouping.add(nodes)
+    prove every node, group in grouping.group_of {
+      if level.pin_of(node) == rack {
+        group == before.members.count()
+      } else {
+        group == before.group_of[node] and group != before.members.count()
+      }
     }
   }
 
-  for _, nodes in pinned_by_rack { grouping.add(nodes) }
   grouping
 }
 
-fn Grouping.add(edit self, nodes: [u32]) {
-  for node in nodes {
-    @group_of[node] = u32(@members.count())
-    @members.push(node)
+fn pinned_by_rack(level: Level) -> Map<u32, List<u32>> {
+  proved require level.has_shape()
+  claim lists_pins(result, level, level.node_count())
+
+  var by_rack = Map<u32, List<u32>>()
+  for node in 0..u32(level.node_count()) {
+    invariant lists_pins(by_rack, level, node)
+
+    if level.is_pinned[node] {
+      by_rack.get_or_insert(level.homes.row(node)[0].rack, []).push(node)
+    }
   }
 
-  @members.end_row()
+  by_rack
+}
+
+// Each pinned node before `end` is listed once, under its rack.
+spec fn lists_pins(by_rack: Map<u32, List<u32>>, level: Level, end: Int) -> Bool {
+  (every rack, nodes in by_rack {
+    nodes.size > 0
+      and nodes.all_distinct(node => node)
+      and every node in nodes { node < end and level.pin_of(node) == rack }
+  })
+    and every node in 0..end {
+      level.pin_of(node) < 0
+        or (by_rack.get(level.homes_of(node)[0].rack) is some(nodes)
+          and any each in nodes { each == node })
+    }
 }

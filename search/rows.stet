@@ -44,6 +44,19 @@ pub fn Rows.push(edit self, entry: T) { @entries.push(entry) }
 
 pub fn Rows.end_row(edit self) { @starts.push(@entries.size) }
 
+// No row is being built.
+pub spec fn Rows.is_closed(self) -> Bool { @starts[@starts.size - 1] == @entries.size }
+
+pub fn Rows.add_row(edit self, row: [T]) {
+  proved require @is_closed()
+  claim @is_closed() and @count() == (old self).count() + 1
+  claim identical(@entries, old @entries + row) and identical(@row(@count() - 1), row)
+  claim every index in 0..@count() - 1 { identical(@row(index), (old self).row(index)) }
+
+  @entries.extend(row)
+  @end_row()
+}
+
 fn Rows.append(edit self, more: Rows<T>) {
   claim @count() == (old self).count() + more.count()
   claim identical(@entries, old @entries + more.entries)
