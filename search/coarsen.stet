@@ -1,9 +1,14 @@
 // Collapses pairs of nodes, to make a smaller graph with the same traffic.
 
+part proofs/coarsen
+
+must only panic explicitly
+
 import random { Rng }
-import ./grouping { Grouping }
-import ./level { Home, Level, Link }
-import ./pairing
+import /core/input { can_be_totaled, is_placement }
+import ./grouping { Grouping, nobody }
+import ./level { Home, Level, Link, are_homes, are_links, is_in_rack_order, size_on }
+import ./pairing { only_joins_alike }
 import ./rows { Rows }
 import ./tally { Tally }
 
@@ -22,15 +27,63 @@ pub data Coarser {
   zones: List<u32>,
 }
 
+// Any placement of the coarse nodes is as good as the placement of the fine ones that it expands
+// to: it keeps the same pins, and moves the same data.
+pub spec fn Coarser.stands_for(self, fine: Level) -> Bool {
+  @level.is_valid()
+    and @level.rack_count == fine.rack_count
+    and @level.sizes.size < fine.sizes.size
+    and is_placement(@parents, fine.sizes.size, @level.sizes.size)
+    and every racks: List<u32> {
+      not @level.admits(racks) or expands_well(@level, @parents, fine, racks)
+    }
+}
+
+pub spec fn expands_well(coarse: Level, parents: [u32], fine: Level, racks: [u32]) -> Bool {
+  fine.admits(expanded(parents, racks))
+    and fine.moved_size(expanded(parents, racks)) == coarse.moved_size(racks)
+}
+
+pub spec fn expanded(parents: [u32], racks: [u32]) -> [u32] {
+  parents.map(parent => racks.get(parent) else 0)
+}
+
+// If the fine nodes' zones are their racks, the coarse zones are the same placement.
+pub spec fn Coarser.keeps_zones(self, fine: Level, zones: [u32]) -> Bool {
+  are_zones(@zones, @level)
+    and (not fine.admits(zones) or (@level.admits(@zones) and expanded(@parents, @zones) == zones))
+}
+
+pub spec fn are_zones(zones: [u32], level: Level) -> Bool {
+  zones.size == level.sizes.size and every zone in zones { zone != nobody }
+}
+
+// Gives each node of the finer level what its parent has.
+pub fn expand(parents: [u32], racks: [u32]) -> List<u32> {
+  proved require every parent in parents { parent < racks.size }
+  claim result == expanded(parents, racks)
+
+  parents.map(parent => racks[parent])
+}
+
 // Returns the next level, or none if too few nodes can still pair. Nodes only join within a zone.
 pub fn coarsen(fine: Level, zones: [u32], max_size: Int, edit rng: Rng) -> Coarser? {
+  proved require fine.is_valid() and are_zones(zones, fine)
+  claim if result is some(coarser) {
+    coarser.stands_for(fine) and coarser.keeps_zones(fine, zones)
+  }
+
   var coarser = try collapse_pairs(fine, zones, max_size, edit rng)
   for _ in 1..max_rounds_per_level {
+    invariant coarser.stands_for(fine) and coarser.keeps_zones(fine, zones)
+
     link_count = coarser.level.links.entries.size
     if F64(link_count) <= wanted_link_share * F64(fine.links.entries.size) { break }
 
     var next = collapse_pairs(coarser.level, coarser.zones, max_size, edit rng) else break
-    next.parents = coarser.parents.map(parent => next.parents[parent])
+    spec second = next
+    next.parents = expand(coarser.parents, next.parents)
+    proof rounds_combine(fine, zones, coarser, second, next)
     coarser = next
   }
 
@@ -38,44 +91,104 @@ pub fn coarsen(fine: Level, zones: [u32], max_size: Int, edit rng: Rng) -> Coars
 }
 
 fn collapse_pairs(fine: Level, zones: [u32], max_size: Int, edit rng: Rng) -> Coarser? {
+  proved require fine.is_valid() and are_zones(zones, fine)
+  claim if result is some(coarser) {
+    coarser.stands_for(fine) and coarser.keeps_zones(fine, zones)
+  }
+
   grouping = pairing.pair_up(fine, zones, max_size, edit rng)
   members = grouping.members
   var linked = 0
   for node in 0..fine.node_count() { linked += Int(not fine.links.row(node).is_empty()) }
   if F64(fine.node_count() - members.count()) <= least_shrinkage * F64(linked) { return none }
 
-  Coarser {
+  spec groups = grouping
+  coarser = Coarser {
     level: collapse(fine, grouping),
+    zones: List.filled_by(members.count(), group => zones[grouping.first_in(group)]),
     parents: grouping.group_of,
-    zones: members.map(nodes => zones[nodes[0]]),
   }
+
+  prove every racks: List<u32> {
+    if coarser.level.admits(racks) { expands_well(coarser.level, coarser.parents, fine, racks) }
+  } by {
+    expanding_keeps_pins(coarser.level, groups, fine, racks)
+    expanding_keeps_moved_size(coarser.level, groups, fine, racks)
+  }
+
+  proof zones_carry_over(coarser, groups, fine, zones)
+  coarser
 }
 
 fn collapse(fine: Level, grouping: Grouping) -> Level {
+  proved require fine.is_valid() and groups_nodes_of(grouping, fine)
+  claim result.is_valid() and is_collapsed(result, grouping, fine)
+
   members = grouping.members
   var volumes = List.filled(members.count(), F32(0))
   for node, volume in fine.volumes { volumes[grouping.group_of[node]] += volume }
 
-  Level {
+  coarse = Level {
+    rack_count: fine.rack_count,
     links: rows.in_batches(
       members.count(),
       (first, end) => merge_links(fine.links, grouping, first, end),
     ),
-    homes: merge_homes(fine.homes, members),
-    sizes: members.map(nodes => nodes.sum(node => fine.sizes[node])),
+    homes: merge_homes(fine, grouping),
+    sizes: merge_sizes(fine, grouping),
     volumes,
-    is_pinned: members.map(nodes => fine.is_pinned[nodes[0]]),
+    is_pinned: List.filled_by(members.count(), group => fine.is_pinned[grouping.first_in(group)]),
   }
+
+  proof merging_collapses(coarse, grouping, fine)
+  coarse
+}
+
+fn merge_sizes(fine: Level, grouping: Grouping) -> List<Int> {
+  proved require fine.is_valid() and groups_nodes_of(grouping, fine)
+  claim result.size == grouping.members.count() and can_be_totaled(result)
+  claim every group, size in result { size == total_size(fine, grouping.nodes_in(group)) }
+
+  proof sizes_carry_over(grouping, fine)
+  var sizes = List<Int>()
+  for group in 0..grouping.members.count() {
+    invariant sizes.size == group
+      and every each, size in sizes { size == total_size(fine, grouping.nodes_in(each)) }
+
+    nodes = grouping.members.row(group)
+    var size = 0
+    for at, node in nodes {
+      invariant size == total_size(fine, nodes[..at])
+
+      prove total_size(fine, nodes[..at + 1]) <= total_size(fine, nodes)
+      size += fine.sizes[node]
+    }
+
+    sizes.push(size)
+  }
+
+  sizes
 }
 
 fn merge_links(links: Rows<Link>, grouping: Grouping, first: Int, end: Int) -> Rows<Link> {
+  spec group_count = grouping.members.count()
+
+  proved require 0 <= first <= end <= group_count and grouping.is_complete()
+  proved require grouping.group_of.size == links.count() and are_links(links.entries, links.count())
+  claim result.count() == end - first and are_links(result.entries, group_count)
+
   var merged = Rows<Link>(), weights = Tally.new(grouping.members.count())
   for group in first..end {
+    invariant weights.totals.size == group_count
+    invariant merged.count() == group - first and are_links(merged.entries, group_count)
+
     for node in grouping.members.row(group) {
       for link in links.row(node) { weights.add(grouping.group_of[link.to], link.weight) }
     }
 
     for to in weights.used_keys() {
+      invariant merged.count() == group - first and are_links(merged.entries, group_count)
+
       if to != group { merged.push(Link { to, weight: F32(weights.total(to)) }) }
     }
 
@@ -86,23 +199,65 @@ fn merge_links(links: Rows<Link>, grouping: Grouping, first: Int, end: Int) -> R
   merged
 }
 
-fn merge_homes(homes: Rows<Home>, members: Rows<u32>) -> Rows<Home> {
-  var merged = Rows<Home>(), gathered = List<Home>()
-  for group in 0..members.count() {
-    gathered.clear()
-    for node in members.row(group) { gathered.extend(homes.row(node)) }
+fn merge_homes(fine: Level, grouping: Grouping) -> Rows<Home> {
+  proved require fine.is_valid() and groups_nodes_of(grouping, fine)
+  claim result.count() == grouping.members.count()
+  claim every group in 0..result.count() {
+    are_merged(result.row(group), fine, grouping.nodes_in(group))
+  }
+
+  proof sizes_carry_over(grouping, fine)
+  var merged = Rows<Home>(), gathered = List<Home>(), combined = List<Home>()
+  for group in 0..grouping.members.count() {
+    invariant merged.is_closed() and merged.count() == group
+    invariant every each in 0..group { are_merged(merged.row(each), fine, grouping.nodes_in(each)) }
+
+    nodes = grouping.members.row(group)
+    gather_homes(fine, nodes, edit gathered)
+    spec unsorted = gathered
     gathered.sort_with((a, b) => a.rack < b.rack)
-
-    var size = 0
-    for at, home in gathered {
-      size += home.size
-      if gathered.get(at + 1)?.rack == home.rack { continue }
-      merged.push(Home { rack: home.rack, size })
-      size = 0
-    }
-
-    merged.end_row()
+    proof sorting_keeps_homes(unsorted, gathered, fine, nodes)
+    combine_homes(gathered, edit combined)
+    prove are_merged(combined, fine, nodes)
+    merged.add_row(combined)
   }
 
   merged
+}
+
+fn gather_homes(fine: Level, nodes: [u32], edit gathered: List<Home>) {
+  proved require fine.is_valid() and every node in nodes { node < fine.sizes.size }
+  claim are_gathered(gathered, fine, nodes)
+
+  gathered.clear()
+  for at, node in nodes {
+    invariant are_gathered(gathered, fine, nodes[..at])
+
+    proof gathering_goes_on(gathered, fine, nodes[..at], node)
+    prove nodes[..at + 1] == nodes[..at] + [node]
+    gathered.extend(fine.homes.row(node))
+  }
+}
+
+// Adds up the homes that are on the same rack, which have to be next to each other.
+fn combine_homes(sorted: [Home], edit combined: List<Home>) {
+  proved require every at in 1..sorted.size { sorted[at - 1].rack <= sorted[at].rack }
+  proved require (every home in sorted { home.size >= 0 })
+    and sorted.sum(home => home.size) < 1 << 63
+  claim is_in_rack_order(combined) and holds_the_same(combined, sorted)
+
+  combined.clear()
+  for at, home in sorted {
+    invariant is_in_rack_order(combined) and holds_the_same(combined, sorted[..at])
+    invariant at == 0 or combined[combined.size - 1].rack == sorted[at - 1].rack
+
+    prove sorted[..at + 1].sum(each => each.size) <= sorted.sum(each => each.size)
+    last = combined.size - 1
+    if last >= 0 and combined[last].rack == home.rack {
+      prove combined[last].size <= combined.sum(each => each.size)
+      combined[last].size += home.size
+    } else {
+      combined.push(home)
+    }
+  }
 }

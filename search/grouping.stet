@@ -25,11 +25,22 @@ pub spec fn Grouping.is_complete(self) -> Bool {
   every group in @group_of { group != nobody }
 }
 
+pub spec fn Grouping.nodes_in(self, group: Int) -> [u32] {
+  if 0 <= group < @members.count() { @members.row(group) } else { [] }
+}
+
 pub fn Grouping.new(node_count: Size) -> Grouping {
   proved require node_count < 1 << 32
   claim result.group_of.size == node_count and every group in result.group_of { group == nobody }
 
   Grouping { group_of: List.filled(node_count, nobody), members: Rows() }
+}
+
+pub fn Grouping.first_in(self, group: Int) -> u32 {
+  proved require 0 <= group < @members.count()
+  claim result == @nodes_in(group)[0] and result < @group_of.size
+
+  @members.row(group)[0]
 }
 
 pub fn Grouping.add(edit self, nodes: [u32]) {
@@ -61,14 +72,35 @@ pub fn Grouping.add(edit self, nodes: [u32]) {
   @members.add_row(nodes)
 }
 
+pub proof fn Grouping.lists(self, node: Int) {
+  require @is_complete(), 0 <= node < @group_of.size
+  claim any each in @nodes_in(@group_of[node]) { each == node }
+
+  prove @members.entries.count(each => each == node) == 1
+
+  if @members.entries.find_where(each => each == node) is some(at) {
+    is_in_a_row(@members, at, @members.count())
+  }
+}
+
+proof fn is_in_a_row(members: Rows<u32>, at: Int, end: Int) {
+  require 0 <= end <= members.count(), 0 <= at < members.starts[end]
+  claim any group in 0..end {
+    any node in members.row(group) { node == members.entries[at] }
+  }
+
+  if at < members.starts[end - 1] {
+    is_in_a_row(members, at, end - 1)
+  } else {
+    prove members.row(end - 1)[at - members.starts[end - 1]] == members.entries[at]
+  }
+}
+
 // Adding up group by group gives the same total as adding up node by node.
 pub proof fn Grouping.keeps_totals(self, amount: fn(Int) -> Int) {
   require @is_complete()
-  claim range_list(0, @members.count()).sum(group => if 0 <= group < @members.count() {
-    @members.row(group).sum(node => amount(node))
-  } else {
-    0
-  }) == range_list(0, @group_of.size).sum(amount)
+  claim range_list(0, @members.count()).sum(group => @nodes_in(group).sum(node => amount(node)))
+    == range_list(0, @group_of.size).sum(amount)
 
   sum_by_rows(@members, @members.count(), amount)
   sum_by_counts(@members.entries, @group_of.size, amount)

@@ -54,12 +54,14 @@ pub type Layout {
   sizes_at_home: List<Int>,
   targets: List<u32> = [],
 }
-  claim @level.is_valid(@capacities.size) and are_limits(@capacities, @budget)
-  claim @level.admits(@racks, @capacities.size)
+  claim @level.is_valid()
+    and @level.rack_count == @capacities.size
+    and are_limits(@capacities, @budget)
+  claim @level.admits(@racks)
   // The running totals are exact.
   claim are_rooms(@rooms, @level.sizes, @capacities, @racks) and @excess == total_overflow(@rooms)
   claim @unspent == @budget - @level.moved_size(@racks)
-  claim can_be_undone(@history, @level, @capacities.size, @budget, @racks)
+  claim can_be_undone(@history, @level, @budget, @racks)
   claim every step in @history { @budget - Int.max_value() <= step.unspent <= @budget }
   claim shows_refunds(@outlooks, @level, @racks)
   claim @pulls.totals.size == @sizes_at_home.size == @capacities.size
@@ -71,9 +73,9 @@ pub spec fn are_rooms(rooms: [Int], sizes: [Int], capacities: [Int], racks: [u32
 }
 
 // The node is free to go to another rack, and the cost is exact.
-pub spec fn is_legal(move: Move, level: Level, rack_count: Int, racks: [u32]) -> Bool {
+pub spec fn is_legal(move: Move, level: Level, racks: [u32]) -> Bool {
   move.node < racks.size
-    and move.to < rack_count
+    and move.to < level.rack_count
     and move.to != racks[move.node]
     and level.is_pinned.get(move.node) == false
     and move.cost == cost_of(level, move.node, racks[move.node], move.to)
@@ -89,9 +91,7 @@ pub proof fn Layout.totals_are_bounded(self) {
   rooms_are_bounded(@rooms, @level.sizes, @capacities, @racks)
 }
 
-pub spec fn Layout.can_make(self, move: Move) -> Bool {
-  is_legal(move, @level, @capacities.size, @racks)
-}
+pub spec fn Layout.can_make(self, move: Move) -> Bool { is_legal(move, @level, @racks) }
 
 // The move takes no more of the budget than is left.
 pub spec fn Layout.can_pay_for(self, move: Move) -> Bool {
@@ -117,9 +117,9 @@ pub spec fn Layout.follows(self, earlier: Layout) -> Bool {
 pub fn Layout.new(level: Level, limits: Limits, take racks: List<u32>) -> Layout {
   spec given = old racks
 
-  proved require level.is_valid(limits.capacities.size)
+  proved require level.is_valid() and level.rack_count == limits.capacities.size
   proved require are_limits(limits.capacities, limits.move_budget)
-  proved require level.admits(racks, limits.capacities.size)
+  proved require level.admits(racks)
   claim identical(result.level, level) and result.racks == given
   claim result.capacities == limits.capacities and result.budget == limits.move_budget
   claim result.is_solvent() == (level.moved_size(given) <= limits.move_budget)
@@ -139,7 +139,7 @@ pub fn Layout.new(level: Level, limits: Limits, take racks: List<u32>) -> Layout
         - range_list(0, node).sum(each => level.size_away(each, racks.get(each) else 0))
     invariant unspent >= -level.sizes[..node].sum()
 
-    proof size_on_is_bounded(level, limits.capacities.size, node, racks[node])
+    proof size_on_is_bounded(level, node, racks[node])
     rooms[racks[node]] -= size
     unspent -= size - level.size_at_home(u32(node), racks[node])
   }
@@ -369,7 +369,7 @@ pub fn Layout.change_since(self, move_count: Size) -> (F64, Int) {
 
   var gain = 0.0
   for step in @history[move_count..] { gain += step.gain }
-  proof moved_is_bounded(@level, @capacities.size, @racks)
+  proof moved_is_bounded(@level, @racks)
   (gain, (@history.get(move_count)?.unspent else @unspent) - @unspent)
 }
 
@@ -383,7 +383,7 @@ pub fn Layout.roll_back_to(edit self, move_count: Size) {
     decreases @history.size
 
     step = @history[@history.size - 1]
-    proof moved_is_bounded(@level, @capacities.size, @racks)
+    proof moved_is_bounded(@level, @racks)
     undo = Move { node: step.node, to: step.from, gain: -step.gain, cost: @unspent - step.unspent }
     proof moved_after(@level, @racks, step.node, step.from)
     @relocate(undo, is_undo: true)

@@ -18,6 +18,7 @@ pub data Link { to: u32, weight: F32 }
 pub data Home { rack: u32, size: Int }
 
 pub data Level {
+  rack_count: Size,
   // Each link is listed at both of its ends, once at each.
   links: Rows<Link>,
   homes: Rows<Home>,
@@ -35,12 +36,12 @@ pub spec fn Level.has_shape(self) -> Bool {
     and every node in 0..@sizes.size { @homes_of(node).size > 0 }
 }
 
-pub spec fn Level.is_valid(self, rack_count: Int) -> Bool {
+pub spec fn Level.is_valid(self) -> Bool {
   @has_shape()
-    and rack_count < 1 << 32
+    and @rack_count < 1 << 32
     and can_be_totaled(@sizes)
     and every node in 0..@sizes.size {
-      are_homes(@homes_of(node), @sizes[node], rack_count)
+      are_homes(@homes_of(node), @sizes[node], @rack_count)
         and (not @is_pinned[node] or @homes_of(node).size == 1)
     }
 }
@@ -101,12 +102,9 @@ pub spec fn Level.size_away(self, node: Int, rack: Int) -> Int {
 }
 
 // Each node is on a real rack, and each pinned node is at home.
-pub spec fn Level.admits(self, racks: [u32], rack_count: Int) -> Bool {
-  is_placement(racks, @sizes.size, rack_count) and every node, rack in racks {
-    if @is_pinned.get(node) == true {
-      every home in @homes_of(node) { home.rack == rack }
-    }
-  }
+pub spec fn Level.admits(self, racks: [u32]) -> Bool {
+  is_placement(racks, @sizes.size, @rack_count)
+    and every node, rack in racks { @pin_of(node) < 0 or @pin_of(node) == rack }
 }
 
 // Returns how much of a node's data needn't move if the node is put on this rack.
@@ -122,7 +120,9 @@ pub fn Level.size_at_home(self, node: u32, rack: u32) -> Int {
 
 pub fn finest(graph: Graph, limits: Limits, placement: [u32]) -> Level {
   proved require is_well_formed(graph, limits, placement)
-  claim result.is_valid(limits.capacities.size) and result.sizes == graph.sizes
+  claim result.is_valid()
+    and result.rack_count == limits.capacities.size
+    and result.sizes == graph.sizes
   claim every item in 0..placement.size {
     result.homes_of(item) == [Home { rack: placement[item], size: graph.sizes[item] }]
       and result.is_pinned[item] == (limits.pinned[item] != 0)
@@ -135,6 +135,7 @@ pub fn finest(graph: Graph, limits: Limits, placement: [u32]) -> Level {
 
   links = undirected_links(graph)
   Level {
+    rack_count: limits.capacities.size,
     links,
     homes,
     sizes: graph.sizes,

@@ -76,11 +76,11 @@ proof fn next_is_moved(layout: Layout, node: Int) {
   claim every rack in 0..layout.capacities.size {
     0 <= level.size_away(node, rack) <= level.sizes[node]
   } by {
-    size_on_is_bounded(level, layout.capacities.size, node, rack)
+    size_on_is_bounded(level, node, rack)
   }
 
   prove every each in 0..layout.racks.size { level.size_away(each, layout.racks[each]) >= 0 } by {
-    size_on_is_bounded(level, layout.capacities.size, each, layout.racks[each])
+    size_on_is_bounded(level, each, layout.racks[each])
   }
 
   prove level.moved_size(layout.racks[..node + 1])

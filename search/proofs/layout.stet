@@ -5,21 +5,15 @@ part of layout
 spec fn total_overflow(rooms: [Int]) -> Int { rooms.sum(room => max(-room, 0)) }
 
 // Taking back the last step gives a layout with what was unspent then, and so on to the first.
-spec fn can_be_undone(
-  history: [Step],
-  level: Level,
-  rack_count: Int,
-  budget: Int,
-  racks: [u32],
-) -> Bool {
+spec fn can_be_undone(history: [Step], level: Level, budget: Int, racks: [u32]) -> Bool {
   step = history.last() else return true
   if step.node >= racks.size { return false }
   before = racks.with_item_at(step.node, step.from)
-  step.from < rack_count
+  step.from < level.rack_count
     and step.from != racks[step.node]
     and level.is_pinned.get(step.node) == false
     and step.unspent == budget - level.moved_size(before)
-    and can_be_undone(history[..history.size - 1], level, rack_count, budget, before)
+    and can_be_undone(history[..history.size - 1], level, budget, before)
 }
 
 spec fn shows_refunds(outlooks: [Outlook], level: Level, racks: [u32]) -> Bool {
@@ -43,19 +37,19 @@ spec fn rooms_after(layout: Layout, move: Move) -> [Int] {
     .with_item_at(move.to, layout.rooms[move.to] - size)
 }
 
-pub proof fn size_on_is_bounded(level: Level, rack_count: Int, node: Int, rack: Int) {
-  require level.is_valid(rack_count), 0 <= node < level.sizes.size
+pub proof fn size_on_is_bounded(level: Level, node: Int, rack: Int) {
+  require level.is_valid(), 0 <= node < level.sizes.size
   claim 0 <= size_on(level.homes_of(node), rack) <= level.sizes[node]
 }
 
-pub proof fn moved_is_bounded(level: Level, rack_count: Int, racks: [u32]) {
-  require level.is_valid(rack_count), racks.size == level.sizes.size
+pub proof fn moved_is_bounded(level: Level, racks: [u32]) {
+  require level.is_valid(), racks.size == level.sizes.size
   claim 0 <= level.moved_size(racks) <= level.sizes.sum()
 
   prove every node in 0..racks.size {
     0 <= level.size_away(node, racks.get(node) else 0) <= level.sizes[node]
   } by {
-    size_on_is_bounded(level, rack_count, node, racks[node])
+    size_on_is_bounded(level, node, racks[node])
   }
 }
 
@@ -151,6 +145,6 @@ proof fn totals_after(layout: Layout, move: Move) {
   rooms_are_bounded(layout.rooms, layout.level.sizes, layout.capacities, layout.racks)
   rooms_are_bounded(rooms_after(layout, move), layout.level.sizes, layout.capacities, after)
   moved_after(layout.level, layout.racks, move.node, move.to)
-  moved_is_bounded(layout.level, layout.capacities.size, layout.racks)
-  moved_is_bounded(layout.level, layout.capacities.size, after)
+  moved_is_bounded(layout.level, layout.racks)
+  moved_is_bounded(layout.level, after)
 }
