@@ -46,6 +46,15 @@ export fn improve(
     rack < limits.capacities.size and load(graph.sizes, placement, rack) > limits.capacities[rack]
   }
 
+  claim if is_well_formed(graph, limits, old placement)
+      and fits(graph.sizes, limits.capacities, old placement) {
+    succeeds
+  }
+
+  // **Always an answer.** Whatever the input, it ends in a report or a refusal.
+  claim never panics except ["deep recursion"]
+  claim terminates
+
   if input.find_flaw(graph, limits, placement) is some(flaw) { fail :malformed(flaw) }
   proposal = search.propose(graph, limits, placement, options)
   review.adopt_if_better(graph, limits, edit placement, proposal)

@@ -42,7 +42,7 @@ pub spec fn moved_size(sizes: [Int], before: [u32], after: [u32]) -> Int {
   range_list(0, sizes.size).sum(item => size_if_moved(sizes, before, after, item))
 }
 
-spec fn size_if_moved(sizes: [Int], before: [u32], after: [u32], item: Int) -> Int {
+pub spec fn size_if_moved(sizes: [Int], before: [u32], after: [u32], item: Int) -> Int {
   if before.get(item) == after.get(item) { 0 } else { sizes.get(item) else 0 }
 }
 
@@ -121,5 +121,14 @@ pub fn count_moved(sizes: [Int], before: [u32], after: [u32]) -> Int {
     if before[item] != after[item] { total += size }
   }
 
+  total
+}
+
+pub fn count_total(amounts: [Int]) -> Int {
+  proved require can_be_totaled(amounts)
+  claim result == amounts.sum()
+
+  var total = 0
+  for amount in amounts { total += amount }
   total
 }

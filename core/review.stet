@@ -3,7 +3,7 @@
 
 must only panic explicitly
 
-import ./input { Graph, Limits, Flaw, can_be_totaled, is_well_formed }
+import ./input { Graph, Limits, Flaw, can_be_totaled, is_placement, is_well_formed }
 import ./recount { crossing_weight, fits, load, moved_size }
 
 pub data Report {
@@ -34,7 +34,15 @@ pub spec fn keeps_pins(pinned: [u8], before: [u32], after: [u32]) -> Bool {
   every item in 0..pinned.size { pinned[item] == 0 or after.get(item) == before.get(item) }
 }
 
-// The search may find nothing, or nothing better, but only a bug can make it break a limit.
+pub spec fn is_within_limits(sizes: [Int], limits: Limits, before: [u32], after: [u32]) -> Bool {
+  is_placement(after, before.size, limits.capacities.size)
+    and keeps_pins(limits.pinned, before, after)
+    and fits(sizes, limits.capacities, after)
+    and moved_size(sizes, before, after) <= limits.move_budget
+}
+
+// The search may find nothing, or nothing better. It's proved not to break a limit, but that's
+// checked again here, so that the planner's safety doesn't rest on so long a proof.
 pub fn adopt_if_better(
   graph: Graph,
   limits: Limits,
@@ -66,12 +74,7 @@ pub fn adopt_if_better(
 
 fn keeps_limits(sizes: [Int], limits: Limits, before: [u32], after: [u32]) -> Bool {
   proved require can_be_totaled(sizes) and before.size == sizes.size == limits.pinned.size
-  claim result
-    == (after.size == before.size
-      and (every rack in after { rack < limits.capacities.size })
-      and keeps_pins(limits.pinned, before, after)
-      and fits(sizes, limits.capacities, after)
-      and moved_size(sizes, before, after) <= limits.move_budget)
+  claim result == is_within_limits(sizes, limits, before, after)
 
   if after.size != before.size or after.any(rack => rack >= limits.capacities.size) { return false }
   for item, pin in limits.pinned {

@@ -35,10 +35,6 @@ pub fn Rows.row(self, index: Int) -> [T] {
   @entries[@starts[index]..@starts[index + 1]]
 }
 
-pub inline fn Rows.map<T: Plain, U: Plain>(self, f: fn([T]) -> U) -> List<U> {
-  List.filled_by(@count(), index => f(@row(index)))
-}
-
 // Adds an entry to the row that's being built.
 pub fn Rows.push(edit self, entry: T) { @entries.push(entry) }
 

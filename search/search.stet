@@ -1,12 +1,15 @@
 // Looks for a placement with less crossing weight. What it finds is only a proposal.
 
+must only panic explicitly
+
 import parallel
 import random { Rng }
-import /core/input { Graph, Limits }
-import /core/recount
-import ./coarsen
+import /core/input { Graph, Limits, are_limits, is_graph, is_well_formed }
+import /core/recount { fits, moved_size, size_if_moved }
+import /core/review { is_within_limits }
+import ./coarsen { expands_well }
 import ./layout { Layout }
-import ./level { Home, Level }
+import ./level { Home, Level, size_on }
 import ./pricing
 import ./refine
 import ./repair
@@ -29,24 +32,50 @@ type Search {
   token_price: F64,
   rng: Rng,
 }
+  claim are_limits(@limits.capacities, @limits.move_budget)
+
+spec fn Search.can_work_on(self, level: Level) -> Bool {
+  level.is_valid() and level.rack_count == @limits.capacities.size
+}
+
+// The placement keeps the pins and the budget.
+spec fn Search.allows(self, level: Level, racks: [u32]) -> Bool {
+  level.admits(racks) and level.moved_size(racks) <= @limits.move_budget
+}
+
+spec fn is_solvent_on(layout: Layout, level: Level, limits: Limits) -> Bool {
+  identical(layout.level, level)
+    and layout.capacities == limits.capacities
+    and layout.budget == limits.move_budget
+    and layout.is_solvent()
+}
 
 fn Search.new(graph: Graph, limits: Limits, take rng: Rng) -> Search {
+  proved require is_graph(graph) and are_limits(limits.capacities, limits.move_budget)
+
   Search {
     limits,
     max_group_size: (limits.capacities.max() else 0) / 2,
-    token_price: 0.5 / (F64(graph.sizes.sum()) + 1.0),
+    token_price: 0.5 / (F64(recount.count_total(graph.sizes)) + 1.0),
     rng,
   }
 }
 
 // Returns the best placement that it found within the limits, if any.
 pub fn propose(graph: Graph, limits: Limits, placement: [u32], options: Options) -> List<u32>? {
+  proved require is_well_formed(graph, limits, placement)
+  claim if result is some(proposed) { is_within_limits(graph.sizes, limits, placement, proposed) }
+
   items = level.finest(graph, limits, placement)
+  proof moves_match(items, placement, placement)
   var adjuster = Search.new(graph, limits, random.stream(options.seed, 0))
   var rebuilder = Search.new(graph, limits, random.stream(options.seed, 1))
   var best = judge(graph, Layout.new(items, limits, placement))
 
-  for _ in 0..=options.extra_cycles {
+  for _ in 0..1 + Int(options.extra_cycles) {
+    invariant identical(adjuster.limits, limits) and identical(rebuilder.limits, limits)
+    invariant is_sound(best, items, limits)
+
     (adjusted, rebuilt) = parallel.both_complete(
       () => judge(graph, adjuster.adjust(items, best.racks)),
       () => judge(graph, rebuilder.rebuild(items)),
@@ -57,13 +86,44 @@ pub fn propose(graph: Graph, limits: Limits, placement: [u32], options: Options)
     best = better(best, polished)
   }
 
+  proof moves_match(items, placement, best.racks)
+  prove is_sound(best, items, limits)
+  prove moved_size(graph.sizes, placement, best.racks)
+    == moved_size(items.sizes, placement, best.racks)
   if best.excess == 0 { best.racks } else { none }
 }
 
 // A placement of the items that keeps the pins and the budget, but may overfill racks.
 data Candidate { racks: List<u32>, excess: Int, crossing: Int, unspent: Int }
 
+spec fn is_sound(candidate: Candidate, items: Level, limits: Limits) -> Bool {
+  items.admits(candidate.racks)
+    and items.moved_size(candidate.racks) <= limits.move_budget
+    and (candidate.excess != 0 or fits(items.sizes, limits.capacities, candidate.racks))
+}
+
+// On the finest level, the search and the recount agree on how much has moved.
+proof fn moves_match(items: Level, placement: [u32], racks: [u32]) {
+  require placement.size == racks.size == items.sizes.size
+  require every item, rack in placement {
+    items.homes_of(item) == [Home { rack, size: items.sizes[item] }]
+  }
+
+  claim items.moved_size(racks) == moved_size(items.sizes, placement, racks)
+
+  prove every item in 0..racks.size {
+    items.size_away(item, racks.get(item) else 0)
+      == size_if_moved(items.sizes, placement, racks, item)
+  }
+}
+
 fn judge(graph: Graph, found: Layout) -> Candidate {
+  proved require is_graph(graph) and found.racks.size == graph.sizes.size
+  claim result.racks == found.racks
+    and result.crossing == recount.crossing_weight(graph, found.racks)
+  claim (result.excess == 0) == fits(found.level.sizes, found.capacities, found.racks)
+  claim result.unspent == found.budget - found.level.moved_size(found.racks)
+
   crossing = recount.count_crossing(graph, found.racks)
   Candidate { racks: found.racks, excess: found.excess, crossing, unspent: found.unspent }
 }
@@ -73,7 +133,7 @@ fn better(take a: Candidate, take b: Candidate) -> Candidate {
   claim result == a or result == b
   claim is_no_worse(result, a) and is_no_worse(result, b)
 
-  if (b.excess, b.crossing, -b.unspent) < (a.excess, a.crossing, -a.unspent) { b } else { a }
+  if (b.excess, b.crossing, a.unspent) < (a.excess, a.crossing, b.unspent) { b } else { a }
 }
 
 spec fn is_no_worse(a: Candidate, b: Candidate) -> Bool {
@@ -84,6 +144,9 @@ spec fn is_no_worse(a: Candidate, b: Candidate) -> Bool {
 
 // Improves a placement with the budget at its going rate, and then spends what's left.
 fn Search.adjust(edit self, items: Level, racks: [u32]) -> Layout {
+  proved require @can_work_on(items) and @allows(items, racks)
+  claim is_solvent_on(result, items, @limits)
+
   var start = Layout.new(items, @limits, racks)
   price = max(discount * pricing.going_rate(edit start, @limits.move_budget), @token_price)
   var adjusted = @adjust_level(items, racks, price)
@@ -93,9 +156,16 @@ fn Search.adjust(edit self, items: Level, racks: [u32]) -> Layout {
 
 // Coarsens within each rack, improves the small graph, and refines each level on the way back.
 fn Search.adjust_level(edit self, fine: Level, racks: [u32], price: F64) -> Layout {
+  proved require @can_work_on(fine) and @allows(fine, racks)
+  claim is_solvent_on(result, fine, @limits) and identical(@limits, old @limits)
+  claim terminates
+  decreases fine.node_count()
+
   expanded = if coarsen.coarsen(fine, racks, @max_group_size, edit @rng) is some(coarser) {
+    prove expands_well(coarser.level, coarser.parents, fine, coarser.zones)
     coarse = @adjust_level(coarser.level, coarser.zones, price)
-    coarser.parents.map(parent => coarse.racks[parent])
+    prove expands_well(coarser.level, coarser.parents, fine, coarse.racks)
+    coarsen.expand(coarser.parents, coarse.racks)
   } else {
     copy racks
   }
@@ -109,23 +179,44 @@ fn Search.adjust_level(edit self, fine: Level, racks: [u32], price: F64) -> Layo
 // scattered. It places them as if there were no budget, and then takes back the moves that matter
 // least.
 fn Search.rebuild(edit self, items: Level) -> Layout {
+  proved require @can_work_on(items)
+  proved require every item in 0..items.node_count() { items.homes_of(item).size == 1 }
+  claim is_solvent_on(result, items, @limits)
+
   var rebuilt = Layout.new(items, @limits, @rebuild_level(items))
   repair.get_within_budget(edit rebuilt)
+  rebuilt.forget_moves()
   refine.refine(edit rebuilt, @token_price, edit @rng)
   rebuilt
 }
 
 // Returns a placement that's been refined on each coarser level, but not yet on this one.
 fn Search.rebuild_level(edit self, fine: Level) -> List<u32> {
+  proved require @can_work_on(fine)
+  claim fine.admits(result) and identical(@limits, old @limits)
+  claim terminates
+  decreases fine.node_count()
+
   one_zone = List.filled(fine.node_count(), u32(0))
-  coarser = coarsen.coarsen(fine, one_zone, @max_group_size, edit @rng)
-    else return fine.homes.map(main_rack)
+  coarser = coarsen.coarsen(fine, one_zone, @max_group_size, edit @rng) else return main_racks(fine)
   no_budget = Limits { ..@limits, move_budget: Int.max_value() }
   var coarse = Layout.new(coarser.level, no_budget, @rebuild_level(coarser.level))
   refine.refine(edit coarse, @token_price, edit @rng)
-  coarser.parents.map(parent => coarse.racks[parent])
+  prove expands_well(coarser.level, coarser.parents, fine, coarse.racks)
+  coarsen.expand(coarser.parents, coarse.racks)
+}
+
+// Puts each node where most of its data is.
+fn main_racks(level: Level) -> List<u32> {
+  proved require level.is_valid()
+  claim level.admits(result)
+
+  List.filled_by(level.node_count(), node => main_rack(level.homes.row(node)))
 }
 
 fn main_rack(homes: [Home]) -> u32 {
+  proved require homes.size > 0
+  claim any home in homes { home.rack == result }
+
   (homes.max_by(home => home.size) else panic("every node has a home")).rack
 }
