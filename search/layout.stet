@@ -49,8 +49,9 @@ pub type Layout {
   // Oldest first.
   history: List<Step> = [],
 
-  // Scratch space for weighing one node. `sizes_at_home` is by rack, and 0 except at the targets.
+  // Scratch space for weighing one node. `sizes_at_home` has its `homes` by rack.
   pulls: Tally,
+  homes: [Home] = [],
   sizes_at_home: List<Int>,
   targets: List<u32> = [],
 }
@@ -65,7 +66,8 @@ pub type Layout {
   claim every step in @history { @budget - Int.max_value() <= step.unspent <= @budget }
   claim shows_refunds(@outlooks, @level, @racks)
   claim @pulls.totals.size == @sizes_at_home.size == @capacities.size
-  claim is_zero_except(@sizes_at_home, @targets) and every size in @sizes_at_home { size >= 0 }
+  claim is_zero_except(@sizes_at_home, @homes) and every size in @sizes_at_home { size >= 0 }
+  claim every rack in @targets { rack < @capacities.size }
 
 pub spec fn are_rooms(rooms: [Int], sizes: [Int], capacities: [Int], racks: [u32]) -> Bool {
   rooms.size == capacities.size
@@ -319,25 +321,27 @@ fn Layout.measure_pulls(edit self, node: u32) {
 }
 
 // The node's pulls have to be measured first.
-fn Layout.list_targets(edit self, node: u32, spare_rack: u32?) {
+inline fn Layout.list_targets(edit self, node: u32, spare_rack: u32?) {
   proved require node < @racks.size and (spare_rack is not some(rack) or rack < @capacities.size)
   claim every rack, size in @sizes_at_home { size == size_on(@level.homes_of(node), rack) }
   claim every home in @level.homes_of(node) { @targets.has(home.rack) }
 
-  for at, rack in @targets {
+  for at, home in @homes {
     invariant @sizes_at_home.size == @capacities.size
     invariant every each, size in @sizes_at_home {
-      size == 0 or any later in at..@targets.size { @targets[later] == each }
+      size == 0 or any later in at..@homes.size { @homes[later].rack == each }
     }
 
-    @sizes_at_home[rack] = 0
+    @sizes_at_home[home.rack] = 0
   }
 
   @targets.clear()
   @targets.extend(@pulls.used_keys())
   homes = @level.homes.row(node)
+  @homes = homes
   for at, home in homes {
-    invariant @sizes_at_home.size == @capacities.size and is_zero_except(@sizes_at_home, @targets)
+    invariant @sizes_at_home.size == @capacities.size and is_zero_except(@sizes_at_home, homes)
+    invariant every rack in @targets { rack < @capacities.size }
     invariant every rack, size in @sizes_at_home { size == size_on(homes[..at], rack) >= 0 }
     invariant every each in homes[..at] { @targets.has(each.rack) }
     invariant every rack, total in @pulls.totals {

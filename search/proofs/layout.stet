@@ -22,9 +22,9 @@ spec fn shows_refunds(outlooks: [Outlook], level: Level, racks: [u32]) -> Bool {
   }
 }
 
-spec fn is_zero_except(sizes: [Int], targets: [u32]) -> Bool {
-  (every target in targets { target < sizes.size }) and every rack, size in sizes {
-    size == 0 or any target in targets { target == rack }
+spec fn is_zero_except(sizes: [Int], homes: [Home]) -> Bool {
+  (every home in homes { home.rack < sizes.size }) and every rack, size in sizes {
+    size == 0 or any home in homes { home.rack == rack }
   }
 }
 
