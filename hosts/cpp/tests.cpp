@@ -1,4 +1,6 @@
 // Tests what only a C++ caller can see: its arrays, exceptions, memory and threads.
+#include <pthread.h>
+
 #include <atomic>
 #include <thread>
 
@@ -136,6 +138,29 @@ static void copes_with_a_hub() {
   CHECK(star.crossing(improved(star)) == 300'000 - 31'000);
 }
 
+// Running out of stack is the one panic that isn't proved impossible. The search recurses once for
+// each level, and a long path has many.
+static void fits_in_the_stack_that_the_readme_asks_for() {
+  auto call = [](void *) -> void * {
+    Job path;
+    path.capacities = {1'000'000, 1'000'000};
+    for (uint32_t item = 0; item < 300'000; item++) {
+      path.add_item(1, item < 150'000);
+      if (item > 0) path.add_link(item - 1, item);
+    }
+    CHECK(path.crossing(improved(path)) == 0);
+    return nullptr;
+  };
+
+  pthread_attr_t small_stack;
+  pthread_t thread;
+  CHECK(pthread_attr_init(&small_stack) == 0);
+  CHECK(pthread_attr_setstacksize(&small_stack, 1280 << 10) == 0);
+  CHECK(pthread_create(&thread, &small_stack, call, nullptr) == 0);
+  CHECK(pthread_join(thread, nullptr) == 0);
+  pthread_attr_destroy(&small_stack);
+}
+
 static void threads_can_share_a_graph() {
   const Job job = split_pairs(50'000);
   racksplit_limit_threads(1);  // The answer mustn't depend on how many helpers a call has.
@@ -157,6 +182,7 @@ int main() {
   survives_a_placement_that_overlaps_the_graph();
   survives_running_out_of_memory();
   copes_with_a_hub();
+  fits_in_the_stack_that_the_readme_asks_for();
   threads_can_share_a_graph();
   std::puts("C++ tests passed");
 }
