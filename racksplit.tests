@@ -288,3 +288,24 @@ test "data that has nothing to gain stays where it is, whatever the budget" {
   job = Job.new(clique(0, 4) + clique(4, 8), [0, 0, 0, 1, 1, 1, 1, 1, 2], [99, 99, 99])
   expect improved(job) == [0, 0, 0, 0, 1, 1, 1, 1, 2]
 }
+
+test "a refusal's message names the rack, or the array and the entry" {
+  (flaw, start): (input.Flaw, Str) = each(
+    (:offsets_length, "offsets must"),
+    (:weights_length, "weights must"),
+    (:pinned_length, "pinned must"),
+    (:placement_length, "placement must"),
+    (:too_many_items, "there are more than 4294967295 items"),
+    (:too_many_racks, "there are more than 4294967295 racks"),
+    (:bad_offset(7), "offsets[7] "),
+    (:unknown_neighbor(7), "neighbors[7] "),
+    (:unknown_rack(7), "placement[7] "),
+    (:bad_weight(7), "weights[7] "),
+    (:bad_size(7), "sizes[7] "),
+    (:negative_capacity(7), "capacities[7] "),
+    (:negative_budget, "move_budget "),
+  )
+
+  expect describe(:malformed(flaw)).starts_with(start)
+  expect describe(:over_capacity(7)).starts_with("rack 7 is over its capacity")
+}

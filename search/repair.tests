@@ -15,6 +15,10 @@ test "the most loosely tied item that's free to leave goes to a rack with room" 
   expect relieved(Job { ..crowded(), pinned: [0, 0, 1] }) == [2, 0, 0]
 }
 
+test "what leaves is spread over the racks as they fill up" {
+  expect relieved(Job.new([], [0, 0, 0, 0], [1, 1, 1, 1])).sorted() == [0, 1, 2, 3]
+}
+
 test "nothing leaves without room and budget" {
   expect relieved(Job { ..crowded(), capacities: [2, 0, 0] }) == [0, 0, 0]
   expect relieved(Job { ..crowded(), move_budget: 0 }) == [0, 0, 0]
