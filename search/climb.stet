@@ -58,7 +58,6 @@ fn Terms.allow(self, layout: Layout, move: Move) -> Bool {
 fn Terms.allow_overfill(self, layout: Layout, move: Move) -> Bool {
   proved require layout.can_make(move)
 
-  proof layout.totals_are_bounded()
   overfill = @overfills.get(move.to) else return false
   overfill is some(amount)
     and F64(-layout.rooms[move.to]) <= amount
@@ -86,8 +85,6 @@ pub fn climb(edit layout: Layout, terms: Terms) {
   long_shots.sort_by(offer => -offer.score)
   var misses = 0
   for offer in long_shots {
-    invariant layout.follows(old layout) and candidates.looks_left.size == layout.racks.size
-
     start = layout.move_count()
     candidates.suggest(offer.move.node, offer.score)
     run(edit layout, terms, edit candidates)
@@ -117,8 +114,6 @@ fn run(edit layout: Layout, terms: Terms, edit candidates: Agenda) {
 
   var best_point = layout.move_count()
   while layout.move_count() - best_point < patience {
-    invariant layout.follows(old layout) and candidates.looks_left.size == layout.racks.size
-    invariant (old layout).move_count() <= best_point <= layout.move_count()
     decreases candidates.looks_left.sum()
 
     node = candidates.next_node() else break

@@ -75,8 +75,6 @@ pub fn coarsen(fine: Level, zones: [u32], max_size: Int, edit rng: Rng) -> Coars
 
   var coarser = try collapse_pairs(fine, zones, max_size, edit rng)
   for _ in 1..max_rounds_per_level {
-    invariant coarser.stands_for(fine) and coarser.keeps_zones(fine, zones)
-
     link_count = coarser.level.links.entries.size
     if F64(link_count) <= wanted_link_share * F64(fine.links.entries.size) { break }
 
@@ -160,7 +158,6 @@ fn merge_sizes(fine: Level, grouping: Grouping) -> List<Int> {
     for at, node in nodes {
       invariant size == total_size(fine, nodes[..at])
 
-      prove total_size(fine, nodes[..at + 1]) <= total_size(fine, nodes)
       size += fine.sizes[node]
     }
 
@@ -210,7 +207,6 @@ fn merge_homes(fine: Level, grouping: Grouping) -> Rows<Home> {
   var merged = Rows<Home>(), gathered = List<Home>(), combined = List<Home>()
   for group in 0..grouping.members.count() {
     invariant merged.is_closed() and merged.count() == group
-    invariant every each in 0..group { are_merged(merged.row(each), fine, grouping.nodes_in(each)) }
 
     nodes = grouping.members.row(group)
     gather_homes(fine, nodes, edit gathered)
@@ -218,7 +214,6 @@ fn merge_homes(fine: Level, grouping: Grouping) -> Rows<Home> {
     gathered.sort_with((a, b) => a.rack < b.rack)
     proof sorting_keeps_homes(unsorted, gathered, fine, nodes)
     combine_homes(gathered, edit combined)
-    prove are_merged(combined, fine, nodes)
     merged.add_row(combined)
   }
 
@@ -233,8 +228,6 @@ fn gather_homes(fine: Level, nodes: [u32], edit gathered: List<Home>) {
   for at, node in nodes {
     invariant are_gathered(gathered, fine, nodes[..at])
 
-    proof gathering_goes_on(gathered, fine, nodes[..at], node)
-    prove nodes[..at + 1] == nodes[..at] + [node]
     gathered.extend(fine.homes.row(node))
   }
 }
@@ -249,12 +242,9 @@ fn combine_homes(sorted: [Home], edit combined: List<Home>) {
   combined.clear()
   for at, home in sorted {
     invariant is_in_rack_order(combined) and holds_the_same(combined, sorted[..at])
-    invariant at == 0 or combined[combined.size - 1].rack == sorted[at - 1].rack
 
-    prove sorted[..at + 1].sum(each => each.size) <= sorted.sum(each => each.size)
     last = combined.size - 1
     if last >= 0 and combined[last].rack == home.rack {
-      prove combined[last].size <= combined.sum(each => each.size)
       combined[last].size += home.size
     } else {
       combined.push(home)

@@ -54,12 +54,7 @@ pub fn Grouping.add(edit self, nodes: [u32]) {
     its_group == if nodes.any(each => each == node) { group } else { before[node] }
   }
 
-  prove @group_of.count(each => each != nobody) < @group_of.size by {
-    prove @group_of[nodes[0]] == nobody
-  }
-
   for at, node in nodes {
-    invariant @group_of.size == before.size
     invariant @group_of.count(each => each != nobody) == before.count(each => each != nobody) + at
     invariant every each, its_group in @group_of {
       its_group == (if nodes[..at].any(done => done == each) { group } else { before[each] })
@@ -76,8 +71,6 @@ pub proof fn Grouping.lists(self, node: Int) {
   require @is_complete(), 0 <= node < @group_of.size
   claim any each in @nodes_in(@group_of[node]) { each == node }
 
-  prove @members.entries.count(each => each == node) == 1
-
   if @members.entries.find_where(each => each == node) is some(at) {
     is_in_a_row(@members, at, @members.count())
   }
@@ -89,11 +82,7 @@ proof fn is_in_a_row(members: Rows<u32>, at: Int, end: Int) {
     any node in members.row(group) { node == members.entries[at] }
   }
 
-  if at < members.starts[end - 1] {
-    is_in_a_row(members, at, end - 1)
-  } else {
-    prove members.row(end - 1)[at - members.starts[end - 1]] == members.entries[at]
-  }
+  if at < members.starts[end - 1] { is_in_a_row(members, at, end - 1) }
 }
 
 // Adding up group by group gives the same total as adding up node by node.

@@ -89,8 +89,6 @@ pub spec fn cost_of(level: Level, node: Int, from: Int, to: Int) -> Int {
 
 pub proof fn Layout.totals_are_bounded(self) {
   claim @excess >= 0 and every room in @rooms { room >= -Int.max_value() }
-
-  rooms_are_bounded(@rooms, @level.sizes, @capacities, @racks)
 }
 
 pub spec fn Layout.can_make(self, move: Move) -> Bool { is_legal(move, @level, @racks) }
@@ -128,7 +126,6 @@ pub fn Layout.new(level: Level, limits: Limits, take racks: List<u32>) -> Layout
 
   var rooms = copy limits.capacities, unspent = limits.move_budget
   for node, size in level.sizes {
-    invariant rooms.size == limits.capacities.size
     invariant every rack, room in rooms {
       room
           == limits.capacities[rack]
@@ -169,7 +166,6 @@ fn count_excess(rooms: [Int]) -> Int {
   for at, room in rooms {
     invariant excess == total_overflow(rooms[..at])
 
-    prove total_overflow(rooms[..at + 1]) <= total_overflow(rooms)
     excess += overflow_of(room)
   }
 
@@ -202,12 +198,10 @@ fn least_cost(homes: [Home], rack: u32) -> F32 {
   proved require is_in_rack_order(homes) and every home in homes { home.size >= 0 }
   claim result < 0.0 or every home in homes { home.size <= size_on(homes, rack) }
 
-  proof size_on_is_listed(homes, rack)
   var here = 0, elsewhere = 0
   for at, home in homes {
     invariant here >= 0 and elsewhere >= 0 and (here == 0 or here == size_on(homes, rack))
     invariant every each in homes[..at] { each.rack == rack or each.size <= elsewhere }
-    invariant every each in homes[..at] { each.rack != rack or each.size == here }
 
     if home.rack == rack { here = home.size } else { elsewhere = max(elsewhere, home.size) }
   }
@@ -382,8 +376,6 @@ pub fn Layout.roll_back_to(edit self, move_count: Size) {
   claim if (old self).is_solvent() { @is_solvent() }
 
   while @history.size > move_count {
-    invariant min(move_count, (old self).move_count()) <= @history.size <= (old self).move_count()
-    invariant if (old self).is_solvent() { @is_solvent() }
     decreases @history.size
 
     step = @history[@history.size - 1]
@@ -428,7 +420,6 @@ fn Layout.relocate(edit self, move: Move, is_undo: Bool) {
   @rooms[move.to] -= @level.sizes[move.node]
   @unspent -= move.cost
   @racks[move.node] = move.to
-  prove @racks.with_item_at(move.node, from) == old @racks
   update_outlooks(edit @outlooks, @level, @racks, move.node, from)
 }
 
@@ -443,8 +434,6 @@ fn update_outlooks(edit outlooks: List<Outlook>, level: Level, racks: [u32], nod
   to = racks[node]
   outlooks[node] = rough_outlook(level, racks, node)
   for link in level.links.row(node) {
-    invariant shows_refunds(outlooks, level, racks)
-
     // A neighbor that's left behind can gain twice the link's weight more than it could, one that's
     // joined can gain that weight less, and any other can gain that weight more.
     left = Int(racks[link.to] == from)

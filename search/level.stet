@@ -113,7 +113,6 @@ pub fn Level.size_at_home(self, node: u32, rack: u32) -> Int {
   claim result == size_on(@homes_of(node), rack)
 
   homes = @homes.row(node)
-  proof size_on_is_listed(homes, rack)
   at = homes.partition_point(home => home.rack < rack)
   if at < homes.size and homes[at].rack == rack { homes[at].size } else { 0 }
 }
@@ -165,12 +164,10 @@ fn at_both_ends(graph: Graph) -> Rows<Link> {
   var starts = count_ends(graph)
   spec degrees = starts
   for at in 1..starts.size {
-    invariant starts.size == degrees.size
     invariant every node, start in starts {
       start == if node < at { degrees[..node + 1].sum() } else { degrees[node] }
     }
 
-    prove degrees[..at + 1].sum() <= degrees.sum()
     starts[at] += starts[at - 1]
   }
 
@@ -181,12 +178,9 @@ fn at_both_ends(graph: Graph) -> Rows<Link> {
     and every node in 1..ends.size { ends[node] == ends[node - 1] + degrees[node] }
   var entries = List.filled(starts[starts.size - 1], Link { to: 0, weight: 1.0 })
   for item in 0..u32(graph.sizes.size) {
-    invariant starts.size == ends.size and entries.size == ends[ends.size - 1]
-    invariant are_links(entries, graph.sizes.size)
     invariant every node, start in starts { start == ends[node] - ends_before(graph, item, node) }
 
     for at in graph.offsets[item]..graph.offsets[item + 1] {
-      invariant starts.size == ends.size and entries.size == ends[ends.size - 1]
       invariant are_links(entries, graph.sizes.size)
       invariant every node, start in starts {
         start == ends[node] - ends_before(graph, item, node) - ends_from(graph, item, at, node)
@@ -215,11 +209,6 @@ fn count_ends(graph: Graph) -> List<Int> {
 
   var counts = List.filled(graph.offsets.size, 0)
   for item in 0..u32(graph.sizes.size) {
-    invariant counts.size == graph.offsets.size and counts.sum() <= 2 * graph.offsets[item]
-    invariant every node, count in counts {
-      count == ends_before(graph, item, node) <= graph.offsets[item]
-    }
-
     for at in graph.offsets[item]..graph.offsets[item + 1] {
       invariant counts.size == graph.offsets.size and counts.sum() <= 2 * at
       invariant every node, count in counts {

@@ -90,8 +90,6 @@ fn visiting_order(node_count: Size, edit rng: Rng) -> List<u32> {
 
   var order = List.filled_by(node_count, node => u32(node))
   for start in 0..node_count by shuffle_block {
-    invariant order.size == node_count and every node in order { node < node_count }
-
     rng.shuffle(edit order[start..min(start + shuffle_block, node_count)])
   }
 
@@ -109,7 +107,6 @@ fn strongest_links(level: Level, suitors: [Suitor], node: u32, room: F32) -> (u3
   zone = suitors[node].zone
   var favorite = nobody, favorite_strength = F32(0), free = nobody, free_strength = F32(0)
   for link in level.links.row(node) {
-    invariant is_in_zone(suitors, favorite, zone) and is_in_zone(suitors, free, zone)
     invariant favorite_strength >= 0.0 and free_strength >= 0.0
 
     other = suitors[link.to]

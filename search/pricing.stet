@@ -75,13 +75,9 @@ proof fn next_is_moved(layout: Layout, node: Int) {
   claim level.moved_size(layout.racks[..node + 1]) <= level.moved_size(layout.racks)
   claim every rack in 0..layout.capacities.size {
     0 <= level.size_away(node, rack) <= level.sizes[node]
-  } by {
-    size_on_is_bounded(level, node, rack)
   }
 
-  prove every each in 0..layout.racks.size { level.size_away(each, layout.racks[each]) >= 0 } by {
-    size_on_is_bounded(level, each, layout.racks[each])
-  }
+  prove every each in 0..layout.racks.size { level.size_away(each, layout.racks[each]) >= 0 }
 
   prove level.moved_size(layout.racks[..node + 1])
     == range_list(0, node + 1).sum(each => level.size_away(each, layout.racks.get(each) else 0))

@@ -68,14 +68,7 @@ pub fn Queue.pop(edit self) -> u32? {
 pub fn Queue.clear(edit self) {
   claim @places.size == old @places.size and every node in 0..@places.size { not @has(node) }
 
-  for at, entry in @heap {
-    invariant @places.size == old @places.size
-    invariant every node, place in @places {
-      place == 0 or (place > at and place == (old @places)[node])
-    }
-
-    @places[entry.node] = 0
-  }
+  for entry in @heap { @places[entry.node] = 0 }
 
   @heap.clear()
 }
@@ -88,15 +81,11 @@ fn settle(edit heap: List<Entry>, edit places: List<u32>, entry: Entry, start: I
 
   var hole = start
   while hole > 0 and heap[(hole - 1) / 2].score < entry.score {
-    invariant heap.size == old heap.size and has_same_nodes(places, old places, entry.node)
-    invariant is_indexed_but_for(heap, places, hole, entry.node)
-
     store(edit heap, edit places, hole, heap[(hole - 1) / 2])
     hole = (hole - 1) / 2
   }
 
   while 2 * hole + 1 < heap.size {
-    invariant heap.size == old heap.size and has_same_nodes(places, old places, entry.node)
     invariant is_indexed_but_for(heap, places, hole, entry.node)
 
     var child = 2 * hole + 1

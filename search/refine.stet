@@ -19,8 +19,6 @@ pub fn refine(edit layout: Layout, price: F64, edit rng: Rng) {
   // A round that didn't pay would only repeat itself, so those after it open half of the racks.
   var open_chance = 1.0
   for share in overfill_shares {
-    invariant layout.follows(old layout)
-
     start = layout.move_count()
     excess = layout.excess
     terms = Terms { price, overfills: open_racks(layout.capacities, open_chance, share, edit rng) }

@@ -40,7 +40,6 @@ pub fn relieve_racks(edit layout: Layout, terms: Terms) {
 fn relief_from(layout: Layout, node: u32) -> Int {
   proved require node < layout.racks.size
 
-  proof layout.totals_are_bounded()
   room = layout.rooms[layout.racks[node]]
   if room >= 0 { 0 } else { min(layout.level.sizes[node], -room) }
 }

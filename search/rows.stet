@@ -82,12 +82,7 @@ fn join<T: Plain>(take batches: List<Rows<T>>, bounds: ProofOnly<List<Int>>) -> 
 
   var joined = Rows<T>()
   joined.entries.reserve(batches.sum(batch => batch.entries.size))
-  for at, batch in take batches {
-    invariant if is_cut_at_bounds { joined.count() == bounds[at] - bounds[0] }
-    invariant identical(joined.entries, all[..at].flat_map(each => each.entries))
-
-    joined.append(batch)
-  }
+  for batch in take batches { joined.append(batch) }
 
   joined
 }

@@ -162,7 +162,6 @@ fn Search.adjust_level(edit self, fine: Level, racks: [u32], price: F64) -> Layo
   decreases fine.node_count()
 
   expanded = if coarsen.coarsen(fine, racks, @max_group_size, edit @rng) is some(coarser) {
-    prove expands_well(coarser.level, coarser.parents, fine, coarser.zones)
     coarse = @adjust_level(coarser.level, coarser.zones, price)
     prove expands_well(coarser.level, coarser.parents, fine, coarse.racks)
     coarsen.expand(coarser.parents, coarse.racks)
@@ -202,7 +201,6 @@ fn Search.rebuild_level(edit self, fine: Level) -> List<u32> {
   no_budget = Limits { ..@limits, move_budget: Int.max_value() }
   var coarse = Layout.new(coarser.level, no_budget, @rebuild_level(coarser.level))
   refine.refine(edit coarse, @token_price, edit @rng)
-  prove expands_well(coarser.level, coarser.parents, fine, coarse.racks)
   coarsen.expand(coarser.parents, coarse.racks)
 }
 

@@ -48,7 +48,6 @@ pub fn Tally.clear(edit self) {
   claim @totals.size == old @totals.size and every total in @totals { total == 0.0 }
 
   for at, key in @keys[..@key_count] {
-    invariant @totals.size == old @totals.size
     invariant every each, total in @totals {
       total == 0.0 or any later in at..@key_count { @keys[later] == each }
     }

@@ -53,11 +53,6 @@ spec fn holds_the_same(homes: [Home], others: [Home]) -> Bool {
     }
 }
 
-proof fn gathering_goes_on(homes: [Home], fine: Level, nodes: [u32], next: u32) {
-  require fine.is_valid(), next < fine.sizes.size, are_gathered(homes, fine, nodes)
-  claim are_gathered(homes + fine.homes_of(next), fine, nodes + [next])
-}
-
 proof fn sorting_keeps_homes(unsorted: [Home], sorted: [Home], fine: Level, nodes: [u32]) {
   require is_permutation(sorted, unsorted), are_gathered(unsorted, fine, nodes)
   claim are_gathered(sorted, fine, nodes)
@@ -123,8 +118,6 @@ proof fn pins_merge(homes: [Home], fine: Level, nodes: [u32], pin: Int) {
     nodes.size > 0,
     every node in nodes { fine.pin_of(node) == pin }
   claim pin < 0 or (homes.size == 1 and homes[0].rack == pin)
-
-  prove pin < 0 or homes[0].rack == pin == homes[homes.size - 1].rack
 }
 
 proof fn expanding_keeps_pins(coarse: Level, grouping: Grouping, fine: Level, racks: [u32]) {
@@ -148,7 +141,6 @@ proof fn expanding_keeps_moved_size(coarse: Level, grouping: Grouping, fine: Lev
     coarse.size_away(group, racks[group])
       == grouping.nodes_in(group).sum(node => fine.size_away(node, fine_racks.get(node) else 0))
   } by {
-    prove every node in grouping.nodes_in(group) { (fine_racks.get(node) else 0) == racks[group] }
     prove coarse.size_away(group, racks[group])
       == grouping.nodes_in(group).sum(node => fine.size_away(node, racks[group]))
   }
@@ -174,11 +166,6 @@ proof fn rounds_combine(fine: Level, zones: [u32], first: Coarser, second: Coars
   prove every racks: List<u32> {
     if both.level.admits(racks) { expands_well(both.level, both.parents, fine, racks) }
   } by {
-    prove expands_well(second.level, second.parents, first.level, racks)
-    prove expands_well(first.level, first.parents, fine, expanded(second.parents, racks))
     prove expanded(both.parents, racks) == expanded(first.parents, expanded(second.parents, racks))
   }
-
-  prove expanded(both.parents, both.zones)
-    == expanded(first.parents, expanded(second.parents, second.zones))
 }

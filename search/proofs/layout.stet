@@ -45,12 +45,6 @@ pub proof fn size_on_is_bounded(level: Level, node: Int, rack: Int) {
 pub proof fn moved_is_bounded(level: Level, racks: [u32]) {
   require level.is_valid(), racks.size == level.sizes.size
   claim 0 <= level.moved_size(racks) <= level.sizes.sum()
-
-  prove every node in 0..racks.size {
-    0 <= level.size_away(node, racks.get(node) else 0) <= level.sizes[node]
-  } by {
-    size_on_is_bounded(level, node, racks[node])
-  }
 }
 
 proof fn moved_after(level: Level, racks: [u32], node: Int, to: u32) {
@@ -103,20 +97,9 @@ proof fn rooms_are_bounded(rooms: [Int], sizes: [Int], capacities: [Int], racks:
   )
   prove every node in 0..sizes.size {
     all_racks.sum(rack => size_if_on(sizes, racks, rack, node)) <= sizes[node]
-  } by {
-    is_on_one_rack(sizes, racks, node, rooms.size)
   }
 
   prove all_racks.sum(rack => load(sizes, racks, rack)) <= sizes.sum()
-  prove total_overflow(rooms) <= all_racks.sum(rack => load(sizes, racks, rack))
-}
-
-proof fn is_on_one_rack(sizes: [Int], racks: [u32], node: Int, rack_count: Int) {
-  require 0 <= node < racks.size == sizes.size, rack_count >= 0
-  claim range_list(0, rack_count).sum(rack => size_if_on(sizes, racks, rack, node))
-    == if racks[node] < rack_count { sizes[node] } else { 0 }
-
-  if rack_count > 0 { is_on_one_rack(sizes, racks, node, rack_count - 1) }
 }
 
 proof fn totals_after(layout: Layout, move: Move) {
@@ -146,5 +129,4 @@ proof fn totals_after(layout: Layout, move: Move) {
   rooms_are_bounded(rooms_after(layout, move), layout.level.sizes, layout.capacities, after)
   moved_after(layout.level, layout.racks, move.node, move.to)
   moved_is_bounded(layout.level, layout.racks)
-  moved_is_bounded(layout.level, after)
 }

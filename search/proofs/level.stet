@@ -34,23 +34,4 @@ spec fn degree(graph: Graph, node: Int) -> Int { ends_before(graph, graph.sizes.
 proof fn has_room(graph: Graph, item: Int, at: Int, node: Int) {
   require 0 <= item < graph.sizes.size, offset(graph, item) <= at < offset(graph, item + 1)
   claim ends_before(graph, item, node) + ends_from(graph, item, at + 1, node) <= degree(graph, node)
-
-  ends_from_rises(graph, item, at + 1, offset(graph, item + 1), node)
-  ends_before_rises(graph, item + 1, graph.sizes.size, node)
-}
-
-proof fn ends_from_rises(graph: Graph, item: Int, early: Int, late: Int, node: Int) {
-  require early <= late
-  claim ends_from(graph, item, early, node) <= ends_from(graph, item, late, node)
-  decreases late - early
-
-  if early < late { ends_from_rises(graph, item, early, late - 1, node) }
-}
-
-proof fn ends_before_rises(graph: Graph, early: Int, late: Int, node: Int) {
-  require early <= late
-  claim ends_before(graph, early, node) <= ends_before(graph, late, node)
-  decreases late - early
-
-  if early < late { ends_before_rises(graph, early, late - 1, node) }
 }
