@@ -1,5 +1,7 @@
 // Splits a weighted graph across racks, so that less traffic crosses between them.
 
+must only panic explicitly
+
 import ./core/input { Graph, Limits, is_well_formed }
 import ./core/recount { crossing_weight, fits, load, moved_size }
 import ./core/review { Refusal, Report, keeps_pins }
@@ -51,7 +53,8 @@ export fn improve(
     succeeds
   }
 
-  // **Always an answer.** Whatever the input, it ends in a report or a refusal.
+  // **Always an answer.** Whatever the input, it ends in a report or a refusal, given enough
+  // memory and stack.
   claim never panics except ["deep recursion"]
   claim terminates
 
@@ -61,4 +64,8 @@ export fn improve(
 }
 
 // Puts a refusal into words.
-export fn describe(refusal: Refusal) -> Text { refusal.text() }
+export fn describe(refusal: Refusal) -> Text {
+  claim never panics
+
+  refusal.text()
+}

@@ -1,7 +1,5 @@
 // What the planner passes in, and the check that it's well formed.
 
-must only panic explicitly
-
 // Items are numbered from 0. The links of item i are the entries of `neighbors` and `weights` from
 // offsets[i] up to offsets[i + 1]. Each is traffic in one direction, so a link needn't be listed at
 // its other end too.

@@ -1,8 +1,6 @@
 // Measures a placement exactly, from the planner's own arrays. The spec functions define the terms
 // that the library's claims use, and each count is proved to equal its definition.
 
-must only panic explicitly
-
 import ./input { Graph, can_be_totaled, is_graph, is_placement }
 
 // The total weight of the links whose two ends are on different racks.

@@ -1,8 +1,6 @@
 // Decides whether a proposed placement replaces the planner's. This is the only code that writes to
 // the planner's array, and it trusts nothing that the search says.
 
-must only panic explicitly
-
 import ./input { Graph, Limits, Flaw, can_be_totaled, is_placement, is_well_formed }
 import ./recount { crossing_weight, fits, load, moved_size }
 

@@ -1,8 +1,6 @@
 // The nodes that may be worth moving, best first. A node is queued with a bound on its score, and
 // its links are only read when it gets to the front.
 
-must only panic explicitly
-
 import ./queue { Queue }
 
 // A node is weighed at most this often. Without a limit, a hub would be weighed again for each

@@ -1,8 +1,6 @@
 // Refines the boundaries between racks, in the manner of Fiduccia and Mattheyses. A run makes the
 // best move again and again, even at a loss, and then rolls back to the best point that it passed.
 
-must only panic explicitly
-
 import ./agenda { Agenda }
 import ./layout { Layout, Move, Offer }
 

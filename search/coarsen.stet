@@ -2,8 +2,6 @@
 
 part proofs/coarsen
 
-must only panic explicitly
-
 import random { Rng }
 import /core/input { can_be_totaled, is_placement }
 import ./grouping { Grouping, nobody }

@@ -3,12 +3,10 @@
 
 part proofs/layout
 
-must only panic explicitly
-
 import parallel
 import /core/input { Limits, are_limits, can_be_totaled, is_placement }
 import /core/recount { load, size_if_on }
-import ./level { Home, Level, are_homes, is_in_rack_order, size_on, size_on_is_listed }
+import ./level { Home, Level, is_in_rack_order, size_on, size_on_is_listed }
 import ./tally { Tally }
 
 pub data Move {
@@ -85,10 +83,6 @@ pub spec fn is_legal(move: Move, level: Level, racks: [u32]) -> Bool {
 
 pub spec fn cost_of(level: Level, node: Int, from: Int, to: Int) -> Int {
   size_on(level.homes_of(node), from) - size_on(level.homes_of(node), to)
-}
-
-pub proof fn Layout.totals_are_bounded(self) {
-  claim @excess >= 0 and every room in @rooms { room >= -Int.max_value() }
 }
 
 pub spec fn Layout.can_make(self, move: Move) -> Bool { is_legal(move, @level, @racks) }

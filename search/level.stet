@@ -3,8 +3,6 @@
 
 part proofs/level
 
-must only panic explicitly
-
 import /core/input { Graph, Limits, can_be_totaled, is_graph, is_placement, is_well_formed }
 import ./rows { Rows }
 import ./tally { Tally }
@@ -171,11 +169,13 @@ fn at_both_ends(graph: Graph) -> Rows<Link> {
     starts[at] += starts[at - 1]
   }
 
-  // Each row is filled from its end, which leaves its position at its start.
   spec ends = starts
   prove every node, end in ends { degrees[node] <= end <= ends[ends.size - 1] }
   prove ends[0] == degrees[0]
     and every node in 1..ends.size { ends[node] == ends[node - 1] + degrees[node] }
+
+  // Each row is filled from its end, which leaves its position at its start. Every entry is
+  // overwritten, but starting with a valid link saves having to prove that.
   var entries = List.filled(starts[starts.size - 1], Link { to: 0, weight: 1.0 })
   for item in 0..u32(graph.sizes.size) {
     invariant every node, start in starts { start == ends[node] - ends_before(graph, item, node) }

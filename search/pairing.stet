@@ -1,7 +1,5 @@
 // Chooses the strongly linked pairs that become the nodes of the next coarser level.
 
-must only panic explicitly
-
 import random { Rng }
 import ./grouping { Grouping, nobody }
 import ./level { Level }

@@ -1,8 +1,6 @@
 // Puts a price on the budget. Without one, the coarse levels would spend it all on large groups
 // that gain little, before the finer levels got to the items that gain the most.
 
-must only panic explicitly
-
 import ./layout { Layout, Move, Offer, has_refund, size_on_is_bounded }
 
 // A claim on some of the budget, which gains `rate` for each unit.

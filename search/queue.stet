@@ -1,7 +1,5 @@
 // A queue of nodes, or of racks, that gives the highest score first and lets a score be changed.
 
-must only panic explicitly
-
 data Entry { score: F32, node: u32 }
 
 // A binary heap. `places` has each node's position in it plus one, or 0 if the node isn't queued.

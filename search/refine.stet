@@ -1,7 +1,5 @@
 // Improves the placement of one level.
 
-must only panic explicitly
-
 import random { Rng }
 import ./climb { Terms }
 import ./layout { Layout }

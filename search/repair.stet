@@ -1,7 +1,5 @@
 // Brings a layout back within its limits, for as little added traffic as it can.
 
-must only panic explicitly
-
 import ./agenda { Agenda }
 import ./climb { Terms }
 import ./layout { Layout, Offer, has_refund }
@@ -66,7 +64,7 @@ fn weigh_eviction(edit layout: Layout, terms: Terms, node: u32, roomiest: u32?) 
 }
 
 // Sends nodes home until the budget covers what has moved, and what will have to leave the racks
-// that this overfills.
+// that this overfills. It's for the finest level, where sending a node home takes one move.
 pub fn get_within_budget(edit layout: Layout) {
   proved require every node in 0..layout.racks.size { layout.level.homes_of(node).size == 1 }
   claim layout.unspent >= 0

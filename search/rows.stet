@@ -1,7 +1,5 @@
 // Rows of different lengths, stored end to end in one list.
 
-must only panic explicitly
-
 import parallel
 
 // A batch has scratch space of its own to set up, so there are few, and none is small.

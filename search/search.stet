@@ -1,6 +1,6 @@
 // Looks for a placement with less crossing weight. What it finds is only a proposal.
 
-must only panic explicitly
+part proofs/search
 
 import parallel
 import random { Rng }
@@ -9,7 +9,7 @@ import /core/recount { fits, moved_size, size_if_moved }
 import /core/review { is_within_limits }
 import ./coarsen { expands_well }
 import ./layout { Layout }
-import ./level { Home, Level, size_on }
+import ./level { Home, Level }
 import ./pricing
 import ./refine
 import ./repair
@@ -33,22 +33,6 @@ type Search {
   rng: Rng,
 }
   claim are_limits(@limits.capacities, @limits.move_budget)
-
-spec fn Search.can_work_on(self, level: Level) -> Bool {
-  level.is_valid() and level.rack_count == @limits.capacities.size
-}
-
-// The placement keeps the pins and the budget.
-spec fn Search.allows(self, level: Level, racks: [u32]) -> Bool {
-  level.admits(racks) and level.moved_size(racks) <= @limits.move_budget
-}
-
-spec fn is_solvent_on(layout: Layout, level: Level, limits: Limits) -> Bool {
-  identical(layout.level, level)
-    and layout.capacities == limits.capacities
-    and layout.budget == limits.move_budget
-    and layout.is_solvent()
-}
 
 fn Search.new(graph: Graph, limits: Limits, take rng: Rng) -> Search {
   proved require is_graph(graph) and are_limits(limits.capacities, limits.move_budget)
@@ -95,27 +79,6 @@ pub fn propose(graph: Graph, limits: Limits, placement: [u32], options: Options)
 
 // A placement of the items that keeps the pins and the budget, but may overfill racks.
 data Candidate { racks: List<u32>, excess: Int, crossing: Int, unspent: Int }
-
-spec fn is_sound(candidate: Candidate, items: Level, limits: Limits) -> Bool {
-  items.admits(candidate.racks)
-    and items.moved_size(candidate.racks) <= limits.move_budget
-    and (candidate.excess != 0 or fits(items.sizes, limits.capacities, candidate.racks))
-}
-
-// On the finest level, the search and the recount agree on how much has moved.
-proof fn moves_match(items: Level, placement: [u32], racks: [u32]) {
-  require placement.size == racks.size == items.sizes.size
-  require every item, rack in placement {
-    items.homes_of(item) == [Home { rack, size: items.sizes[item] }]
-  }
-
-  claim items.moved_size(racks) == moved_size(items.sizes, placement, racks)
-
-  prove every item in 0..racks.size {
-    items.size_away(item, racks.get(item) else 0)
-      == size_if_moved(items.sizes, placement, racks, item)
-  }
-}
 
 fn judge(graph: Graph, found: Layout) -> Candidate {
   proved require is_graph(graph) and found.racks.size == graph.sizes.size
@@ -184,7 +147,7 @@ fn Search.rebuild(edit self, items: Level) -> Layout {
 
   var rebuilt = Layout.new(items, @limits, @rebuild_level(items))
   repair.get_within_budget(edit rebuilt)
-  rebuilt.forget_moves()
+  rebuilt.forget_moves()  // Rolling those back would overspend again.
   refine.refine(edit rebuilt, @token_price, edit @rng)
   rebuilt
 }

@@ -1,8 +1,6 @@
 // Adds up weights by a node's or a rack's number. Clearing it takes time only for the keys that
 // were used, so one tally serves for many short rows.
 
-must only panic explicitly
-
 pub type Tally { pub readonly totals: List<F64>, keys: List<u32>, key_count: Size = 0 }
   claim @keys.size == @totals.size + 1 and @key_count == @totals.count(total => total >= 1.0)
   // A key is listed exactly if it has a total.

@@ -130,3 +130,7 @@ proof fn totals_after(layout: Layout, move: Move) {
   moved_after(layout.level, layout.racks, move.node, move.to)
   moved_is_bounded(layout.level, layout.racks)
 }
+
+pub proof fn Layout.totals_are_bounded(self) {
+  claim @excess >= 0 and every room in @rooms { room >= -Int.max_value() }
+}

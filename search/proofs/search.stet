@@ -1,0 +1,40 @@
+// The terms that carry the limits from the planner's arrays to each level, and back.
+
+part of search
+
+spec fn Search.can_work_on(self, level: Level) -> Bool {
+  level.is_valid() and level.rack_count == @limits.capacities.size
+}
+
+// The placement keeps the pins and the budget.
+spec fn Search.allows(self, level: Level, racks: [u32]) -> Bool {
+  level.admits(racks) and level.moved_size(racks) <= @limits.move_budget
+}
+
+spec fn is_solvent_on(layout: Layout, level: Level, limits: Limits) -> Bool {
+  identical(layout.level, level)
+    and layout.capacities == limits.capacities
+    and layout.budget == limits.move_budget
+    and layout.is_solvent()
+}
+
+spec fn is_sound(candidate: Candidate, items: Level, limits: Limits) -> Bool {
+  items.admits(candidate.racks)
+    and items.moved_size(candidate.racks) <= limits.move_budget
+    and (candidate.excess != 0 or fits(items.sizes, limits.capacities, candidate.racks))
+}
+
+// On the finest level, the search and the recount agree on how much has moved.
+proof fn moves_match(items: Level, placement: [u32], racks: [u32]) {
+  require placement.size == racks.size == items.sizes.size
+  require every item, rack in placement {
+    items.homes_of(item) == [Home { rack, size: items.sizes[item] }]
+  }
+
+  claim items.moved_size(racks) == moved_size(items.sizes, placement, racks)
+
+  prove every item in 0..racks.size {
+    items.size_away(item, racks.get(item) else 0)
+      == size_if_moved(items.sizes, placement, racks, item)
+  }
+}
