@@ -1,7 +1,7 @@
 # Notes
 
 ## Open questions
-- **What if a rack is over its capacity already?** Relieving it may raise the crossing weight, and then two rules conflict. The library looks for a placement that keeps every rule, with strictly less crossing weight. If it finds none, it fails with `over_capacity` and writes nothing. So it can't be relied on to drain a rack. Should capacity win instead?
+- **What if a rack is over its capacity already?** Relieving it may raise the crossing weight, and then two rules conflict. The library looks for a placement that keeps every rule, with strictly less crossing weight. If it finds none, which can happen though one exists, it fails with `over_capacity` and writes nothing. So it can't be relied on to drain a rack. Should capacity win instead?
 - **Does "balanced" ask for more than the capacities?** It's taken not to, so a rack may be emptied if the others have room. A planner that wants even racks passes capacities a little above the mean load.
 - **Does a link that's listed at both ends count twice?** It does. Each entry is read as the traffic in one direction, so the arrays needn't be symmetric. For symmetric arrays the crossing weight is twice the usual edge cut.
 - **Is "traffic between racks" one number?** It's taken to be the total crossing weight, and not a figure for each pair of racks.
@@ -13,6 +13,7 @@
 4. **Exact report.** The reported crossing weights and moved size equal an exact recount.
 5. **Only better.** My placement is overwritten only by one with strictly less crossing weight, and a call that fails leaves it alone.
 6. **Fair refusal.** Malformed arrays are refused, and well-formed ones whose placement fits never are.
+7. **Always an answer.** Given enough memory and stack, every call ends in a report or a refusal.
 
 ## Other rules
 - An item counts against the budget once, if it ends on another rack, however often the search moved it. An item of size 0 moves for free, even with a budget of 0.

@@ -46,7 +46,7 @@ If the call throws, the placement is unchanged.
 | `racksplit::Malformed` | An array is wrong. The message says where |
 | `racksplit::OverCapacity` | A rack was over its capacity already, and no placement was found that fits and also has less crossing weight |
 | `std::bad_alloc` | Memory ran out |
-| `std::logic_error` | `placement` overlaps another array, or the library has a bug or ran out of stack. Leave it a little over 1 MiB |
+| `std::logic_error` | `placement` overlaps another array, or the library ran out of stack. Leave it a little over 1 MiB |
 
 A call uses several cores, unless you limit them with `racksplit_limit_threads(n)`. Threads may call at the same time and share a graph, each with its own placement.
 
@@ -68,11 +68,20 @@ The result may not be the best there is. Leave the racks some room: the search c
 
 ## What's proved, checked and tested
 
-**Proved,** for each call that ends in a report or a refusal (the claims are in racksplit.stet):
+**Proved,** for any input and options (the claims are in racksplit.stet):
+- A call ends, in a report or a refusal. It can't overflow, index out of range or panic in any other way, unless it runs out of memory or stack.
+- Malformed arrays are always refused. Well-formed ones whose placement fits always get a report, and the others are only refused if the rack that's named is over its capacity.
+- After a report, no rack is over its capacity, no pinned item has moved, and the moved size is within the budget. The search is proved never to propose anything else. Its proposal is still checked on every call, and that check is proved never to fail.
 - The reported crossing weights and moved size equal an exact recount.
 - The placement only changes to one with strictly less crossing weight, and never in a call that's refused.
-- Malformed arrays are always refused. Well-formed ones are only refused if the rack that's named is over its capacity.
+- Of two candidates, the search keeps the one that overfills less, then the one with less crossing weight, and then the one that moves less (the claims are in search/search.stet).
 
-**Checked on every call:** no rack ends over its capacity in a call that succeeds, pinned items don't move, and the moved size is within the budget. It's proved that the check is right and that nothing is written without it. The search itself isn't proved, so if it ever broke a limit, you'd get a `std::logic_error` and keep your placement.
+**Where the proofs stop.** They don't say that the search finds anything: one that never moved an item would meet them all. They put no limit on time, memory or the depth of its recursion. They cover the Stet code and not the C++ header, and assume that parallel work gives a plain loop's result.
 
-**Only tested:** that the search ends without a panic, that it finds good placements (against every placement of small jobs, and the planted ones of large graphs), that the same input and options give the same result on any number of cores, and the C++ interface with its exceptions.
+**Only tested:**
+- That it finds good placements, against every placement of small jobs and the planted ones of large graphs.
+- That it relieves an overfull rack when a placement exists that fits and has less crossing weight. It can miss one, and did for about 3% of such jobs with six items.
+- That each extra cycle is run, and never makes the result worse.
+- That the same input and options give the same result on any number of cores.
+- That a refusal's message names the right array and entry.
+- The C++ interface and its exceptions, that a lack of memory leaves the placement alone, and that 1.25 MiB of stack is enough.
