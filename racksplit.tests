@@ -143,6 +143,16 @@ test "relieving a rack doesn't go over the budget" {
   expect improved(Job { ..job, move_budget: 0 }) fails :over_capacity(0)
 }
 
+test "an overfull rack gets the budget that it needs, before traffic does" {
+  // Rack 0 is over by 1, but its two items have size 100, and only rack 3 can take one. Five
+  // strays of size 1 would each gain by joining item 2, and the budget covers two of them too.
+  edges = [(0, 1, 1)] + List.filled_by(5, stray => (3 + stray, 2, 5))
+  var job = Job.new(edges, [0, 0, 1] + List.filled(5, u32(2)), [199, 405, 5, 100])
+  (job.sizes[0], job.sizes[1], job.sizes[2]) = (100, 100, 400)
+  job.move_budget = 102
+  expect job.crossing(improved(job)) == 1 + 3 * 5
+}
+
 test "a small budget goes to the moves that gain the most for their size" {
   // Item 1 gains the most, but the same budget moves items 2 to 4.
   star = Job.new([(1, 0, 10), (2, 0, 6), (3, 0, 6), (4, 0, 6)], [0, 1, 1, 1, 1], [99, 99])
