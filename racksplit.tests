@@ -153,6 +153,59 @@ test "an overfull rack gets the budget that it needs, before traffic does" {
   expect job.crossing(improved(job)) == 1 + 3 * 5
 }
 
+// Some racks of large, linked items are over capacity. A spare rack and the budget can take each
+// one's excess and its largest item on top, whichever items leave, and a little more. Small strays
+// compete for both, and any one of them gains more than the relief could lose. So a placement
+// exists that fits and has less crossing weight.
+fn relievable_job(seed: Int, items_per_rack: Size) -> Job {
+  var rng = random.new(seed), job = Job.new([], [], []), ample = 0
+  for rack in 0..u32(1 + rng.below(4)) {
+    first = job.sizes.size
+    least_size = 1 + rng.below(30)
+    for at in 0..items_per_rack {
+      links = List.filled_by(3, _ => (first + rng.below(at + 1), 1 + rng.below(9)))
+      job.add_item(least_size + rng.below(least_size), rack, links)
+    }
+
+    sizes = job.sizes[first..]
+    excess = 1 + rng.below(max(sizes.sum() >> rng.below(8), 1))
+    job.capacities.push(max(sizes.sum() - excess, 0))
+    ample += excess + (sizes.max() else 0)
+  }
+
+  anchor = job.sizes.size
+  spare_rack = u32(job.capacities.size)
+  job.add_item(0, spare_rack, [])
+  job.pinned[anchor] = 1
+
+  stray_count = 1 + rng.below(200)
+  stray_weight = job.weights.sum() + 2
+  for at in 0..stray_count {
+    job.add_item(1, spare_rack + 1, [(anchor, stray_weight), (anchor + 1 + at / 2 * 2, 1)])
+  }
+
+  job.capacities += [ample + 1 + rng.below(1 << rng.below(8)), stray_count]
+  job.move_budget = ample + 1 + rng.below(1 << rng.below(8))
+  job
+}
+
+test "overfull racks are always relieved if there's ample room and budget, and traffic to save" (
+  seed: Int,
+  items_per_rack: u8,
+  search_seed: u64,
+) {
+  _ = improved(relievable_job(seed, items_per_rack), Options { seed: search_seed })
+}
+
+test "none of a thousand small jobs that are easy to relieve is refused" {
+  var refused = 0
+  for seed in 0..1_000 {
+    _ = improved(relievable_job(seed, 1 + seed % 20)) catch _ { refused += 1 }
+  }
+
+  expect refused == 0
+}
+
 test "a small budget goes to the moves that gain the most for their size" {
   // Item 1 gains the most, but the same budget moves items 2 to 4.
   star = Job.new([(1, 0, 10), (2, 0, 6), (3, 0, 6), (4, 0, 6)], [0, 1, 1, 1, 1], [99, 99])

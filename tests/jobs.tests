@@ -36,6 +36,19 @@ pub fn Job.new(edges: [Edge], placement: [u32], capacities: [Int]) -> Job {
   }
 }
 
+// Adds an item that's free to move. Each of its links is a neighbor and a weight.
+pub fn Job.add_item(edit self, size: Int, rack: u32, links: [(Int, Int)]) {
+  for (neighbor, weight) in links {
+    @neighbors.push(u32(neighbor))
+    @weights.push(weight)
+  }
+
+  @offsets.push(@neighbors.size)
+  @sizes.push(size)
+  @pinned.push(0)
+  @placement.push(rack)
+}
+
 pub fn Job.graph(self) -> Graph {
   Graph { offsets: @offsets, neighbors: @neighbors, weights: @weights, sizes: @sizes }
 }
