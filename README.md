@@ -52,7 +52,7 @@ A call uses several cores, unless you limit them with `racksplit_limit_threads(n
 
 ## How it works
 
-The search, in search/, makes two candidates by collapsing strongly linked pairs, improving the small graph and refining the boundaries as it expands. One pairs items within their racks, and puts a price on the budget so that it goes to the best moves. The other pairs across racks, which finds scattered communities, and then takes moves back until it's within the budget. The better one is polished and proposed. The code in core/ checks the input, recounts the proposal and decides whether to write it.
+The search, in search/, makes two candidates by collapsing strongly linked pairs, improving the small graph and refining the boundaries as it expands. One pairs items within their racks, and puts a price on the budget so that it goes to the best moves. The other pairs across racks, which finds scattered communities, and then takes moves back until it's within the budget. The better one is polished. If a rack starts out overfull, there's a third candidate, whose items leave that rack before any budget goes on traffic. The best is proposed. The code in core/ checks the input, recounts the proposal and decides whether to write it.
 
 The result may not be the best there is. Leave the racks some room: the search can trade items between full racks, but finds little or nothing if they're exactly full and few items have the same size.
 
@@ -80,7 +80,7 @@ The result may not be the best there is. Leave the racks some room: the search c
 
 **Only tested:**
 - That it finds good placements, against every placement of small jobs and the planted ones of large graphs.
-- That it relieves an overfull rack when a placement exists that fits and has less crossing weight. It can miss one, and did for about 3% of such jobs with six items.
+- That it relieves an overfull rack when a placement exists that fits and has less crossing weight. It can miss one if there's little room, budget or traffic to spare, and did for 3 of 218 such jobs with six items.
 - That each extra cycle is run, and never makes the result worse.
 - That the same input and options give the same result on any number of cores.
 - That a refusal's message names the right array and entry.

@@ -7,6 +7,7 @@ import random { Rng }
 import /core/input { Graph, Limits, are_limits, is_graph, is_well_formed }
 import /core/recount { fits, moved_size, size_if_moved }
 import /core/review { is_within_limits }
+import ./climb { Terms }
 import ./coarsen { expands_well }
 import ./layout { Layout }
 import ./level { Home, Level }
@@ -55,6 +56,7 @@ pub fn propose(graph: Graph, limits: Limits, placement: [u32], options: Options)
   var adjuster = Search.new(graph, limits, random.stream(options.seed, 0))
   var rebuilder = Search.new(graph, limits, random.stream(options.seed, 1))
   var best = judge(graph, Layout.new(items, limits, placement))
+  starts_overfull = best.excess > 0
 
   for _ in 0..1 + Int(options.extra_cycles) {
     invariant identical(adjuster.limits, limits) and identical(rebuilder.limits, limits)
@@ -68,6 +70,14 @@ pub fn propose(graph: Graph, limits: Limits, placement: [u32], options: Options)
     best = better(best, better(adjusted, rebuilt))
     polished = judge(graph, adjuster.adjust(items, best.racks))
     best = better(best, polished)
+
+    // Where groups are too large to leave an overfull rack, the coarse levels spend the room and
+    // the budget that its items need. So this candidate has those items leave first.
+    if starts_overfull {
+      relieved = judge(graph, adjuster.adjust(items, adjuster.relieve(items, placement)))
+      prove is_sound(best, items, limits) and is_sound(relieved, items, limits)
+      best = better(best, relieved)
+    }
   }
 
   proof moves_match(items, placement, best.racks)
@@ -111,10 +121,27 @@ fn Search.adjust(edit self, items: Level, racks: [u32]) -> Layout {
   claim is_solvent_on(result, items, @limits)
 
   var start = Layout.new(items, @limits, racks)
-  price = max(discount * pricing.going_rate(edit start, @limits.move_budget), @token_price)
+  price = @going_price(edit start)
   var adjusted = @adjust_level(items, racks, price)
   if price > @token_price { refine.refine(edit adjusted, @token_price, edit @rng) }
   adjusted
+}
+
+// Moves items off the overfull racks, and does nothing else.
+fn Search.relieve(self, items: Level, racks: [u32]) -> List<u32> {
+  proved require @can_work_on(items) and @allows(items, racks)
+  claim @allows(items, result)
+
+  var relieved = Layout.new(items, @limits, racks)
+  price = @going_price(edit relieved)
+  repair.relieve_racks(edit relieved, Terms { price })
+  relieved.racks
+}
+
+fn Search.going_price(self, edit layout: Layout) -> F64 {
+  claim layout.follows(old layout)
+
+  max(discount * pricing.going_rate(edit layout, @limits.move_budget), @token_price)
 }
 
 // Coarsens within each rack, improves the small graph, and refines each level on the way back.
