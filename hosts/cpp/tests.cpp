@@ -101,12 +101,18 @@ static void survives_a_placement_that_overlaps_the_graph() {
 
 // The library's allocations fail once this runs out.
 static std::atomic<int64_t> allocations_left = INT64_MAX;
+static std::atomic<size_t> bytes_requested = 0;
+
+static bool grants(size_t size) {
+  bytes_requested += size;
+  return allocations_left-- > 0;
+}
+
 static const racksplit_Allocator rationed_allocator{
-    .allocate = [](size_t size) { return allocations_left-- > 0 ? std::malloc(size) : nullptr; },
-    .allocate_zeros =
-        [](size_t size) { return allocations_left-- > 0 ? std::calloc(1, size) : nullptr; },
+    .allocate = [](size_t size) { return grants(size) ? std::malloc(size) : nullptr; },
+    .allocate_zeros = [](size_t size) { return grants(size) ? std::calloc(1, size) : nullptr; },
     .resize = [](void *block, size_t size) {
-      return allocations_left-- > 0 ? std::realloc(block, size) : nullptr;
+      return grants(size) ? std::realloc(block, size) : nullptr;
     },
     .release = std::free,
 };
@@ -125,6 +131,23 @@ static void survives_running_out_of_memory() {
     }
   }
   allocations_left = INT64_MAX;
+}
+
+// Returns the bytes that a call asks for in all, if just the first items are linked, in a path.
+static size_t cost_of_path(uint32_t item_count, uint32_t linked_count) {
+  Job job;
+  job.capacities.assign(4, item_count);
+  for (uint32_t item = 0; item < item_count; item++) {
+    job.add_item(1, uint64_t{item} * 4 / item_count);
+    if (0 < item && item < linked_count) job.add_link(item - 1, 1);
+  }
+  bytes_requested = 0;
+  improved(job);
+  return bytes_requested;
+}
+
+static void items_without_links_cost_less_than_linked_ones() {
+  CHECK(cost_of_path(100'000, 5'000) < cost_of_path(100'000, 100'000));
 }
 
 // This would take quadratic time if the hub's links were read for each follower that moves.
@@ -181,6 +204,7 @@ int main() {
   names_an_overfull_rack();
   survives_a_placement_that_overlaps_the_graph();
   survives_running_out_of_memory();
+  items_without_links_cost_less_than_linked_ones();
   copes_with_a_hub();
   fits_in_the_stack_that_the_readme_asks_for();
   threads_can_share_a_graph();
