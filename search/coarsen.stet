@@ -15,7 +15,7 @@ import ./tally { Tally }
 const wanted_link_share = 0.7
 const max_rounds_per_level = 3
 
-// Coarsening stops when a round would remove less than this share of the nodes that have links.
+// Coarsening stops when a round would remove fewer nodes than this share of those that have links.
 const least_shrinkage = 0.1
 
 pub data Coarser {

@@ -115,6 +115,14 @@ pub fn Level.size_at_home(self, node: u32, rack: u32) -> Int {
   if at < homes.size and homes[at].rack == rack { homes[at].size } else { 0 }
 }
 
+// Returns the rack that has the most of a node's data.
+pub fn Level.main_rack(self, node: Int) -> u32 {
+  proved require @homes_of(node).size > 0
+  claim any home in @homes_of(node) { home.rack == result }
+
+  (@homes.row(node).max_by(home => home.size) else panic("every node has a home")).rack
+}
+
 pub fn finest(graph: Graph, limits: Limits, placement: [u32]) -> Level {
   proved require is_well_formed(graph, limits, placement)
   claim result.is_valid()

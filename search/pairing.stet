@@ -8,6 +8,10 @@ import ./level { Level }
 // pair hides good moves from every coarser level.
 const least_strength_share: F32 = 0.5
 
+// Nodes with no links pair too, or every level would hold them all. They only do while they're
+// small, so that they can still make room for others a little at a time.
+const idle_size_divisor = 16
+
 // Nodes are shuffled within blocks of this many, so that their links are read from the cache.
 const shuffle_block = 1024
 
@@ -33,21 +37,29 @@ pub fn pair_up(level: Level, zones: [u32], max_size: Int, edit rng: Rng) -> Grou
 
   // A hub can only take one partner, so the others that wanted it pair with each other.
   var waiting_for = List.filled(suitors.size, nobody)
+
+  // A node with no links waits for another that has the same zone and main rack.
+  var waiting_at = Map<(u32, u32), u32>()
+  max_idle_size = max_size / idle_size_divisor
   for node in visiting_order(suitors.size, edit rng) {
     invariant are_paired(suitors, level, zones) and waiting_for.size == suitors.size
     invariant every hub, waiting in waiting_for {
       waiting == nobody or (waiting < suitors.size and suitors[waiting].zone == suitors[hub].zone)
     }
 
+    invariant every place, waiting in waiting_at { is_in_zone(suitors, waiting, place.0) }
+
     if level.is_pinned[node] or suitors[node].partner != node { continue }
     room = F32(max_size) - suitors[node].size
     (favorite, best_free) = strongest_links(level, suitors, node, room)
-    if favorite == nobody { continue }
-
     partner = if best_free != nobody {
       best_free
-    } else {
+    } else if favorite != nobody {
       replace(edit waiting_for[favorite], node)
+    } else if level.links.row(node).is_empty() and level.sizes[node] <= max_idle_size {
+      replace(edit waiting_at.get_or_insert((zones[node], level.main_rack(node)), nobody), node)
+    } else {
+      nobody
     }
 
     if partner != nobody and suitors[partner].partner == partner and suitors[partner].size <= room {

@@ -28,3 +28,11 @@ test "a star halves, though its leaves aren't linked" (seed: Int) {
   job = Job.new(List.filled_by(19, leaf => (0, leaf + 1, 1)), List.filled(20, u32(0)), [20])
   expect groups_of(job, seed).size == 10
 }
+
+test "nodes with no links pair within their rack, while they're small" (seed: Int) {
+  job = Job { ..Job.new([], [0, 1, 0, 1, 1], [99, 99]), sizes: [1, 1, 1, 1, 50] }
+  expect groups_of(job, seed) == [[0, 2], [1, 3], [4]]
+
+  var rng = random.new(seed)
+  expect pair_up(job.finest(), [0, 0, 0, 0, 0], 99, edit rng).group_of == [0, 1, 0, 1, 2]
+}

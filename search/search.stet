@@ -199,12 +199,5 @@ fn main_racks(level: Level) -> List<u32> {
   proved require level.is_valid()
   claim level.admits(result)
 
-  List.filled_by(level.node_count(), node => main_rack(level.homes.row(node)))
-}
-
-fn main_rack(homes: [Home]) -> u32 {
-  proved require homes.size > 0
-  claim any home in homes { home.rack == result }
-
-  (homes.max_by(home => home.size) else panic("every node has a home")).rack
+  List.filled_by(level.node_count(), node => level.main_rack(node))
 }
