@@ -1,4 +1,4 @@
-import /tests/jobs { Job }
+import /tests/jobs { Job, random_job }
 
 test "fitting the racks outranks traffic, which outranks the budget" {
   plain = Candidate { racks: [], excess: 1, crossing: 5, unspent: 5 }
@@ -28,4 +28,25 @@ test "adjusting spends what's left of the budget on moves below the going rate" 
   star = Job.new([(1, 0, 30), (2, 0, 27), (3, 0, 1)], [0, 1, 1, 1], [99, 99])
   job = Job { ..star, sizes: [1, 3, 3, 1], pinned: [1, 0, 0, 0], move_budget: 4 }
   expect adjusted(job) == [0, 0, 1, 0]
+}
+
+test "a proposal is never worse than the seed's two candidates, and polishing may beat both" {
+  var polished = 0
+  for seed in 0..u64(200) {
+    job = random_job(Int(seed), 40)
+    items = job.finest()
+    var adjuster = Search.new(job.graph(), job.limits(), random.stream(seed, 0))
+    var rebuilder = Search.new(job.graph(), job.limits(), random.stream(seed, 1))
+    unpolished = better(
+      judge(job.graph(), adjuster.adjust(items, job.placement)),
+      judge(job.graph(), rebuilder.rebuild(items)),
+    )
+
+    proposal = propose(job.graph(), job.limits(), job.placement, Options { seed })
+    crossing = job.crossing(proposal else panic("a job that fits always has a proposal"))
+    expect crossing <= unpolished.crossing
+    polished += Int(crossing < unpolished.crossing)
+  }
+
+  expect polished > 0
 }
