@@ -49,6 +49,12 @@ pub fn adopt_if_better(
 ) -> Report fails Refusal {
   proved require is_well_formed(graph, limits, placement)
 
+  // A better placement is never thrown away.
+  claim if proposal is some(proposed)
+      and crossing_weight(graph, proposed) < crossing_weight(graph, old placement) {
+    succeeds and placement == proposed
+  }
+
   crossing_before = recount.count_crossing(graph, placement)
   if proposal is some(proposed) {
     if not keeps_limits(graph.sizes, limits, placement, proposed) {

@@ -94,6 +94,7 @@ fn judge(graph: Graph, found: Layout) -> Candidate {
   proved require is_graph(graph) and found.racks.size == graph.sizes.size
   claim result.racks == found.racks
     and result.crossing == recount.crossing_weight(graph, found.racks)
+  claim result.excess == found.excess
   claim (result.excess == 0) == fits(found.level.sizes, found.capacities, found.racks)
   claim result.unspent == found.budget - found.level.moved_size(found.racks)
 
