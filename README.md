@@ -74,13 +74,15 @@ The result may not be the best there is. Leave the racks some room: the search c
 - After a report, no rack is over its capacity, no pinned item has moved, and the moved size is within the budget. The search is proved never to propose anything else. Its proposal is still checked on every call, and that check is proved never to fail.
 - The reported crossing weights and moved size equal an exact recount.
 - The placement only changes to one with strictly less crossing weight, and never in a call that's refused.
-- Of two candidates, the search keeps the one that overfills less, then the one with less crossing weight, and then the one that moves less (the claims are in search/search.stet).
+- If the search proposes a placement with less crossing weight, it's written (the claim is in core/review.stet).
+- When the search compares two candidates, it keeps the one that overfills less, then the one with less crossing weight, and then the one that moves less (the claims are in search/search.stet). That it compares all of its candidates is only tested.
 
 **Where the proofs stop.** They don't say that the search finds anything: one that never moved an item would meet them all. They put no limit on time, memory or the depth of its recursion. They cover the Stet code and not the C++ header, and assume that parallel work gives a plain loop's result.
 
 **Only tested:**
 - That it finds good placements, against every placement of small jobs and the planted ones of large graphs.
 - That it relieves an overfull rack when a placement exists that fits and has less crossing weight. It can miss one if there's little room, budget or traffic to spare, and did for 3 of 218 such jobs with six items.
+- That items with no links take less memory than linked ones.
 - That each extra cycle is run, and never makes the result worse.
 - That the same input and options give the same result on any number of cores.
 - That a refusal's message names the right array and entry.
