@@ -42,6 +42,7 @@ pub fn pair_up(level: Level, zones: [u32], max_size: Int, edit rng: Rng) -> Grou
   var waiting_at = Map<(u32, u32), u32>()
   max_idle_size = max_size / idle_size_divisor
   for node in visiting_order(suitors.size, edit rng) {
+    // Pairs stay within a zone, since a node only waits for partners of its own zone.
     invariant are_paired(suitors, level, zones) and waiting_for.size == suitors.size
     invariant every hub, waiting in waiting_for {
       waiting == nobody or (waiting < suitors.size and suitors[waiting].zone == suitors[hub].zone)
