@@ -1,27 +1,38 @@
 # Notes
 
 ## Open questions
-- **What if a rack is over its capacity already?** Relieving it may raise the crossing weight, and then two rules conflict. The library looks for a placement that keeps every rule, with strictly less crossing weight. If it finds none, which can happen though one exists, it fails with `over_capacity` and writes nothing. So it can't be relied on to drain a rack, and one rack that can't be relieved blocks every improvement elsewhere. Should capacity win instead?
-- **Must it work on racks that are exactly full?** If few items have the same size, no trade fits, and it reports no change without saying why. One such graph stayed at 35% crossing, and fell to 20% with 0.1% of room on each rack. It's taken that a planner can leave that room.
-- **Should a move have to gain some least amount?** It needn't, so a large budget may go on very little: one graph of hubs moved 74% of its data to cut crossing weight by 0.04%. The alternative is an option for the least gain for each unit moved.
-- **Does "balanced" ask for more than the capacities?** It's taken not to, so a rack may be emptied if the others have room. A planner that wants even racks passes capacities a little above the mean load.
-- **Does a link that's listed at both ends count twice?** It does. Each entry is read as the traffic in one direction, so the arrays needn't be symmetric. For symmetric arrays the crossing weight is twice the usual edge cut.
-- **Is "traffic between racks" one number?** It's taken to be the total crossing weight, and not a figure for each pair of racks.
+None.
 
 ## Rules that always hold
-1. **Capacity.** After a call that succeeds, no rack holds more than its capacity.
-2. **Pins.** A pinned item never moves.
-3. **Budget.** The sizes of the items that end on another rack add up to no more than the budget.
-4. **Exact report.** The reported crossing weights and moved size equal an exact recount.
-5. **Only better.** My placement is overwritten only by one with strictly less crossing weight, and a call that fails leaves it alone.
-6. **Fair refusal.** Malformed arrays are refused, and well-formed ones whose placement fits never are.
-7. **Always an answer.** Given enough memory and stack, every call ends in a report or a refusal.
+For both calls:
+1. **Pins.** A pinned item never moves.
+2. **Budget.** The sizes of the items that end on another rack add up to no more than the budget.
+3. **Exact report.** Every figure in a report equals an exact recount.
+4. **Always an answer.** Given enough memory and stack, every call ends in a report or a refusal. A call that fails leaves my placement alone.
+
+For `improve`:
+
+5. **Capacity.** After a call that succeeds, no rack holds more than its capacity.
+6. **Only better.** My placement is overwritten only by one with strictly less crossing weight.
+7. **Fair refusal.** Malformed arrays are refused, and well-formed ones whose placement fits never are.
+
+For `rebalance`, where excess is the load above the capacities and shortfall is the load missing below the floors:
+
+8. **No rack gets worse.** No rack ends above both its capacity and its starting load. None ends below both its floor and its starting load, unless it started over capacity.
+9. **Only better.** My placement is overwritten only by one with less excess, or as much and less shortfall, or as much of both and less crossing weight.
+10. **Nothing left undone.** It never stops where moving one more item, within these rules, would lower the excess, or the shortfall at equal excess.
+11. **Fair refusal.** Malformed arrays or floors are refused, and nothing else is.
 
 ## Other rules
 - An item counts against the budget once, if it ends on another rack, however often the search moved it. An item of size 0 moves for free, even with a budget of 0.
-- Within the budget, less crossing weight always wins, however much more data it moves. Only ties go to the placement that moves less. So the budget is the only brake on migration.
+- Within the budget, a better placement always wins, however small the gain and however much more data it moves. Only ties go to the placement that moves less. So the budget is the only brake on migration.
+- Balance means the capacities and the floors, and nothing more. A rack with no floor may be emptied.
+- Racks that are exactly full needn't yield a gain.
 - Repeated links add up. A link from an item to itself, or of weight 0, is accepted and has no effect.
 - A graph with no items is accepted, even with no racks. There may be up to 2^32 - 1 items, and as many racks.
-- Overfull racks are relieved before room or budget goes on traffic, if that's what it takes to fit. It can still miss a placement that needs nearly all of either.
+- `improve` relieves overfull racks before room or budget goes on traffic, if that's what it takes to fit. It can still miss a placement that needs nearly all of either.
+- `rebalance` spends the budget on excess first, then on shortfall, and then on traffic. If all items have size 1, it reaches the least excess possible, and then the least shortfall.
+- In rule 10, the one more item may be one that has moved already, which costs no more of the budget. The rules are judged against the placement that was passed in.
+- An empty array of floors means that all are 0. With floors of 0 and a placement that fits, `rebalance` gives the placement that `improve` does.
 - The search rounds weights to 24 significant bits, so it may miss a gain that's smaller than that. Reports, limits and the decision to overwrite are exact.
-- With the same seed, more `extra_cycles` never give more crossing weight.
+- With the same seed, more `extra_cycles` never give a worse placement.
