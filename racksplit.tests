@@ -367,6 +367,10 @@ test "a refusal's message names the rack, or the array and the entry" {
     (:bad_size(7), "sizes[7] "),
     (:negative_capacity(7), "capacities[7] "),
     (:negative_budget, "move_budget "),
+    (:floors_length, "floors must"),
+    (:negative_floor(7), "floors[7] is negative"),
+    (:floor_over_capacity(7), "floors[7] is more than its rack's capacity"),
+    (:floors_too_large(7), "floors[7] takes the total past"),
   )
 
   expect describe(:malformed(flaw)).starts_with(start)

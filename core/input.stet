@@ -29,6 +29,10 @@ pub type Flaw =
   | bad_size(Int)
   | negative_capacity(Int)
   | negative_budget
+  | floors_length
+  | negative_floor(Int)
+  | floor_over_capacity(Int)
+  | floors_too_large(Int)
 
 pub Flaw is Shown {
   fn text(self) -> Text {
@@ -46,6 +50,10 @@ pub Flaw is Shown {
       :bad_size(at) => "sizes[{at}] is negative, or takes the total past 2^63 - 1"
       :negative_capacity(at) => "capacities[{at}] is negative"
       :negative_budget => "move_budget is negative"
+      :floors_length => "floors must be empty, or as long as capacities"
+      :negative_floor(at) => "floors[{at}] is negative"
+      :floor_over_capacity(at) => "floors[{at}] is more than its rack's capacity"
+      :floors_too_large(at) => "floors[{at}] takes the total past 2^63 - 1"
     }
   }
 }
@@ -93,6 +101,13 @@ pub spec fn are_limits(capacities: [Int], move_budget: Int) -> Bool {
     and move_budget >= 0
 }
 
+// A floor is the least load that's wanted on a rack. If there are none, they're all 0.
+pub spec fn are_floors(floors: [Int], capacities: [Int]) -> Bool {
+  (floors.size == 0 or floors.size == capacities.size)
+    and (every rack, floor in floors { floor <= capacities[rack] })
+    and can_be_totaled(floors)
+}
+
 pub fn find_flaw(graph: Graph, limits: Limits, placement: [u32]) -> Flaw? {
   claim (result is none) == is_well_formed(graph, limits, placement)
 
@@ -115,6 +130,18 @@ pub fn find_flaw(graph: Graph, limits: Limits, placement: [u32]) -> Flaw? {
   if find_bad_amount(graph.sizes) is some(at) { return :bad_size(at) }
   if limits.capacities.find_where(room => room < 0) is some(at) { return :negative_capacity(at) }
   if limits.move_budget < 0 { :negative_budget } else { none }
+}
+
+pub fn find_flaw_in_floors(floors: [Int], capacities: [Int]) -> Flaw? {
+  claim (result is none) == are_floors(floors, capacities)
+
+  if floors.size != 0 and floors.size != capacities.size { return :floors_length }
+  for rack, floor in floors {
+    if floor < 0 { return :negative_floor(rack) }
+    if floor > capacities[rack] { return :floor_over_capacity(rack) }
+  }
+
+  if find_bad_amount(floors) is some(at) { :floors_too_large(at) } else { none }
 }
 
 fn find_bad_offset(offsets: [Int], end: Int) -> Int? {

@@ -48,3 +48,16 @@ test "a total may reach the largest Int, but not pass it" {
   expect Arrays { weights: [most, 1] }.flaw() == :bad_weight(1)
   expect Arrays { sizes: [1, most - 1, 1] }.flaw() == :bad_size(2)
 }
+
+test "floors are one for each rack or none, from 0 to the capacity, with a total that fits" {
+  expect find_flaw_in_floors([], [6, 6]) is none
+  expect find_flaw_in_floors([0, 6], [6, 6]) is none
+  expect find_flaw_in_floors([2], [6, 6]) == :floors_length
+  expect find_flaw_in_floors([0], []) == :floors_length
+  expect find_flaw_in_floors([2, -1], [6, 6]) == :negative_floor(1)
+  expect find_flaw_in_floors([2, 7], [6, 6]) == :floor_over_capacity(1)
+
+  half = 1 << 62
+  expect find_flaw_in_floors([half, half - 1], [half, half]) is none
+  expect find_flaw_in_floors([half, half], [half, half]) == :floors_too_large(1)
+}

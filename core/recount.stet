@@ -35,6 +35,24 @@ pub spec fn fits(sizes: [Int], capacities: [Int], placement: [u32]) -> Bool {
   every rack in 0..capacities.size { load(sizes, placement, rack) <= capacities[rack] }
 }
 
+// The total load above the racks' capacities.
+pub spec fn excess(sizes: [Int], capacities: [Int], placement: [u32]) -> Int {
+  range_list(0, capacities.size).sum(rack => excess_on(sizes, capacities, placement, rack))
+}
+
+pub spec fn excess_on(sizes: [Int], capacities: [Int], placement: [u32], rack: Int) -> Int {
+  max(load(sizes, placement, rack) - (capacities.get(rack) else 0), 0)
+}
+
+// The total load that's missing below the racks' floors.
+pub spec fn shortfall(sizes: [Int], floors: [Int], placement: [u32]) -> Int {
+  range_list(0, floors.size).sum(rack => shortfall_on(sizes, floors, placement, rack))
+}
+
+pub spec fn shortfall_on(sizes: [Int], floors: [Int], placement: [u32], rack: Int) -> Int {
+  max((floors.get(rack) else 0) - load(sizes, placement, rack), 0)
+}
+
 // The total size of the items that are on different racks in two placements.
 pub spec fn moved_size(sizes: [Int], before: [u32], after: [u32]) -> Int {
   range_list(0, sizes.size).sum(item => size_if_moved(sizes, before, after, item))
@@ -108,6 +126,44 @@ pub fn find_overfull_rack(sizes: [Int], capacities: [Int], placement: [u32]) -> 
   none
 }
 
+pub fn count_excess(sizes: [Int], capacities: [Int], placement: [u32]) -> Int {
+  proved require can_be_totaled(sizes) and is_placement(placement, sizes.size, capacities.size)
+  proved require every capacity in capacities { capacity >= 0 }
+  claim result == excess(sizes, capacities, placement) and result >= 0
+
+  proof loads_are_bounded(sizes, placement, capacities.size)
+  loads = count_loads(sizes, placement, capacities.size)
+  var total = 0
+  for rack, capacity in capacities {
+    invariant total
+      == range_list(0, rack).sum(each => excess_on(sizes, capacities, placement, each))
+    invariant 0 <= total <= range_list(0, rack).sum(each => load(sizes, placement, each))
+
+    total += max(loads[rack] - capacity, 0)
+  }
+
+  total
+}
+
+pub fn count_shortfall(sizes: [Int], floors: [Int], placement: [u32]) -> Int {
+  proved require can_be_totaled(sizes) and can_be_totaled(floors)
+  proved require floors.size == 0 or is_placement(placement, sizes.size, floors.size)
+  claim result == shortfall(sizes, floors, placement) and result >= 0
+
+  if floors.is_empty() { return 0 }
+  proof loads_are_bounded(sizes, placement, floors.size)
+  loads = count_loads(sizes, placement, floors.size)
+  var total = 0
+  for rack, floor in floors {
+    invariant total == range_list(0, rack).sum(each => shortfall_on(sizes, floors, placement, each))
+    invariant 0 <= total <= floors[..rack].sum()
+
+    total += max(floor - loads[rack], 0)
+  }
+
+  total
+}
+
 pub fn count_moved(sizes: [Int], before: [u32], after: [u32]) -> Int {
   proved require can_be_totaled(sizes) and before.size == after.size == sizes.size
   claim result == moved_size(sizes, before, after)
@@ -129,4 +185,23 @@ pub fn count_total(amounts: [Int]) -> Int {
   var total = 0
   for amount in amounts { total += amount }
   total
+}
+
+// No item counts toward the loads of two racks.
+pub proof fn loads_are_bounded(sizes: [Int], placement: [u32], rack_count: Int) {
+  require can_be_totaled(sizes), placement.size == sizes.size, rack_count >= 0
+  claim every rack in 0..rack_count { 0 <= load(sizes, placement, rack) <= sizes.sum() }
+  claim range_list(0, rack_count).sum(rack => load(sizes, placement, rack)) <= sizes.sum()
+
+  racks = range_list(0, rack_count)
+  sum_by_rows_or_columns(
+    racks,
+    range_list(0, sizes.size),
+    (rack, item) => size_if_on(sizes, placement, rack, item),
+    rack => load(sizes, placement, rack),
+    item => racks.sum(rack => size_if_on(sizes, placement, rack, item)),
+  )
+  prove every item in 0..sizes.size {
+    racks.sum(rack => size_if_on(sizes, placement, rack, item)) <= sizes[item]
+  }
 }

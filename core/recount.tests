@@ -20,3 +20,10 @@ test "a rack may be exactly full" {
 }
 
 test "a swap moves both items" { expect count_moved([3, 4, 5], [0, 1, 2], [1, 0, 2]) == 7 }
+
+test "one rack's room doesn't offset another's excess, nor its surplus another's shortfall" {
+  // The loads are 4, 0 and 8.
+  expect count_excess([3, 4, 5], [3, 9, 6], [2, 0, 2]) == 3
+  expect count_shortfall([3, 4, 5], [5, 2, 1], [2, 0, 2]) == 3
+  expect count_shortfall([3, 4, 5], [], [2, 0, 2]) == 0
+}
