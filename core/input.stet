@@ -108,6 +108,16 @@ pub spec fn are_floors(floors: [Int], capacities: [Int]) -> Bool {
     and can_be_totaled(floors)
 }
 
+pub spec fn floor_of(floors: [Int], rack: Int) -> Int { floors.get(rack) else 0 }
+
+pub fn floor_for_each(floors: [Int], rack_count: Size) -> List<Int> {
+  proved require floors.size == 0 or floors.size == rack_count
+  claim result.size == rack_count
+    and every rack, floor in result { floor == floor_of(floors, rack) }
+
+  if floors.is_empty() { List.filled(rack_count, 0) } else { copy floors }
+}
+
 pub fn find_flaw(graph: Graph, limits: Limits, placement: [u32]) -> Flaw? {
   claim (result is none) == is_well_formed(graph, limits, placement)
 

@@ -2,6 +2,7 @@
 
 import random { Rng }
 import /core/input { Graph, Limits }
+import /core/rules { Rules }
 import /search/level { Level }
 
 // An item, its neighbor, and the weight of the link.
@@ -16,6 +17,7 @@ pub data Job {
   pinned: List<u8>,
   move_budget: Int,
   placement: List<u32>,
+  floors: List<Int> = [],
 }
 
 // Every item has size 1, and all of them may move.
@@ -55,6 +57,10 @@ pub fn Job.graph(self) -> Graph {
 
 pub fn Job.limits(self) -> Limits {
   Limits { capacities: @capacities, pinned: @pinned, move_budget: @move_budget }
+}
+
+pub fn Job.rules(self) -> Rules {
+  Rules { sizes: @sizes, limits: @limits(), floors: @floors, start: @placement }
 }
 
 pub fn Job.finest(self) -> Level { level.finest(@graph(), @limits(), @placement) }
@@ -120,6 +126,29 @@ pub fn wild_job(seed: Int, item_count: Size) -> Job {
   job
 }
 
+// Gives the job floors that may be met already, be within reach or not, or fill a rack exactly.
+pub fn Job.with_floors(take self, seed: Int) -> Job {
+  var rng = random.stream(u64.wrap(seed), 2), allowance = Int.max_value(), floors = List<Int>()
+  for rack, load in @loads(@placement) {
+    wanted = wild_share([load, load.saturating_add(5), @capacities[rack]][rng.below(3)], edit rng)
+    floors.push(min(min(wanted, @capacities[rack]), allowance))
+    allowance -= floors[rack]
+  }
+
+  Job { ..self, floors }
+}
+
+// A job whose capacities and floors have nothing to do with its placement.
+pub fn lopsided_job(seed: Int, item_count: Size, max_size: Int) -> Job {
+  var job = random_job(seed, item_count), rng = random.stream(u64.wrap(seed), 3)
+  job.sizes = job.sizes.map(_ => 1 + rng.below(max_size))
+  rack_count = job.capacities.size + rng.below(2)
+  job.capacities = List.filled_by(rack_count, _ => rng.below(3 * job.sizes.sum() / rack_count + 1))
+  job.floors = job.capacities.map(capacity => rng.below(capacity + 1) >> rng.below(2))
+  job.move_budget = rng.below(job.sizes.sum() + 1)
+  job
+}
+
 // Returns amounts of very different sizes, which may add up to the largest Int.
 fn wild_amounts(count: Size, edit rng: Rng) -> List<Int> {
   most = [1, 9, 1 << 25, Int.max_value() / max(count, 1)][rng.below(4)]
@@ -162,4 +191,55 @@ pub fn Job.fits(self, placement: [u32]) -> Bool { @rooms(placement).all(room => 
 
 pub fn Job.moved(self, placement: [u32]) -> Int {
   List.filled_by(@sizes.size, item => @sizes[item] * Int(placement[item] != @placement[item])).sum()
+}
+
+pub fn Job.loads(self, placement: [u32]) -> List<Int> {
+  var loads = List.filled(@capacities.size, 0)
+  for item, rack in placement { loads[rack] += @sizes[item] }
+  loads
+}
+
+// Returns the excess and the shortfall.
+pub fn Job.imbalance(self, placement: [u32]) -> (Int, Int) {
+  var excess = 0, shortfall = 0
+  for rack, load in @loads(placement) {
+    if load > @capacities[rack] { excess += load - @capacities[rack] }
+    if @floors.get(rack) is some(floor) and load < floor { shortfall += floor - load }
+  }
+
+  (excess, shortfall)
+}
+
+// Whether rebalancing may end with this placement.
+pub fn Job.allows(self, placement: [u32]) -> Bool {
+  starts = @loads(@placement)
+  for rack, load in @loads(placement) {
+    (start, capacity) = (starts[rack], @capacities[rack])
+    if load > capacity and load > start { return false }
+    if load < (@floors.get(rack) else 0) and load < start and start <= capacity { return false }
+  }
+
+  for item, pin in @pinned {
+    if pin != 0 and placement[item] != @placement[item] { return false }
+  }
+
+  @moved(placement) <= @move_budget
+}
+
+// Returns an item and a rack, if moving it there is allowed and lessens the imbalance.
+pub fn Job.missed_move(self, placement: [u32]) -> (Int, Int)? {
+  imbalance = @imbalance(placement)
+  if imbalance == (0, 0) { return none }
+
+  var tried = copy placement
+  for item in 0..placement.size {
+    for rack in 0..@capacities.size {
+      tried[item] = u32(rack)
+      if @imbalance(tried) < imbalance and @allows(tried) { return (item, rack) }
+    }
+
+    tried[item] = placement[item]
+  }
+
+  none
 }

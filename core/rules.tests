@@ -1,0 +1,21 @@
+import random
+import /tests/jobs { Job, lopsided_job }
+
+test "only a rack that started over capacity may stay over it, or drop below its floor" {
+  job = Job { ..Job.new([], [0, 0, 0, 1, 1], [2, 4, 1]), floors: [2, 2, 1] }
+  expect job.rules().are_kept_by([0, 0, 0, 1, 1])
+  expect job.rules().are_kept_by([0, 1, 1, 1, 1])
+  expect not job.rules().are_kept_by([0, 0, 0, 1, 2])
+  expect not job.rules().are_kept_by([0, 2, 2, 1, 1])
+  expect not job.rules().are_kept_by([0, 0, 0, 1, 3])
+  expect not job.rules().are_kept_by([0, 0, 0, 1])
+}
+
+test "the check agrees with the plain model" (seed: Int) {
+  job = lopsided_job(seed, 8, 4)
+  var rng = random.new(seed), racks = copy job.placement
+  for _ in 0..4 {
+    racks[rng.below(8)] = u32(rng.below(job.capacities.size))
+    expect job.rules().are_kept_by(racks) == job.allows(racks)
+  }
+}
