@@ -205,3 +205,19 @@ pub proof fn loads_are_bounded(sizes: [Int], placement: [u32], rack_count: Int) 
     racks.sum(rack => size_if_on(sizes, placement, rack, item)) <= sizes[item]
   }
 }
+
+pub proof fn load_after(sizes: [Int], racks: [u32], item: Int, to: u32, rack: Int) {
+  require 0 <= item < racks.size == sizes.size
+  claim load(sizes, racks.with_item_at(item, to), rack)
+    == load(sizes, racks, rack)
+      - (if racks[item] == rack { sizes[item] } else { 0 })
+      + (if to == rack { sizes[item] } else { 0 })
+
+  after = racks.with_item_at(item, to)
+  sum_differs_at(
+    range_list(0, sizes.size),
+    item,
+    each => size_if_on(sizes, racks, rack, each),
+    each => size_if_on(sizes, after, rack, each),
+  )
+}

@@ -5,7 +5,7 @@ part proofs/layout
 
 import parallel
 import /core/input { Limits, are_limits, can_be_totaled, is_placement }
-import /core/recount { load, size_if_on }
+import /core/recount { load, load_after, loads_are_bounded, size_if_on }
 import ./level { Home, Level, is_in_rack_order, size_on, size_on_is_listed }
 import ./tally { Tally }
 

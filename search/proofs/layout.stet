@@ -61,22 +61,6 @@ proof fn moved_after(level: Level, racks: [u32], node: Int, to: u32) {
   )
 }
 
-proof fn load_after(sizes: [Int], racks: [u32], node: Int, to: u32, rack: Int) {
-  require 0 <= node < racks.size == sizes.size
-  claim load(sizes, racks.with_item_at(node, to), rack)
-    == load(sizes, racks, rack)
-      - (if racks[node] == rack { sizes[node] } else { 0 })
-      + (if to == rack { sizes[node] } else { 0 })
-
-  after = racks.with_item_at(node, to)
-  sum_differs_at(
-    range_list(0, sizes.size),
-    node,
-    each => size_if_on(sizes, racks, rack, each),
-    each => size_if_on(sizes, after, rack, each),
-  )
-}
-
 proof fn rooms_are_bounded(rooms: [Int], sizes: [Int], capacities: [Int], racks: [u32]) {
   require are_rooms(rooms, sizes, capacities, racks),
     can_be_totaled(sizes),
@@ -85,21 +69,7 @@ proof fn rooms_are_bounded(rooms: [Int], sizes: [Int], capacities: [Int], racks:
   claim every rack, room in rooms { -sizes.sum() <= room <= capacities[rack] }
   claim 0 <= total_overflow(rooms) <= sizes.sum()
 
-  all_racks = range_list(0, rooms.size)
-  nodes = range_list(0, sizes.size)
-  prove every rack in 0..rooms.size { 0 <= load(sizes, racks, rack) <= sizes.sum() }
-  sum_by_rows_or_columns(
-    all_racks,
-    nodes,
-    (rack, node) => size_if_on(sizes, racks, rack, node),
-    rack => load(sizes, racks, rack),
-    node => all_racks.sum(rack => size_if_on(sizes, racks, rack, node)),
-  )
-  prove every node in 0..sizes.size {
-    all_racks.sum(rack => size_if_on(sizes, racks, rack, node)) <= sizes[node]
-  }
-
-  prove all_racks.sum(rack => load(sizes, racks, rack)) <= sizes.sum()
+  loads_are_bounded(sizes, racks, rooms.size)
 }
 
 proof fn totals_after(layout: Layout, move: Move) {
