@@ -2,9 +2,11 @@
 
 must only panic explicitly
 
-import ./core/input { Graph, Limits, is_well_formed }
+import ./core/input { Graph, Limits, are_floors, is_well_formed }
 import ./core/recount { crossing_weight, fits, load, moved_size }
-import ./core/review { Refusal, Report, keeps_pins }
+import ./core/review { BalanceReport, Refusal, Report, keeps_pins }
+import ./core/rules { Rules }
+import ./search/finisher
 import ./search/search { Options }
 
 // Looks for a placement with less crossing weight, and overwrites `placement` if it finds one.
@@ -61,6 +63,58 @@ export fn improve(
   if input.find_flaw(graph, limits, placement) is some(flaw) { fail :malformed(flaw) }
   proposal = search.propose(graph, limits, placement, options)
   review.adopt_if_better(graph, limits, edit placement, proposal)
+}
+
+// Looks for a placement with less excess over the capacities, then less shortfall below the floors,
+// and then less crossing weight, and overwrites `placement` if it finds one. `floors` has the least
+// load that's wanted on each rack, or is empty if they're all 0.
+export fn rebalance(
+  graph: Graph,
+  limits: Limits,
+  floors: [Int],
+  edit placement: [u32],
+  options: Options = Options {},
+) -> BalanceReport fails Refusal {
+  spec rules = Rules { sizes: graph.sizes, limits, floors, start: old placement }
+
+  // **No rack gets worse,** and every item is on a real one.
+  claim if succeeds {
+    rules.spare_every_rack(placement) and every rack in placement { rack < limits.capacities.size }
+  }
+
+  // **Pins.**
+  claim keeps_pins(limits.pinned, old placement, placement)
+
+  // **Budget.**
+  claim if succeeds {
+    moved_size(graph.sizes, old placement, placement) <= limits.move_budget
+  }
+
+  // **Exact report.**
+  claim if succeeds { result.is_exact(graph, rules, placement) }
+
+  // **Only better.**
+  claim placement == old placement or rules.is_better(graph, placement, old placement)
+  claim if fails { placement == old placement }
+
+  // **Nothing left undone.**
+  claim if succeeds { rules.leave_no_helpful_move(placement) }
+
+  // **Fair refusal.**
+  claim succeeds
+    == (is_well_formed(graph, limits, old placement) and are_floors(floors, limits.capacities))
+  claim fails == (fails :malformed(_))
+
+  // **Always an answer.**
+  claim never panics except ["deep recursion"]
+  claim terminates
+
+  if input.find_flaw(graph, limits, placement) is some(flaw) { fail :malformed(flaw) }
+  if input.find_flaw_in_floors(floors, limits.capacities) is some(flaw) { fail :malformed(flaw) }
+  _ = options
+  given = Rules { sizes: graph.sizes, limits, floors, start: placement }
+  proposal = finisher.finish(given, placement, :best_balance)
+  review.adopt_rebalanced(graph, limits, floors, edit placement, proposal)
 }
 
 // Puts a refusal into words.

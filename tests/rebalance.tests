@@ -1,0 +1,94 @@
+import /racksplit
+import /search/search { Options }
+import ./jobs { Job, lopsided_job, wild_job }
+
+// Rebalances the job, checks every rule against the plain model, and returns the result.
+fn rebalanced(job: Job, options: Options = Options {}) -> List<u32> {
+  var placement = job.placement
+  report = racksplit.rebalance(job.graph(), job.limits(), job.floors, edit placement, options)
+
+  expect job.allows(placement)
+  expect placement == job.placement or job.standing(placement) < job.standing(job.placement)
+  expect (report.excess_before, report.shortfall_before, report.crossing_before)
+    == job.standing(job.placement)
+  expect (report.excess_after, report.shortfall_after, report.crossing_after)
+    == job.standing(placement)
+  expect report.moved_size == job.moved(placement) and report.loads == job.loads(placement)
+  if placement.size <= 40 { expect job.missed_move(placement) is none }
+  placement
+}
+
+// Less is better.
+fn Job.standing(self, placement: [u32]) -> (Int, Int, Int) {
+  (excess, shortfall) = @imbalance(placement)
+  (excess, shortfall, @crossing(placement))
+}
+
+test "the rules hold for any job" (seed: Int, item_count: u8, search_seed: u64, again: Bool) {
+  options = Options { seed: search_seed, extra_cycles: u32(Int(again)) }
+  _ = rebalanced(lopsided_job(seed, item_count, 9), options)
+  _ = rebalanced(wild_job(seed, item_count).with_floors(seed), options)
+}
+
+test "the rules hold for thousands of small jobs, and some that are split into batches" {
+  for seed in 0..1_500 {
+    _ = rebalanced(lopsided_job(seed, seed % 12, 9))
+    _ = rebalanced(wild_job(seed, seed % 12).with_floors(seed))
+  }
+
+  for seed in 0..6 { _ = rebalanced(wild_job(seed, 1_500).with_floors(seed)) }
+}
+
+test "there may be no items or no racks" {
+  expect rebalanced(Job.new([], [], [])) == []
+  expect rebalanced(Job { ..Job.new([], [], [0, 5]), floors: [0, 5] }) == []
+}
+
+test "capacity outranks a floor, and no rack is sacrificed" {
+  job = Job {
+    ..Job.new([], [0, 0], [10, 10]),
+    sizes: [6, 6],
+    pinned: [1, 0],
+    floors: [8, 0],
+    move_budget: 6,
+  }
+
+  expect rebalanced(job) == [0, 1]
+  expect job.standing([0, 0]) == (2, 0, 0) and job.standing([0, 1]) == (0, 2, 0)
+  expect rebalanced(Job { ..job, capacities: [10, 5] }) == [0, 0]
+}
+
+// Six items in a row on rack 0, and an empty rack.
+fn row_and_new_rack() -> Job {
+  edges = [(0, 1, 5), (1, 2, 5), (2, 3, 5), (3, 4, 1), (4, 5, 5)]
+  Job { ..Job.new(edges, List.filled(6, u32(0)), [6, 6]), floors: [2, 2], move_budget: 2 }
+}
+
+test "bad floors are refused before anything is written, and so is any other flaw" {
+  job = row_and_new_rack()
+  half = 1 << 62
+  (bad, message): (Job, Str) = each(
+    (Job { ..job, floors: [2] }, "floors must be empty, or as long as capacities"),
+    (Job { ..job, floors: [2, -1] }, "floors[1] is negative"),
+    (Job { ..job, floors: [2, 7] }, "floors[1] is more than its rack's capacity"),
+    (
+      Job { ..job, capacities: [half, half], floors: [half, half] },
+      "floors[1] takes the total past 2^63 - 1",
+    ),
+    (Job { ..job, move_budget: -1 }, "move_budget is negative"),
+  )
+
+  var placement = copy bad.placement
+  _ = racksplit.rebalance(bad.graph(), bad.limits(), bad.floors, edit placement) catch refusal {
+    expect refusal is :malformed(_) and racksplit.describe(refusal) == message
+    expect placement == bad.placement
+    return
+  }
+
+  panic("it should have been refused")
+}
+
+test "floors may add up to more than all the data" {
+  job = Job { ..row_and_new_rack(), floors: [6, 6] }
+  expect rebalanced(job) == job.placement and job.standing(job.placement) == (0, 6, 0)
+}
