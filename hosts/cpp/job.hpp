@@ -3,6 +3,7 @@
 
 #include <cstdio>
 #include <cstdlib>
+#include <tuple>
 #include <vector>
 
 #include "racksplit.hpp"
@@ -18,7 +19,7 @@
 using Placement = std::vector<uint32_t>;
 
 struct Job {
-  std::vector<int64_t> offsets{0}, weights, sizes, capacities;
+  std::vector<int64_t> offsets{0}, weights, sizes, capacities, floors;
   std::vector<uint32_t> neighbors;
   std::vector<uint8_t> pinned;
   int64_t move_budget = INT64_MAX;
@@ -57,10 +58,20 @@ struct Job {
     return totals;
   }
 
-  void check_rules(const Placement &placement, const racksplit::Report &report) const {
-    std::vector<int64_t> held = loads(placement);
-    for (size_t rack = 0; rack < held.size(); rack++) CHECK(held[rack] <= capacities[rack]);
+  int64_t floor(size_t rack) const { return floors.empty() ? 0 : floors[rack]; }
 
+  // The excess, the shortfall and the crossing weight. Less is better.
+  std::tuple<int64_t, int64_t, int64_t> standing(const Placement &placement) const {
+    const std::vector<int64_t> held = loads(placement);
+    int64_t excess = 0, shortfall = 0;
+    for (size_t rack = 0; rack < held.size(); rack++) {
+      if (held[rack] > capacities[rack]) excess += held[rack] - capacities[rack];
+      if (held[rack] < floor(rack)) shortfall += floor(rack) - held[rack];
+    }
+    return {excess, shortfall, crossing(placement)};
+  }
+
+  void check_moves(const Placement &placement, int64_t reported_size) const {
     int64_t moved = 0;
     for (size_t item = 0; item < sizes.size(); item++) {
       if (placement[item] == current[item]) continue;
@@ -69,9 +80,32 @@ struct Job {
     }
 
     CHECK(moved <= move_budget);
-    CHECK(report.moved_size == moved);
+    CHECK(reported_size == moved);
+  }
+
+  void check_rules(const Placement &placement, const racksplit::Report &report) const {
+    std::vector<int64_t> held = loads(placement);
+    for (size_t rack = 0; rack < held.size(); rack++) CHECK(held[rack] <= capacities[rack]);
+
+    check_moves(placement, report.moved_size);
     CHECK(report.crossing_before == crossing(current));
     CHECK(report.crossing_after == crossing(placement));
     CHECK(placement == current || report.crossing_after < report.crossing_before);
+  }
+
+  void check_rules(const Placement &placement, const racksplit::BalanceReport &report) const {
+    const std::vector<int64_t> started = loads(current), held = loads(placement);
+    for (size_t rack = 0; rack < held.size(); rack++) {
+      CHECK(held[rack] <= capacities[rack] || held[rack] <= started[rack]);
+      CHECK(held[rack] >= floor(rack) || held[rack] >= started[rack] ||
+            started[rack] > capacities[rack]);
+    }
+
+    check_moves(placement, report.moved_size);
+    const auto before = standing(current), after = standing(placement);
+    CHECK(before == std::tie(report.excess_before, report.shortfall_before, report.crossing_before));
+    CHECK(after == std::tie(report.excess_after, report.shortfall_after, report.crossing_after));
+    CHECK(report.loads == held);
+    CHECK(placement == current || after < before);
   }
 };

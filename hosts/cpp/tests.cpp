@@ -13,6 +13,13 @@ static Placement improved(const Job &job, const racksplit::Options &options = {}
   return placement;
 }
 
+static Placement rebalanced(const Job &job, const racksplit::Options &options = {}) {
+  Placement placement = job.current;
+  job.check_rules(placement,
+                  racksplit::rebalance(job.graph(), job.limits(), job.floors, placement, options));
+  return placement;
+}
+
 template <class Exception, class Call> static Exception thrown_by(Call call) {
   try {
     call();
@@ -77,7 +84,34 @@ static void passes_extra_cycles_on() {
   CHECK(total_gain > 0);
 }
 
-static void accepts_empty_vectors() { CHECK(improved(Job{}).empty()); }
+static void accepts_empty_vectors() {
+  CHECK(improved(Job{}).empty());
+  CHECK(rebalanced(Job{}).empty());
+}
+
+// Split pairs, where rack 0 has to lose half of its items, and a new rack needs more than those.
+static Job pairs_to_rebalance(uint32_t pair_count) {
+  Job job = split_pairs(pair_count);
+  job.capacities = {pair_count / 2, pair_count, pair_count};
+  job.floors = {0, 0, pair_count};
+  return job;
+}
+
+static void reports_on_a_rebalance() {
+  const Job job = pairs_to_rebalance(4);
+  const auto [excess, shortfall, crossing] = job.standing(rebalanced(job));
+  CHECK(excess == 0 && shortfall == 0);
+}
+
+static void names_a_bad_floor() {
+  Job job = pairs_to_rebalance(4);
+  job.floors[1] = 5;
+  Placement placement = job.current;
+  auto refused = thrown_by<racksplit::Malformed>(
+      [&] { racksplit::rebalance(job.graph(), job.limits(), job.floors, placement); });
+  CHECK(std::string(refused.what()) == "floors[1] is more than its rack's capacity");
+  CHECK(placement == job.current);
+}
 
 static void names_a_malformed_entry() {
   Job job = split_pairs(2);
@@ -125,6 +159,23 @@ static void survives_running_out_of_memory() {
     try {
       racksplit::improve(job.graph(), job.limits(), placement);
       CHECK(ration > 0 && job.crossing(placement) == 0);
+      break;
+    } catch (const std::bad_alloc &) {
+      CHECK(placement == job.current);
+    }
+  }
+  allocations_left = INT64_MAX;
+}
+
+// Every allocation gets its turn to fail, since the last ones come closest to the write.
+static void rebalance_survives_running_out_of_memory() {
+  const Job job = pairs_to_rebalance(4);
+  for (int64_t ration = 0;; ration++) {
+    Placement placement = job.current;
+    allocations_left = ration;
+    try {
+      racksplit::rebalance(job.graph(), job.limits(), job.floors, placement);
+      CHECK(ration > 0 && placement != job.current);
       break;
     } catch (const std::bad_alloc &) {
       CHECK(placement == job.current);
@@ -194,19 +245,33 @@ static void threads_can_share_a_graph() {
   for (int i = 0; i < 4; i++) threads.emplace_back([&] { CHECK(improved(job) == expected); });
 }
 
+static void threads_can_rebalance_the_same_graph() {
+  const Job job = pairs_to_rebalance(50'000);
+  racksplit_limit_threads(1);
+  const Placement expected = rebalanced(job);
+  racksplit_limit_threads(0);
+
+  std::vector<std::jthread> threads;
+  for (int i = 0; i < 4; i++) threads.emplace_back([&] { CHECK(rebalanced(job) == expected); });
+}
+
 int main() {
   racksplit_use_allocator(&rationed_allocator);
   overwrites_the_placement();
   passes_the_seed_on();
   passes_extra_cycles_on();
   accepts_empty_vectors();
+  reports_on_a_rebalance();
+  names_a_bad_floor();
   names_a_malformed_entry();
   names_an_overfull_rack();
   survives_a_placement_that_overlaps_the_graph();
   survives_running_out_of_memory();
+  rebalance_survives_running_out_of_memory();
   items_without_links_cost_less_than_linked_ones();
   copes_with_a_hub();
   fits_in_the_stack_that_the_readme_asks_for();
   threads_can_share_a_graph();
+  threads_can_rebalance_the_same_graph();
   std::puts("C++ tests passed");
 }
