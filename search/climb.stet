@@ -16,8 +16,9 @@ const loss_tolerance = 0.4
 pub data Terms {
   // The gain that a move has to bring for each unit of the budget that it takes.
   price: F64,
-  // A rack that has an amount here goes on taking nodes until it's over capacity by more than that.
-  overfills: [F64?] = [],
+  // A rack that has an amount here goes on taking nodes until it's over capacity by more than that,
+  // and on giving them until it's under its floor by more than that.
+  leeways: [F64?] = [],
 }
 
 pub fn Terms.profit(self, gain: F64, cost: Int) -> F64 { gain - @price * F64(cost) }
@@ -37,13 +38,24 @@ pub fn Terms.best_offer(self, edit layout: Layout, node: u32, spare_rack: u32? =
   claim layout.follows(old layout)
   claim if result is some(offer) { offer.move.node == node and layout.can_pay_for(offer.move) }
 
-  if layout.outlooks[node].least_cost > F32(max(layout.unspent, 0)) { return none }
+  if not @allow_leaving(layout, node) { return none }
   layout.best_offer(
     node,
     spare_rack,
     move => @profit(move.gain, move.cost),
     (now, move) => @allow(now, move),
   )
+}
+
+// Capacity outranks a floor, so an overfull rack may give up any node.
+pub fn Terms.allow_leaving(self, layout: Layout, node: u32) -> Bool {
+  proved require node < layout.racks.size
+
+  if layout.outlooks[node].least_cost > F32(max(layout.unspent, 0)) { return false }
+  rack = layout.racks[node]
+  layout.can_spare(node)
+    or layout.rooms[rack] < 0
+    or (@leeways.get(rack) is some(some(amount)) and F64(layout.surpluses[rack]) >= -amount)
 }
 
 fn Terms.allow(self, layout: Layout, move: Move) -> Bool {
@@ -56,8 +68,8 @@ fn Terms.allow(self, layout: Layout, move: Move) -> Bool {
 fn Terms.allow_overfill(self, layout: Layout, move: Move) -> Bool {
   proved require layout.can_make(move)
 
-  overfill = @overfills.get(move.to) else return false
-  overfill is some(amount)
+  leeway = @leeways.get(move.to) else return false
+  leeway is some(amount)
     and F64(-layout.rooms[move.to]) <= amount
     and layout.level.sizes[move.node] <= layout.capacities[move.to]
 }

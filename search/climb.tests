@@ -2,7 +2,7 @@ import /tests/jobs { Job, random_job }
 
 fn climbed(job: Job, terms: Terms = Terms { price: 0.0 }) -> List<u32> {
   items = job.finest()
-  var layout = Layout.new(items, job.limits(), job.placement)
+  var layout = Layout.new(items, job.limits(), job.placement, job.floors)
   climb(edit layout, terms)
   layout.racks
 }
@@ -25,4 +25,10 @@ test "a climb keeps the limits, and only moves anything for a gain" (seed: Int) 
   racks = climbed(job)
   expect job.rooms(racks).all(room => room >= 0) and job.moved(racks) <= job.move_budget
   expect racks == job.placement or job.crossing(racks) < job.crossing(job.placement)
+}
+
+test "a climb only takes a rack below its floor if the rack has leeway" {
+  job = Job { ..Job.new([(0, 1, 5)], [0, 1], [2, 2]), pinned: [0, 1], floors: [1, 0] }
+  expect climbed(job) == [0, 1]
+  expect climbed(job, Terms { price: 0.0, leeways: [0.0, none] }) == [1, 1]
 }

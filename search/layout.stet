@@ -1,10 +1,10 @@
 // A placement of one level's nodes, which the search changes a move at a time and can roll back. It
-// may break the capacities or the budget for a while, and knows by how much.
+// may break the capacities, the floors or the budget for a while, and knows by how much.
 
 part proofs/layout
 
 import parallel
-import /core/input { Limits, are_limits, can_be_totaled, is_placement }
+import /core/input { Limits, are_floors, are_limits, can_be_totaled, floor_of, is_placement }
 import /core/recount { load, load_after, loads_are_bounded, size_if_on }
 import ./level { Home, Level, is_in_rack_order, size_on, size_on_is_listed }
 import ./tally { Tally }
@@ -35,12 +35,17 @@ data Step { node: u32, from: u32, gain: F64, unspent: Int }
 pub type Layout {
   pub readonly level: read Level,
   pub readonly capacities: [Int],
+  pub readonly floors: [Int],
   pub readonly budget: Int,
   pub readonly racks: List<u32>,
   // Each rack's capacity less its load.
   pub readonly rooms: List<Int>,
   // The total by which racks are over their capacities.
   pub readonly excess: Int,
+  // Each rack's load less its floor.
+  pub readonly surpluses: List<Int>,
+  // The total by which racks are under their floors.
+  pub readonly shortfall: Int,
   // The budget less the size that has moved.
   pub readonly unspent: Int,
   pub readonly outlooks: List<Outlook>,
@@ -56,9 +61,12 @@ pub type Layout {
   claim @level.is_valid()
     and @level.rack_count == @capacities.size
     and are_limits(@capacities, @budget)
+    and are_floors(@floors, @capacities)
   claim @level.admits(@racks)
   // The running totals are exact.
   claim are_rooms(@rooms, @level.sizes, @capacities, @racks) and @excess == total_overflow(@rooms)
+  claim are_surpluses(@surpluses, @rooms, @capacities, @floors)
+    and @shortfall == total_overflow(@surpluses)
   claim @unspent == @budget - @level.moved_size(@racks)
   claim can_be_undone(@history, @level, @budget, @racks)
   claim every step in @history { @budget - Int.max_value() <= step.unspent <= @budget }
@@ -70,6 +78,17 @@ pub type Layout {
 pub spec fn are_rooms(rooms: [Int], sizes: [Int], capacities: [Int], racks: [u32]) -> Bool {
   rooms.size == capacities.size
     and every rack, room in rooms { room == capacities[rack] - load(sizes, racks, rack) }
+}
+
+pub spec fn are_surpluses(
+  surpluses: [Int],
+  rooms: [Int],
+  capacities: [Int],
+  floors: [Int],
+) -> Bool {
+  surpluses.size == rooms.size == capacities.size and every rack, surplus in surpluses {
+    surplus == capacities[rack] - rooms[rack] - floor_of(floors, rack)
+  }
 }
 
 // The node is free to go to another rack, and the cost is exact.
@@ -108,12 +127,17 @@ pub spec fn Layout.follows(self, earlier: Layout) -> Bool {
   @history.size >= earlier.history.size and (@is_solvent() or not earlier.is_solvent())
 }
 
-pub fn Layout.new(level: Level, limits: Limits, take racks: List<u32>) -> Layout {
+pub fn Layout.new(
+  level: Level,
+  limits: Limits,
+  take racks: List<u32>,
+  floors: [Int] = [],
+) -> Layout {
   spec given = old racks
 
   proved require level.is_valid() and level.rack_count == limits.capacities.size
   proved require are_limits(limits.capacities, limits.move_budget)
-  proved require level.admits(racks)
+  proved require level.admits(racks) and are_floors(floors, limits.capacities)
   claim identical(result.level, level) and result.racks == given
   claim result.capacities == limits.capacities and result.budget == limits.move_budget
   claim result.is_solvent() == (level.moved_size(given) <= limits.move_budget)
@@ -138,35 +162,44 @@ pub fn Layout.new(level: Level, limits: Limits, take racks: List<u32>) -> Layout
   }
 
   proof rooms_are_bounded(rooms, level.sizes, limits.capacities, racks)
+  each_floor = input.floor_for_each(floors, rooms.size)
+  surpluses =
+    List.filled_by(rooms.size, rack => { limits.capacities[rack] - rooms[rack] - each_floor[rack] })
+
+  proof shortfall_is_bounded(surpluses, floors)
   Layout {
     level,
     capacities: limits.capacities,
+    floors,
     budget: limits.move_budget,
-    excess: count_excess(rooms),
+    excess: count_overflow(rooms),
+    shortfall: count_overflow(surpluses),
     unspent,
     outlooks: parallel.filled_by(racks.size, node => rough_outlook(level, racks, u32(node))),
     pulls: Tally.new(rooms.size),
     sizes_at_home: List.filled(rooms.size, 0),
     racks,
     rooms,
+    surpluses,
   }
 }
 
-fn count_excess(rooms: [Int]) -> Int {
-  proved require total_overflow(rooms) <= Int.max_value()
-  claim result == total_overflow(rooms)
+// A margin is a rack's room or its surplus.
+fn count_overflow(margins: [Int]) -> Int {
+  proved require total_overflow(margins) <= Int.max_value()
+  claim result == total_overflow(margins)
 
-  var excess = 0
-  for at, room in rooms {
-    invariant excess == total_overflow(rooms[..at])
+  var total = 0
+  for at, margin in margins {
+    invariant total == total_overflow(margins[..at])
 
-    excess += overflow_of(room)
+    total += overflow_of(margin)
   }
 
-  excess
+  total
 }
 
-inline fn overflow_of(room: Int) -> Int { max(-room, 0) }
+inline fn overflow_of(margin: Int) -> Int { max(-margin, 0) }
 
 fn rough_outlook(level: Level, racks: [u32], node: u32) -> Outlook {
   proved require node < racks.size and racks.size == level.links.count() == level.homes.count()
@@ -209,16 +242,28 @@ pub fn Layout.has_room_for(self, move: Move) -> Bool {
   @level.sizes[move.node] <= @rooms[move.to]
 }
 
-// Whatever is over a rack's capacity will have to move too, so that much of the budget is held
-// back.
+// The node's rack would be no further below its floor without it.
+pub fn Layout.can_spare(self, node: u32) -> Bool {
+  proved require node < @racks.size
+
+  @level.sizes[node] <= max(@surpluses[@racks[node]], 0)
+}
+
+// Whatever is over a rack's capacity will have to move too, and so will what's missing below a
+// floor, so that much of the budget is held back. One move may serve for both.
 pub fn Layout.can_afford(self, move: Move) -> Bool {
   proved require @can_make(move)
   claim if result { move.cost <= max(@unspent, 0) }
 
   if move.cost > max(@unspent, 0) { return false }
   proof totals_after(self, move)
-  growth = @excess_growth(move)
-  move.cost <= -growth or @excess + growth <= @unspent - move.cost
+  proof shortfall_after(self, move)
+  @leaves_enough(move.cost, @excess, @excess_growth(move))
+    and @leaves_enough(move.cost, @shortfall, @shortfall_growth(move))
+}
+
+inline fn Layout.leaves_enough(self, cost: Int, debt: Int, growth: Int) -> Bool {
+  cost <= -growth or debt + growth <= @unspent - cost
 }
 
 fn Layout.excess_growth(self, move: Move) -> Int {
@@ -230,6 +275,18 @@ fn Layout.excess_growth(self, move: Move) -> Int {
   size = @level.sizes[move.node]
   added = overflow_of(@rooms[move.to] - size) - overflow_of(@rooms[move.to])
   added - min(size, overflow_of(@rooms[@racks[move.node]]))
+}
+
+fn Layout.shortfall_growth(self, move: Move) -> Int {
+  proved require @can_make(move)
+  claim @shortfall + result == total_overflow(surpluses_after(self, move))
+  claim 0 <= @shortfall + result <= Int.max_value() and 0 <= @shortfall <= Int.max_value()
+
+  proof shortfall_after(self, move)
+  size = @level.sizes[move.node]
+  surplus = @surpluses[@racks[move.node]]
+  added = overflow_of(surplus - size) - overflow_of(surplus)
+  added - min(size, overflow_of(@surpluses[move.to]))
 }
 
 // Returns the node's move with the highest score, among those that are allowed. It tries the racks
@@ -402,8 +459,11 @@ fn Layout.relocate(edit self, move: Move, is_undo: Bool) {
   }
 
   proof totals_after(self, move)
+  proof shortfall_after(self, move)
   from = @racks[move.node]
-  @excess += @excess_growth(move)
+  (more_excess, more_shortfall) = (@excess_growth(move), @shortfall_growth(move))
+  @excess += more_excess
+  @shortfall += more_shortfall
   if is_undo {
     _ = @history.pop()
   } else {
@@ -412,6 +472,8 @@ fn Layout.relocate(edit self, move: Move, is_undo: Bool) {
 
   @rooms[from] += @level.sizes[move.node]
   @rooms[move.to] -= @level.sizes[move.node]
+  @surpluses[from] -= @level.sizes[move.node]
+  @surpluses[move.to] += @level.sizes[move.node]
   @unspent -= move.cost
   @racks[move.node] = move.to
   update_outlooks(edit @outlooks, @level, @racks, move.node, from)

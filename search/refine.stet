@@ -19,7 +19,7 @@ pub fn refine(edit layout: Layout, price: F64, edit rng: Rng) {
   for share in overfill_shares {
     start = layout.move_count()
     excess = layout.excess
-    terms = Terms { price, overfills: open_racks(layout.capacities, open_chance, share, edit rng) }
+    terms = Terms { price, leeways: open_racks(layout.capacities, open_chance, share, edit rng) }
     climb.climb(edit layout, terms)
     if layout.move_count() == start and open_chance == 1.0 { return }
 

@@ -2,7 +2,7 @@
 
 part of layout
 
-spec fn total_overflow(rooms: [Int]) -> Int { rooms.sum(room => max(-room, 0)) }
+spec fn total_overflow(margins: [Int]) -> Int { margins.sum(margin => max(-margin, 0)) }
 
 // Taking back the last step gives a layout with what was unspent then, and so on to the first.
 spec fn can_be_undone(history: [Step], level: Level, budget: Int, racks: [u32]) -> Bool {
@@ -35,6 +35,15 @@ spec fn rooms_after(layout: Layout, move: Move) -> [Int] {
   layout.rooms
     .with_item_at(from, layout.rooms[from] + size)
     .with_item_at(move.to, layout.rooms[move.to] - size)
+}
+
+spec fn surpluses_after(layout: Layout, move: Move) -> [Int] {
+  size = layout.level.sizes.get(move.node) else 0
+  from = layout.racks.get(move.node) else 0
+  if from >= layout.surpluses.size or move.to >= layout.surpluses.size { return [] }
+  layout.surpluses
+    .with_item_at(from, layout.surpluses[from] - size)
+    .with_item_at(move.to, layout.surpluses[move.to] + size)
 }
 
 pub proof fn size_on_is_bounded(level: Level, node: Int, rack: Int) {
@@ -101,6 +110,33 @@ proof fn totals_after(layout: Layout, move: Move) {
   moved_is_bounded(layout.level, layout.racks)
 }
 
+proof fn shortfall_is_bounded(surpluses: [Int], floors: [Int]) {
+  require can_be_totaled(floors), floors.size == 0 or floors.size == surpluses.size
+  require every rack, surplus in surpluses { surplus >= -floor_of(floors, rack) }
+  claim 0 <= total_overflow(surpluses) <= floors.sum()
+}
+
+proof fn shortfall_after(layout: Layout, move: Move) {
+  require layout.can_make(move)
+
+  spec surpluses = surpluses_after(layout, move)
+  spec size = layout.level.sizes[move.node]
+
+  claim are_surpluses(surpluses, rooms_after(layout, move), layout.capacities, layout.floors)
+  claim 0 <= layout.shortfall <= Int.max_value()
+    and 0 <= total_overflow(surpluses) <= Int.max_value()
+  claim layout.surpluses[layout.racks[move.node]] - size >= -Int.max_value()
+  claim -Int.max_value() <= layout.surpluses[move.to] <= Int.max_value() - size
+
+  after = layout.racks.with_item_at(move.node, move.to)
+  totals_after(layout, move)
+  rooms_are_bounded(layout.rooms, layout.level.sizes, layout.capacities, layout.racks)
+  rooms_are_bounded(rooms_after(layout, move), layout.level.sizes, layout.capacities, after)
+  shortfall_is_bounded(layout.surpluses, layout.floors)
+  shortfall_is_bounded(surpluses, layout.floors)
+}
+
 pub proof fn Layout.totals_are_bounded(self) {
   claim @excess >= 0 and every room in @rooms { room >= -Int.max_value() }
+  claim @shortfall >= 0 and every surplus in @surpluses { surplus >= -Int.max_value() }
 }
