@@ -47,8 +47,24 @@ pub fn Terms.best_offer(self, edit layout: Layout, node: u32, spare_rack: u32? =
   )
 }
 
+// The same, of the moves to racks that are under their floors.
+pub fn Terms.best_filling(self, edit layout: Layout, node: u32, neediest: u32?) -> Offer? {
+  proved require node < layout.racks.size
+  proved require neediest is not some(rack) or rack < layout.capacities.size
+  claim layout.follows(old layout)
+  claim if result is some(offer) { offer.move.node == node and layout.can_pay_for(offer.move) }
+
+  if layout.shortfall == 0 or not @allow_leaving(layout, node) { return none }
+  layout.best_offer(
+    node,
+    neediest,
+    move => @profit(move.gain, move.cost),
+    (now, move) => now.surpluses[move.to] < 0 and @allow(now, move),
+  )
+}
+
 // Capacity outranks a floor, so an overfull rack may give up any node.
-pub fn Terms.allow_leaving(self, layout: Layout, node: u32) -> Bool {
+fn Terms.allow_leaving(self, layout: Layout, node: u32) -> Bool {
   proved require node < layout.racks.size
 
   if layout.outlooks[node].least_cost > F32(max(layout.unspent, 0)) { return false }

@@ -6,71 +6,112 @@ import ./layout { Layout, Offer, has_refund }
 import ./pricing
 import ./queue { Queue }
 
-// Moves nodes off the racks that are over capacity, until they fit or nothing else can leave.
-pub fn relieve_racks(edit layout: Layout, terms: Terms) {
+pub type Fault = excess | shortfall
+
+// Moves nodes off the racks that are over capacity, or onto those that are under their floors,
+// until the fault is gone or nothing else can move.
+pub fn mend(edit layout: Layout, terms: Terms, fault: Fault) {
   claim layout.follows(old layout)
 
-  if layout.excess == 0 { return }
+  if amount_of(layout, fault) == 0 { return }
 
-  var racks_by_room = Queue.new(layout.rooms.size), candidates = Agenda.new(layout.level.is_pinned)
-  for rack, room in layout.rooms { racks_by_room.put(u32(rack), F64(room)) }
-  for node in 0..u32(layout.racks.size) { suggest_eviction(layout, terms, node, edit candidates) }
+  var ranking = Ranking.new(layout), candidates = Agenda.new(layout.level.is_pinned)
+  for node in 0..u32(layout.racks.size) { suggest(layout, terms, fault, node, edit candidates) }
 
-  while layout.excess > 0 {
+  while amount_of(layout, fault) > 0 {
     invariant layout.follows(old layout) and candidates.looks_left.size == layout.racks.size
-    invariant racks_by_room.places.size == layout.rooms.size
+    invariant ranking.is_for(layout)
     decreases candidates.looks_left.sum()
 
     node = candidates.next_node() else return
-    offer = weigh_eviction(edit layout, terms, node, racks_by_room.first()) else continue
+    offer = weigh(edit layout, terms, fault, node, ranking) else continue
     if not candidates.accept(node, offer.score) { continue }
 
     from = layout.racks[node]
     layout.make(offer.move)
-    for rack in [from, offer.move.to] { racks_by_room.put(rack, F64(layout.rooms[rack])) }
+    for rack in [from, offer.move.to] { ranking.update(layout, rack) }
     for link in layout.level.links.row(node) {
-      suggest_eviction(layout, terms, link.to, edit candidates)
+      suggest(layout, terms, fault, link.to, edit candidates)
     }
   }
 }
 
-// Returns how much of its rack's excess would go with the node.
-fn relief_from(layout: Layout, node: u32) -> Int {
-  proved require node < layout.racks.size
-
-  room = layout.rooms[layout.racks[node]]
-  if room >= 0 { 0 } else { min(layout.level.sizes[node], -room) }
+fn amount_of(layout: Layout, fault: Fault) -> Int {
+  if fault == :excess { layout.excess } else { layout.shortfall }
 }
 
-fn suggest_eviction(layout: Layout, terms: Terms, node: u32, edit candidates: Agenda) {
+// The racks, for the nodes whose neighbors' racks won't do.
+type Ranking { by_room: Queue, by_need: Queue }
+
+spec fn Ranking.is_for(self, layout: Layout) -> Bool {
+  @by_room.places.size == @by_need.places.size == layout.rooms.size
+}
+
+fn Ranking.new(layout: Layout) -> Ranking {
+  claim result.is_for(layout)
+
+  rack_count = layout.rooms.size
+  var ranking = Ranking { by_room: Queue.new(rack_count), by_need: Queue.new(rack_count) }
+  for rack in 0..u32(rack_count) { ranking.update(layout, rack) }
+  ranking
+}
+
+fn Ranking.update(edit self, layout: Layout, rack: u32) {
+  proved require @is_for(layout) and rack < layout.rooms.size
+  claim @is_for(layout)
+
+  @by_room.put(rack, F64(layout.rooms[rack]))
+  @by_need.put(rack, -F64(layout.surpluses[rack]))
+}
+
+// Returns how much of the fault could go with the node.
+fn relief_from(layout: Layout, fault: Fault, node: u32) -> Int {
+  proved require node < layout.racks.size
+
+  proof layout.totals_are_bounded()
+  size = layout.level.sizes[node]
+  if fault == :shortfall {
+    return if layout.can_spare(node) { min(size, layout.shortfall) } else { 0 }
+  }
+
+  room = layout.rooms[layout.racks[node]]
+  if room >= 0 { 0 } else { min(size, -room) }
+}
+
+fn suggest(layout: Layout, terms: Terms, fault: Fault, node: u32, edit candidates: Agenda) {
   proved require node < layout.racks.size == candidates.looks_left.size
 
-  relief = relief_from(layout, node)
+  relief = relief_from(layout, fault, node)
   if relief > 0 {
     candidates.suggest(node, terms.most_profit(layout, node) / F64(relief))
   }
 }
 
-fn weigh_eviction(edit layout: Layout, terms: Terms, node: u32, roomiest: u32?) -> Offer? {
-  proved require node < layout.racks.size
-  proved require roomiest is not some(rack) or rack < layout.capacities.size
+// A node that leaves an overfull rack goes where it's needed if it can, so one move does two jobs.
+fn weigh(edit layout: Layout, terms: Terms, fault: Fault, node: u32, ranking: Ranking) -> Offer? {
+  proved require node < layout.racks.size and ranking.is_for(layout)
   claim layout.follows(old layout)
   claim if result is some(offer) { offer.move.node == node and layout.can_pay_for(offer.move) }
 
-  relief = relief_from(layout, node)
+  relief = relief_from(layout, fault, node)
   if relief == 0 { return none }
-  offer = try terms.best_offer(edit layout, node, roomiest)
+  var found = terms.best_filling(edit layout, node, ranking.by_need.first())
+  if found is none and fault == :excess {
+    found = terms.best_offer(edit layout, node, ranking.by_room.first())
+  }
+
+  offer = try found
   Offer { ..offer, score: offer.score / F64(relief) }
 }
 
-// Sends nodes home until the budget covers what has moved, and what will have to leave the racks
-// that this overfills. It's for the finest level, where sending a node home takes one move.
+// Sends nodes home until the budget covers what has moved, and what will have to move to mend
+// the racks. It's for the finest level, where sending a node home takes one move.
 pub fn get_within_budget(edit layout: Layout) {
   proved require every node in 0..layout.racks.size { layout.level.homes_of(node).size == 1 }
   claim layout.unspent >= 0
 
   proof layout.totals_are_bounded()
-  if layout.excess <= layout.unspent { return }
+  if max(layout.excess, layout.shortfall) <= layout.unspent { return }
 
   var candidates = Agenda.new(layout.level.is_pinned)
   for node in 0..u32(layout.racks.size) {
@@ -79,7 +120,7 @@ pub fn get_within_budget(edit layout: Layout) {
     suggest_refund(layout, node, edit candidates)
   }
 
-  while layout.excess > layout.unspent {
+  while max(layout.excess, layout.shortfall) > layout.unspent {
     invariant candidates.looks_left.size == layout.racks.size
     invariant has_refunds_before(candidates, layout, layout.racks.size)
     decreases candidates.looks_left.sum()

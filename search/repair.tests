@@ -1,9 +1,9 @@
 import /tests/jobs { Job }
 
-fn relieved(job: Job) -> List<u32> {
+fn relieved(job: Job, fault: Fault = :excess) -> List<u32> {
   items = job.finest()
-  var layout = Layout.new(items, job.limits(), job.placement)
-  relieve_racks(edit layout, Terms { price: 0.0 })
+  var layout = Layout.new(items, job.limits(), job.placement, job.floors)
+  mend(edit layout, Terms { price: 0.0 }, fault)
   layout.racks
 }
 
@@ -24,6 +24,19 @@ test "nothing leaves without room and budget" {
   expect relieved(Job { ..crowded(), move_budget: 0 }) == [0, 0, 0]
 }
 
+test "what leaves goes where it's needed, though another rack has more room" {
+  expect relieved(Job { ..crowded(), capacities: [2, 9, 1], floors: [0, 0, 1] }) == [0, 0, 2]
+}
+
+test "a rack is filled with the most loosely tied items that others can spare" {
+  job = Job { ..crowded(), capacities: [9, 9], floors: [0, 2] }
+  expect relieved(job, :shortfall) == [0, 1, 1]
+  expect relieved(Job { ..job, floors: [2, 2] }, :shortfall) == [0, 0, 1]
+  expect relieved(Job { ..job, move_budget: 1 }, :shortfall) == [0, 0, 1]
+  expect relieved(Job { ..job, capacities: [9, 9, 9], floors: [1, 1, 1] }, :shortfall).sorted()
+    == [0, 1, 2]
+}
+
 test "the moves that gained the least are taken back, until the budget covers the rest" {
   star = Job.new([(1, 0, 2), (2, 0, 8), (3, 0, 6)], [0, 1, 1, 1], [9, 9])
   job = Job { ..star, move_budget: 1 }
@@ -31,4 +44,12 @@ test "the moves that gained the least are taken back, until the budget covers th
   var layout = Layout.new(items, job.limits(), [0, 0, 0, 0])
   get_within_budget(edit layout)
   expect layout.racks == [0, 1, 0, 1]
+}
+
+test "taking moves back leaves enough of the budget for the shortfall" {
+  job = Job { ..Job.new([(1, 0, 2), (2, 0, 8)], [0, 1, 1], [9, 9, 9]), move_budget: 2 }
+  items = job.finest()
+  var layout = Layout.new(items, job.limits(), [0, 0, 0], [0, 0, 1])
+  get_within_budget(edit layout)
+  expect layout.racks == [0, 1, 0]
 }

@@ -135,7 +135,7 @@ fn Search.relieve(self, items: Level, racks: [u32]) -> List<u32> {
 
   var relieved = Layout.new(items, @limits, racks)
   price = @going_price(edit relieved)
-  repair.relieve_racks(edit relieved, Terms { price })
+  repair.mend(edit relieved, Terms { price }, :excess)
   relieved.racks
 }
 
