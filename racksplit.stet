@@ -6,7 +6,6 @@ import ./core/input { Graph, Limits, are_floors, is_well_formed }
 import ./core/recount { crossing_weight, fits, load, moved_size }
 import ./core/review { BalanceReport, Refusal, Report, keeps_pins }
 import ./core/rules { Rules }
-import ./search/finisher
 import ./search/search { Options }
 
 // Looks for a placement with less crossing weight, and overwrites `placement` if it finds one.
@@ -111,9 +110,8 @@ export fn rebalance(
 
   if input.find_flaw(graph, limits, placement) is some(flaw) { fail :malformed(flaw) }
   if input.find_flaw_in_floors(floors, limits.capacities) is some(flaw) { fail :malformed(flaw) }
-  _ = options
   given = Rules { sizes: graph.sizes, limits, floors, start: placement }
-  proposal = finisher.finish(given, placement, :best_balance)
+  proposal = search.propose_rebalanced(graph, given, options)
   review.adopt_rebalanced(graph, limits, floors, edit placement, proposal)
 }
 

@@ -1,14 +1,16 @@
 // Looks for a placement with less crossing weight. What it finds is only a proposal.
 
-part proofs/search
+part rebalancing, proofs/search
 
 import parallel
 import random { Rng }
-import /core/input { Graph, Limits, are_limits, is_graph, is_well_formed }
+import /core/input { Graph, Limits, are_floors, are_limits, is_graph, is_well_formed }
 import /core/recount { fits, moved_size, size_if_moved }
 import /core/review { is_within_limits }
+import /core/rules { Rules }
 import ./climb { Terms }
 import ./coarsen { expands_well }
+import ./finisher { Goal }
 import ./layout { Layout }
 import ./level { Home, Level }
 import ./pricing
@@ -28,18 +30,22 @@ pub data Options {
 
 type Search {
   limits: Limits,
+  floors: [Int],
   max_group_size: Int,
   // A price too low to outweigh any gain, which keeps data from moving for nothing.
   token_price: F64,
   rng: Rng,
 }
   claim are_limits(@limits.capacities, @limits.move_budget)
+    and are_floors(@floors, @limits.capacities)
 
-fn Search.new(graph: Graph, limits: Limits, take rng: Rng) -> Search {
+fn Search.new(graph: Graph, limits: Limits, take rng: Rng, floors: [Int] = []) -> Search {
   proved require is_graph(graph) and are_limits(limits.capacities, limits.move_budget)
+  proved require are_floors(floors, limits.capacities)
 
   Search {
     limits,
+    floors,
     max_group_size: (limits.capacities.max() else 0) / 2,
     token_price: 0.5 / (F64(recount.count_total(graph.sizes)) + 1.0),
     rng,
@@ -62,14 +68,7 @@ pub fn propose(graph: Graph, limits: Limits, placement: [u32], options: Options)
     invariant identical(adjuster.limits, limits) and identical(rebuilder.limits, limits)
     invariant is_sound(best, items, limits)
 
-    (adjusted, rebuilt) = parallel.both_complete(
-      () => judge(graph, adjuster.adjust(items, best.racks)),
-      () => judge(graph, rebuilder.rebuild(items)),
-    )
-
-    best = better(best, better(adjusted, rebuilt))
-    polished = judge(graph, adjuster.adjust(items, best.racks))
-    best = better(best, polished)
+    best = cycle(graph, items, edit adjuster, edit rebuilder, best)
 
     // Where groups are too large to leave an overfull rack, the coarse levels spend the room and
     // the budget that its items need. So this candidate has those items leave first.
@@ -87,31 +86,66 @@ pub fn propose(graph: Graph, limits: Limits, placement: [u32], options: Options)
   if best.excess == 0 { best.racks } else { none }
 }
 
-// A placement of the items that keeps the pins and the budget, but may overfill racks.
-data Candidate { racks: List<u32>, excess: Int, crossing: Int, unspent: Int }
+// Makes two more candidates, and polishes the best so far.
+fn cycle(
+  graph: Graph,
+  items: Level,
+  edit adjuster: Search,
+  edit rebuilder: Search,
+  take best: Candidate,
+) -> Candidate {
+  spec limits = old adjuster.limits
+
+  proved require is_graph(graph) and is_finest(items, graph) and adjuster.can_work_on(items)
+  proved require identical(rebuilder.limits, limits) and is_sound(best, items, limits)
+  claim identical(adjuster.limits, limits) and identical(rebuilder.limits, limits)
+  claim is_sound(result, items, limits)
+
+  (adjusted, rebuilt) = parallel.both_complete(
+    () => judge(graph, adjuster.adjust(items, best.racks)),
+    () => judge(graph, rebuilder.rebuild(items)),
+  )
+
+  leader = better(best, better(adjusted, rebuilt))
+  polished = judge(graph, adjuster.adjust(items, leader.racks))
+  better(leader, polished)
+}
+
+// A placement of the items that keeps the pins and the budget, but may overfill racks or leave them
+// short.
+data Candidate { racks: List<u32>, excess: Int, shortfall: Int, crossing: Int, unspent: Int }
 
 fn judge(graph: Graph, found: Layout) -> Candidate {
   proved require is_graph(graph) and found.racks.size == graph.sizes.size
   claim result.racks == found.racks
     and result.crossing == recount.crossing_weight(graph, found.racks)
-  claim result.excess == found.excess
+  claim result.excess == found.excess and result.shortfall == found.shortfall
   claim (result.excess == 0) == fits(found.level.sizes, found.capacities, found.racks)
   claim result.unspent == found.budget - found.level.moved_size(found.racks)
 
   crossing = recount.count_crossing(graph, found.racks)
-  Candidate { racks: found.racks, excess: found.excess, crossing, unspent: found.unspent }
+  Candidate {
+    racks: found.racks,
+    excess: found.excess,
+    shortfall: found.shortfall,
+    crossing,
+    unspent: found.unspent,
+  }
 }
 
-// Fitting the racks comes first, then less traffic, and then moving less data.
+// Fitting the racks comes first, then filling them, then less traffic, and then moving less data.
 fn better(take a: Candidate, take b: Candidate) -> Candidate {
   claim result == a or result == b
   claim is_no_worse(result, a) and is_no_worse(result, b)
 
-  if (b.excess, b.crossing, a.unspent) < (a.excess, a.crossing, b.unspent) { b } else { a }
+  is_b_ahead =
+    (b.excess, b.shortfall, b.crossing, a.unspent) < (a.excess, a.shortfall, a.crossing, b.unspent)
+  if is_b_ahead { b } else { a }
 }
 
 spec fn is_no_worse(a: Candidate, b: Candidate) -> Bool {
   if a.excess != b.excess { return a.excess < b.excess }
+  if a.shortfall != b.shortfall { return a.shortfall < b.shortfall }
   if a.crossing != b.crossing { return a.crossing < b.crossing }
   a.unspent >= b.unspent
 }
@@ -121,7 +155,7 @@ fn Search.adjust(edit self, items: Level, racks: [u32]) -> Layout {
   proved require @can_work_on(items) and @allows(items, racks)
   claim is_solvent_on(result, items, @limits)
 
-  var start = Layout.new(items, @limits, racks)
+  var start = Layout.new(items, @limits, racks, @floors)
   price = @going_price(edit start)
   var adjusted = @adjust_level(items, racks, price)
   if price > @token_price { refine.refine(edit adjusted, @token_price, edit @rng) }
@@ -133,7 +167,7 @@ fn Search.relieve(self, items: Level, racks: [u32]) -> List<u32> {
   proved require @can_work_on(items) and @allows(items, racks)
   claim @allows(items, result)
 
-  var relieved = Layout.new(items, @limits, racks)
+  var relieved = Layout.new(items, @limits, racks, @floors)
   price = @going_price(edit relieved)
   repair.mend(edit relieved, Terms { price }, :excess)
   relieved.racks
@@ -160,7 +194,7 @@ fn Search.adjust_level(edit self, fine: Level, racks: [u32], price: F64) -> Layo
     copy racks
   }
 
-  var refined = Layout.new(fine, @limits, expanded)
+  var refined = Layout.new(fine, @limits, expanded, @floors)
   refine.refine(edit refined, price, edit @rng)
   refined
 }
@@ -173,7 +207,7 @@ fn Search.rebuild(edit self, items: Level) -> Layout {
   proved require every item in 0..items.node_count() { items.homes_of(item).size == 1 }
   claim is_solvent_on(result, items, @limits)
 
-  var rebuilt = Layout.new(items, @limits, @rebuild_level(items))
+  var rebuilt = Layout.new(items, @limits, @rebuild_level(items), @floors)
   repair.get_within_budget(edit rebuilt)
   rebuilt.forget_moves()  // Rolling those back would overspend again.
   refine.refine(edit rebuilt, @token_price, edit @rng)
@@ -190,7 +224,7 @@ fn Search.rebuild_level(edit self, fine: Level) -> List<u32> {
   one_zone = List.filled(fine.node_count(), u32(0))
   coarser = coarsen.coarsen(fine, one_zone, @max_group_size, edit @rng) else return main_racks(fine)
   no_budget = Limits { ..@limits, move_budget: Int.max_value() }
-  var coarse = Layout.new(coarser.level, no_budget, @rebuild_level(coarser.level))
+  var coarse = Layout.new(coarser.level, no_budget, @rebuild_level(coarser.level), @floors)
   refine.refine(edit coarse, @token_price, edit @rng)
   coarsen.expand(coarser.parents, coarse.racks)
 }

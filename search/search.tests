@@ -1,9 +1,10 @@
 import /tests/jobs { Job, random_job }
 
-test "fitting the racks outranks traffic, which outranks the budget" {
-  plain = Candidate { racks: [], excess: 1, crossing: 5, unspent: 5 }
+test "fitting the racks outranks filling them, then traffic, and then the budget" {
+  plain = Candidate { racks: [], excess: 1, shortfall: 1, crossing: 5, unspent: 5 }
   winner = each(
-    Candidate { ..plain, excess: 0, crossing: 99, unspent: 0 },
+    Candidate { ..plain, excess: 0, shortfall: 99, crossing: 99, unspent: 0 },
+    Candidate { ..plain, shortfall: 0, crossing: 99, unspent: 0 },
     Candidate { ..plain, crossing: 4, unspent: 0 },
     Candidate { ..plain, unspent: 6 },
   )

@@ -1,6 +1,6 @@
 import /racksplit
 import /search/search { Options }
-import ./jobs { Job, lopsided_job, wild_job }
+import ./jobs { Job, lopsided_job, random_job, wild_job }
 
 // Rebalances the job, checks every rule against the plain model, and returns the result.
 fn rebalanced(job: Job, options: Options = Options {}) -> List<u32> {
@@ -91,4 +91,49 @@ test "bad floors are refused before anything is written, and so is any other fla
 test "floors may add up to more than all the data" {
   job = Job { ..row_and_new_rack(), floors: [6, 6] }
   expect rebalanced(job) == job.placement and job.standing(job.placement) == (0, 6, 0)
+}
+
+test "relief comes before traffic, and a stuck rack blocks nothing" {
+  job = Job {
+    ..Job.new([(0, 1, 5), (0, 3, 2), (2, 3, 100)], [0, 0, 1, 2], [1, 1, 3]),
+    pinned: [0, 1, 0, 1],
+    move_budget: 1,
+  }
+
+  expect job.standing(job.placement) == (1, 0, 102)
+  expect rebalanced(job) == [2, 0, 1, 2] and job.standing([2, 0, 1, 2]) == (0, 0, 105)
+  expect rebalanced(Job { ..job, move_budget: 2 }) == [2, 0, 2, 2]
+  expect job.standing([2, 0, 2, 2]) == (0, 0, 5)
+  expect rebalanced(Job { ..job, pinned: [1, 1, 0, 1] }) == [0, 0, 2, 2]
+  expect job.standing([0, 0, 2, 2]) == (1, 0, 2) and job.loads([0, 0, 2, 2]) == [2, 0, 2]
+}
+
+test "with no floors and a placement that fits, it's the placement that improve gives" (
+  seed: Int,
+  item_count: u8,
+  search_seed: u64,
+  cycles: u8,
+) {
+  options = Options { seed: search_seed, extra_cycles: cycles % 3 }
+  for job in [random_job(seed, item_count), wild_job(seed, item_count)] {
+    if not job.fits(job.placement) { continue }
+    var improved = copy job.placement
+    _ = racksplit.improve(job.graph(), job.limits(), edit improved, options)
+    expect rebalanced(job, options) == improved
+    expect rebalanced(Job { ..job, floors: job.capacities.map(_ => 0) }, options) == improved
+  }
+}
+
+test "extra cycles never make the result worse, and each makes it better for some jobs" {
+  runs = List.filled_by(150, seed => {
+    job = lopsided_job(seed, 30, 9)
+    List.filled_by(3, extra => {
+      placement = rebalanced(job, Options { seed: u64(seed), extra_cycles: u32(extra) })
+      (job.standing(placement), job.moved(placement))
+    })
+  })
+
+  expect runs.all(results => results.reversed().is_sorted())
+  expect runs.any(results => results[1].0 < results[0].0)
+  expect runs.any(results => results[2].0 < results[1].0)
 }

@@ -6,6 +6,12 @@ spec fn Search.can_work_on(self, level: Level) -> Bool {
   level.is_valid() and level.rack_count == @limits.capacities.size
 }
 
+// Each node is one of the graph's items.
+spec fn is_finest(items: Level, graph: Graph) -> Bool {
+  items.sizes == graph.sizes
+    and every item in 0..items.sizes.size { items.homes_of(item).size == 1 }
+}
+
 // The placement keeps the pins and the budget.
 spec fn Search.allows(self, level: Level, racks: [u32]) -> Bool {
   level.admits(racks) and level.moved_size(racks) <= @limits.move_budget
