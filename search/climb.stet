@@ -63,22 +63,30 @@ pub fn Terms.best_filling(self, edit layout: Layout, node: u32, neediest: u32?) 
   )
 }
 
-// Capacity outranks a floor, so an overfull rack may give up any node.
 fn Terms.allow_leaving(self, layout: Layout, node: u32) -> Bool {
   proved require node < layout.racks.size
 
   if layout.outlooks[node].least_cost > F32(max(layout.unspent, 0)) { return false }
   rack = layout.racks[node]
-  layout.can_spare(node)
-    or layout.rooms[rack] < 0
+  is_surplus(layout, node)
     or (@leeways.get(rack) is some(some(amount)) and F64(layout.surpluses[rack]) >= -amount)
 }
 
+// Capacity outranks a floor, so an overfull rack may give up any node.
+fn is_surplus(layout: Layout, node: u32) -> Bool {
+  proved require node < layout.racks.size
+
+  layout.can_spare(node) or layout.rooms[layout.racks[node]] < 0
+}
+
+// A rack only runs short for a gain, since any budget that it gave back would go on refilling it.
 fn Terms.allow(self, layout: Layout, move: Move) -> Bool {
   proved require layout.can_make(move)
   claim if result { layout.can_pay_for(move) }
 
-  (layout.has_room_for(move) or @allow_overfill(layout, move)) and layout.can_afford(move)
+  (layout.has_room_for(move) or @allow_overfill(layout, move))
+    and (move.gain > 0.0 or is_surplus(layout, move.node))
+    and layout.can_afford(move)
 }
 
 fn Terms.allow_overfill(self, layout: Layout, move: Move) -> Bool {

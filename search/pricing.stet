@@ -4,11 +4,12 @@
 import ./layout { Layout, Move, Offer, has_refund, size_on_is_bounded }
 
 // A claim on some of the budget, which gains `rate` for each unit.
-data Bid { rate: F64, amount: Int }
+data Bid { rate: F64, amount: Int, has_moved: Bool }
 
 // Auctions the budget among the nodes that would gain by moving and those that have moved already.
 // Returns the rate of the best bid that misses out, or 0 if there's enough for all of them.
-pub fn going_rate(edit layout: Layout, budget: Int) -> F64 {
+// `relief_size` of it has gone on moves that had to be made, and isn't for sale.
+pub fn going_rate(edit layout: Layout, budget: Int, relief_size: Int = 0) -> F64 {
   var bids = List<Bid>(), supply = layout.unspent
   for node in 0..u32(layout.racks.size) {
     invariant every bid in bids { bid.amount > 0 }
@@ -19,21 +20,39 @@ pub fn going_rate(edit layout: Layout, budget: Int) -> F64 {
     proof next_is_moved(layout, node)
     outlook = layout.outlooks[node]
     if outlook.least_cost < 0.0 and best_refund(edit layout, node) is some(refund) {
-      bids.push(Bid { rate: -refund.score, amount: -refund.move.cost })
+      bids.push(Bid { rate: -refund.score, amount: -refund.move.cost, has_moved: true })
       supply -= refund.move.cost
     } else if outlook.most_gain > 0.0
         and best_purchase(edit layout, node, budget) is some(purchase) {
-      bids.push(Bid { rate: purchase.score, amount: purchase.move.cost })
+      bids.push(Bid { rate: purchase.score, amount: purchase.move.cost, has_moved: false })
     }
   }
 
   bids.sort_by_int(bid => -Int(F32(bid.rate).ordered_bits()))
+  supply -= withdraw(edit bids, relief_size)
   for bid in bids {
     if bid.amount > supply { return max(bid.rate, 0.0) }
     supply -= bid.amount
   }
 
   0.0
+}
+
+// Takes up to `amount` out of the lowest bids of the nodes that have moved, since those are the
+// likeliest to have been forced to. Returns how much it took.
+fn withdraw(edit bids: List<Bid>, amount: Int) -> Int {
+  proved require amount >= 0 and every bid in bids { bid.amount >= 0 }
+  claim 0 <= result <= amount and every bid in bids { bid.amount >= 0 }
+
+  var taken = 0
+  for at in reverse 0..bids.size {
+    if not bids[at].has_moved { continue }
+    part = min(bids[at].amount, amount - taken)
+    bids[at].amount -= part
+    taken += part
+  }
+
+  taken
 }
 
 // Returns the move toward home that loses the least for each unit that it gives back.

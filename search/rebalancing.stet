@@ -9,7 +9,8 @@ pub fn propose_rebalanced(graph: Graph, rules: Rules, options: Options) -> List<
   claim is_acceptable(graph, rules, result) and rules.leave_no_helpful_move(result)
 
   items = level.finest(graph, rules.limits, rules.start)
-  relieved = finisher.finish(rules, rules.start, :best_balance)
+  drained = drain(graph, items, rules, random.stream(options.seed, 2))
+  relieved = fill(graph, items, rules, drained, random.stream(options.seed, 3))
   var best = rank(graph, rules, relieved)
 
   // These limits can be met, so a rack that can't be cured holds back none of the budget.
@@ -17,6 +18,7 @@ pub fn propose_rebalanced(graph: Graph, rules: Rules, options: Options) -> List<
   limits = Limits { ..rules.limits, capacities }
   var adjuster = Search.new(graph, limits, random.stream(options.seed, 0), floors)
   var rebuilder = Search.new(graph, limits, random.stream(options.seed, 1), floors)
+  adjuster.relief_size = limits.move_budget - best.unspent
   var leader = Candidate { ..best, excess: 0, shortfall: 0 }
 
   for _ in 0..1 + Int(options.extra_cycles) {
@@ -29,6 +31,78 @@ pub fn propose_rebalanced(graph: Graph, rules: Rules, options: Options) -> List<
   }
 
   best.racks
+}
+
+// Takes as much off the overfull racks as it can.
+fn drain(graph: Graph, items: Level, rules: Rules, take rng: Rng) -> List<u32> {
+  proved require is_level_for(items, graph, rules)
+  claim is_relief(rules, result, rules.start)
+
+  excess = recount.count_excess(rules.sizes, rules.limits.capacities, rules.start)
+  if excess == 0 { return copy rules.start }
+
+  // With no more budget than the excess, a group can only leave if it's all excess. So it can't
+  // take the room or the budget that another rack's items need.
+  frugal = Limits { ..rules.limits, move_budget: min(rules.limits.move_budget, excess) }
+  var drainer = Search.new(graph, frugal, rng, rules.floors)
+  in_groups = drainer.mend_level(items, rules.start, :excess)
+  drained = Search.new(graph, rules.limits, drainer.rng, rules.floors).relieve(items, in_groups)
+  finisher.finish(rules, checked(rules, drained, rules.start), :less_excess)
+}
+
+// Brings the racks as close to their floors as it can.
+fn fill(graph: Graph, items: Level, rules: Rules, drained: [u32], take rng: Rng) -> List<u32> {
+  proved require is_level_for(items, graph, rules) and rules.allow(drained)
+  claim is_relief(rules, result, drained) and rules.leave_no_helpful_move(result)
+
+  if recount.count_shortfall(rules.sizes, rules.floors, drained) == 0 {
+    return finisher.finish(rules, drained, :best_balance)
+  }
+
+  // What excess is left can't be cured, so it mustn't hold back any of the budget.
+  (capacities, _) = limits_around(rules, drained)
+  var filler = Search.new(graph, Limits { ..rules.limits, capacities }, rng, rules.floors)
+  filled = filler.mend_level(items, drained, :shortfall)
+  finisher.finish(rules, checked(rules, filled, drained), :best_balance)
+}
+
+// Mending isn't proved to make no rack worse, so this falls back on the placement from before it.
+fn checked(rules: Rules, mended: [u32], before: [u32]) -> List<u32> {
+  proved require rules.are_well_formed() and rules.allow(before)
+  claim is_relief(rules, result, before)
+
+  is_usable = rules.are_kept_by(mended) and imbalance(rules, mended) < imbalance(rules, before)
+  if is_usable { copy mended } else { copy before }
+}
+
+// Returns the excess and the shortfall.
+fn imbalance(rules: Rules, racks: [u32]) -> (Int, Int) {
+  proved require rules.are_well_formed() and rules.allow(racks)
+  claim result.0 == rules.excess_of(racks) and result.1 == rules.shortfall_of(racks)
+
+  excess = recount.count_excess(rules.sizes, rules.limits.capacities, racks)
+  (excess, recount.count_shortfall(rules.sizes, rules.floors, racks))
+}
+
+// Coarsens within each rack, and mends what it can on each level on the way back, so that linked
+// items move together.
+fn Search.mend_level(edit self, fine: Level, racks: [u32], fault: Fault) -> List<u32> {
+  proved require @can_work_on(fine) and @allows(fine, racks)
+  claim @allows(fine, result) and identical(@limits, old @limits)
+  claim terminates
+  decreases fine.node_count()
+
+  expanded = if coarsen.coarsen(fine, racks, @max_group_size, edit @rng) is some(coarser) {
+    coarse = @mend_level(coarser.level, coarser.zones, fault)
+    prove expands_well(coarser.level, coarser.parents, fine, coarse)
+    coarsen.expand(coarser.parents, coarse)
+  } else {
+    copy racks
+  }
+
+  var mended = Layout.new(fine, @limits, expanded, @floors)
+  repair.mend(edit mended, Terms { price: @token_price }, fault)
+  mended.racks
 }
 
 // Returns the capacities and the floors, each eased just enough for this placement to meet it.
@@ -51,23 +125,12 @@ fn rank(graph: Graph, rules: Rules, take racks: List<u32>) -> Candidate {
   proved require rules.are_well_formed() and rules.allow(racks)
   claim result.racks == old racks and is_ranked(result, graph, rules)
 
+  (excess, shortfall) = imbalance(rules, racks)
   Candidate {
-    excess: recount.count_excess(rules.sizes, rules.limits.capacities, racks),
-    shortfall: recount.count_shortfall(rules.sizes, rules.floors, racks),
+    excess,
+    shortfall,
     crossing: recount.count_crossing(graph, racks),
     unspent: rules.limits.move_budget - recount.count_moved(rules.sizes, rules.start, racks),
     racks,
   }
-}
-
-spec fn is_acceptable(graph: Graph, rules: Rules, racks: [u32]) -> Bool {
-  rules.allow(racks) and (racks == rules.start or rules.is_better(graph, racks, rules.start))
-}
-
-spec fn is_ranked(candidate: Candidate, graph: Graph, rules: Rules) -> Bool {
-  candidate.excess == rules.excess_of(candidate.racks)
-    and candidate.shortfall == rules.shortfall_of(candidate.racks)
-    and candidate.crossing == recount.crossing_weight(graph, candidate.racks)
-    and candidate.unspent
-      == rules.limits.move_budget - moved_size(rules.sizes, rules.start, candidate.racks)
 }

@@ -6,6 +6,10 @@ import ./layout { Layout, Offer, has_refund }
 import ./pricing
 import ./queue { Queue }
 
+// Almost any node could fill a rack, so when the last gaps are too small for most, it would take
+// long to weigh them all. After this many in a row can't move, filling goes on to smaller ones.
+const max_misses = 1_000
+
 pub type Fault = excess | shortfall
 
 // Moves nodes off the racks that are over capacity, or onto those that are under their floors,
@@ -13,18 +17,39 @@ pub type Fault = excess | shortfall
 pub fn mend(edit layout: Layout, terms: Terms, fault: Fault) {
   claim layout.follows(old layout)
 
-  if amount_of(layout, fault) == 0 { return }
+  var max_size = Int.max_value()
+  while amount_of(layout, fault) > 0 and max_size > 0 {
+    invariant layout.follows(old layout)
+    decreases max_size
+
+    missed_size = mend_with(edit layout, terms, fault, max_size) else return
+    max_size = min(max_size, missed_size) / 2
+  }
+}
+
+// Moves nodes of up to `max_size`. If it gives up early, it returns the size of the last miss.
+fn mend_with(edit layout: Layout, terms: Terms, fault: Fault, max_size: Int) -> Int? {
+  claim layout.follows(old layout)
 
   var ranking = Ranking.new(layout), candidates = Agenda.new(layout.level.is_pinned)
-  for node in 0..u32(layout.racks.size) { suggest(layout, terms, fault, node, edit candidates) }
+  for node in 0..u32(layout.racks.size) {
+    if layout.level.sizes[node] <= max_size { suggest(layout, terms, fault, node, edit candidates) }
+  }
 
+  var misses = 0
   while amount_of(layout, fault) > 0 {
     invariant layout.follows(old layout) and candidates.looks_left.size == layout.racks.size
-    invariant ranking.is_for(layout)
+    invariant ranking.is_for(layout) and 0 <= misses < max_misses
     decreases candidates.looks_left.sum()
 
-    node = candidates.next_node() else return
-    offer = weigh(edit layout, terms, fault, node, ranking) else continue
+    node = try candidates.next_node()
+    offer = weigh(edit layout, terms, fault, node, ranking) else {
+      if fault == :shortfall { misses += 1 }
+      if misses == max_misses { return layout.level.sizes[node] }
+      continue
+    }
+
+    misses = 0
     if not candidates.accept(node, offer.score) { continue }
 
     from = layout.racks[node]
@@ -34,6 +59,8 @@ pub fn mend(edit layout: Layout, terms: Terms, fault: Fault) {
       suggest(layout, terms, fault, link.to, edit candidates)
     }
   }
+
+  none
 }
 
 fn amount_of(layout: Layout, fault: Fault) -> Int {

@@ -53,3 +53,10 @@ test "taking moves back leaves enough of the budget for the shortfall" {
   get_within_budget(edit layout)
   expect layout.racks == [0, 1, 0]
 }
+
+test "filling goes on to small items, if thousands of large ones come first and don't fit" {
+  var job = Job { ..Job.new([], [], [1 << 20, 5]), floors: [0, 5] }
+  for _ in 0..3_000 { job.add_item(100, 0, []) }
+  job.add_item(5, 0, [(0, 9)])
+  expect job.loads(relieved(job, :shortfall))[1] == 5
+}

@@ -15,7 +15,7 @@ import ./layout { Layout }
 import ./level { Home, Level }
 import ./pricing
 import ./refine
-import ./repair
+import ./repair { Fault }
 
 // Moves that tie with the going rate should still look worthwhile.
 const discount = 0.95
@@ -35,9 +35,12 @@ type Search {
   // A price too low to outweigh any gain, which keeps data from moving for nothing.
   token_price: F64,
   rng: Rng,
+  // How much of the budget has gone on moves that had to be made.
+  relief_size: Int = 0,
 }
   claim are_limits(@limits.capacities, @limits.move_budget)
     and are_floors(@floors, @limits.capacities)
+  claim 0 <= @relief_size <= @limits.move_budget
 
 fn Search.new(graph: Graph, limits: Limits, take rng: Rng, floors: [Int] = []) -> Search {
   proved require is_graph(graph) and are_limits(limits.capacities, limits.move_budget)
@@ -101,9 +104,10 @@ fn cycle(
   claim identical(adjuster.limits, limits) and identical(rebuilder.limits, limits)
   claim is_sound(result, items, limits)
 
+  can_rebuild = adjuster.has_budget_to_rebuild()
   (adjusted, rebuilt) = parallel.both_complete(
     () => judge(graph, adjuster.adjust(items, best.racks)),
-    () => judge(graph, rebuilder.rebuild(items)),
+    () => if can_rebuild { judge(graph, rebuilder.rebuild(items)) } else { best },
   )
 
   leader = better(best, better(adjusted, rebuilt))
@@ -176,7 +180,7 @@ fn Search.relieve(self, items: Level, racks: [u32]) -> List<u32> {
 fn Search.going_price(self, edit layout: Layout) -> F64 {
   claim layout.follows(old layout)
 
-  max(discount * pricing.going_rate(edit layout, @limits.move_budget), @token_price)
+  max(discount * pricing.going_rate(edit layout, @limits.move_budget, @relief_size), @token_price)
 }
 
 // Coarsens within each rack, improves the small graph, and refines each level on the way back.
@@ -197,6 +201,11 @@ fn Search.adjust_level(edit self, fine: Level, racks: [u32], price: F64) -> Layo
   var refined = Layout.new(fine, @limits, expanded, @floors)
   refine.refine(edit refined, price, edit @rng)
   refined
+}
+
+// If relief needs nearly all of the budget, nearly all of a rebuild would have to be taken back.
+fn Search.has_budget_to_rebuild(self) -> Bool {
+  @limits.move_budget - @relief_size >= @relief_size / 16
 }
 
 // Finds the graph's communities wherever their items are now, which adjusting can't do if they're

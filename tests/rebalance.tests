@@ -1,3 +1,4 @@
+import random
 import /racksplit
 import /search/search { Options }
 import ./jobs { Job, lopsided_job, random_job, wild_job }
@@ -136,4 +137,62 @@ test "extra cycles never make the result worse, and each makes it better for som
   expect runs.all(results => results.reversed().is_sorted())
   expect runs.any(results => results[1].0 < results[0].0)
   expect runs.any(results => results[2].0 < results[1].0)
+}
+
+// Rack 0 is retired. Its two items are linked, but have to go to different racks.
+fn drain() -> Job {
+  job = Job.new([(0, 1, 10), (0, 2, 3), (1, 3, 1)], [0, 0, 1, 2], [0, 2, 2])
+  Job { ..job, pinned: [0, 0, 1, 1], move_budget: 2 }
+}
+
+test "a drain may add traffic, where improve refuses" {
+  job = drain()
+  expect rebalanced(job) == [1, 2, 1, 2]
+  expect job.standing(job.placement) == (2, 0, 4) and job.standing([1, 2, 1, 2]) == (0, 0, 10)
+  expect job.moved([1, 2, 1, 2]) == 2 and job.loads([1, 2, 1, 2]) == [0, 2, 2]
+
+  var placement = copy job.placement
+  expect racksplit.improve(job.graph(), job.limits(), edit placement) fails :over_capacity(0)
+}
+
+test "a drain may take two nights" {
+  job = Job { ..drain(), move_budget: 1 }
+  expect rebalanced(job) == [1, 0, 1, 2] and job.standing([1, 0, 1, 2]) == (1, 0, 11)
+  expect rebalanced(Job { ..job, placement: [1, 0, 1, 2] }) == [1, 2, 1, 2]
+}
+
+test "a new rack is filled, and stays so" (seed: u64) {
+  job = row_and_new_rack()
+  filled = rebalanced(job, Options { seed })
+  expect filled == [0, 0, 0, 0, 1, 1]
+  expect job.standing(job.placement) == (0, 2, 0) and job.standing(filled) == (0, 0, 1)
+  expect rebalanced(Job { ..job, placement: filled }, Options { seed }) == filled
+}
+
+test "linked items fill a rack together" {
+  edges = List.filled_by(89_999, item => (item, item + 1, 1))
+  placement = List.filled_by(90_000, item => u32(item / 30_000))
+  job = Job {
+    ..Job.new(edges, placement, List.filled(4, 30_000)),
+    floors: List.filled(4, 22_000),
+    move_budget: 22_000,
+  }
+
+  filled = rebalanced(job)
+  expect job.standing(placement) == (0, 22_000, 2) and job.standing(filled) <= (0, 0, 40)
+  expect job.moved(filled) == 22_000 and job.loads(filled)[3] == 22_000
+}
+
+// With such sizes, the budget's last few units decide which placement is the most balanced.
+test "linked items of unlike sizes move together too, when the budget runs out" {
+  var rng = random.new(each(0..4))
+
+  // A row of items, which aren't numbered in order, has to leave one rack or fill the other.
+  edges = List.filled_by(2_999, at => (at * 7 % 3_000, (at + 1) * 7 % 3_000, 1))
+  var job = Job.new(edges, List.filled(3_000, u32(0)), [each(0, 1 << 40), 1 << 40])
+  job.sizes = job.sizes.map(_ => 1_000 + rng.below(1_000))
+  if job.capacities[0] > 0 { job.floors = [0, job.sizes.sum()] }
+  job.move_budget = job.sizes.sum() / 3
+  moved = rebalanced(job)
+  expect job.crossing(moved) <= 40 and job.moved(moved) > job.move_budget - 2_000
 }

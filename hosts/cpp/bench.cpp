@@ -1,5 +1,5 @@
 // Times the library on generated graphs, checks every rule, and compares what it finds with the
-// placement that each graph was built around.
+// placement that each graph was built around. A rebalance is timed beside `improve` on the same job.
 //
 //   bench [ITEMS [PART OF A CASE'S NAME]]
 #include <algorithm>
@@ -108,6 +108,12 @@ static void disturb(Job &job, const Case &how, Rng &rng) {
   job.move_budget = how.budget * std::reduce(job.sizes.begin(), job.sizes.end());
 }
 
+template <class Call> static double seconds_for(Call call) {
+  const auto start = std::chrono::steady_clock::now();
+  call();
+  return std::chrono::duration<double>(std::chrono::steady_clock::now() - start).count();
+}
+
 static void run(const Case &how, uint32_t item_count) {
   Rng rng(1);
   Job job = how.build(item_count, rng);
@@ -115,17 +121,88 @@ static void run(const Case &how, uint32_t item_count) {
   disturb(job, how, rng);
 
   Placement placement = job.current;
-  const auto start = std::chrono::steady_clock::now();
-  const racksplit::Report report = racksplit::improve(job.graph(), job.limits(), placement);
-  const std::chrono::duration<double> time = std::chrono::steady_clock::now() - start;
+  racksplit::Report report;
+  const double time =
+      seconds_for([&] { report = racksplit::improve(job.graph(), job.limits(), placement); });
 
   const double weight = std::reduce(job.weights.begin(), job.weights.end());
   const double size = std::reduce(job.sizes.begin(), job.sizes.end());
   std::printf("%-30s %7.2f%% %7.2f%% %7.2f%% %7.2f%% %7.2fs\n", how.name.c_str(),
               100 * report.crossing_before / weight, 100 * report.crossing_after / weight,
-              100 * planted / weight, 100 * report.moved_size / size, time.count());
+              100 * planted / weight, 100 * report.moved_size / size, time);
   job.check_rules(placement, report);
   if (item_count >= min_items_for_goals) CHECK(report.crossing_after <= how.goal * weight);
+}
+
+// What happens to the racks before a rebalance.
+static void outgrow_a_rack(Job &job) { job.capacities[0] = job.loads(job.current)[0] / 1.1; }
+
+static void retire_a_rack(Job &job) { job.capacities[0] = 0; }
+
+// Every rack that's in use should end with 97% of the mean load.
+static void add_a_rack(Job &job) {
+  job.capacities.push_back(job.capacities.back());
+  const auto in_use = std::ranges::count_if(job.capacities, [](int64_t room) { return room > 0; });
+  const int64_t floor = 0.97 * std::reduce(job.sizes.begin(), job.sizes.end()) / in_use;
+  for (int64_t capacity : job.capacities) job.floors.push_back(std::min(floor, capacity));
+}
+
+static void replace_a_rack(Job &job) {
+  retire_a_rack(job);
+  add_a_rack(job);
+}
+
+struct Upheaval {
+  Case how;
+  void (*change)(Job &);
+};
+
+static const Upheaval upheavals[] = {
+    {{"social, outgrown rack", social_graph, 0, 0.03, 0.05, 0, 0.198}, outgrow_a_rack},
+    {{"social, retired rack", social_graph, 0, 0.03, 0.02, 0, 0.203}, retire_a_rack},
+    {{"social, retired, small budget", social_graph, 0, 0.03, 0.008, 0, 0.2}, retire_a_rack},
+    {{"social, retired, drifted, pins", social_graph, 0.1, 0.03, 0.15, 0.02, 0.205}, retire_a_rack},
+    {{"social, new rack", social_graph, 0, 0.03, 0.02, 0, 0.198}, add_a_rack},
+    {{"social, new rack, drifted", social_graph, 0.1, 0.03, 0.035, 0, 0.27}, add_a_rack},
+    {{"social, new rack, hashed", social_graph, 1, 0.03, 1, 0, 0.21}, add_a_rack},
+    {{"social, replaced rack", social_graph, 0, 0.03, 0.02, 0, 0.199}, replace_a_rack},
+    {{"grid, retired rack", grid_graph, 0, 0.03, 0.02, 0, 0.036}, retire_a_rack},
+    {{"grid, new rack", grid_graph, 0, 0.03, 0.02, 0, 0.036}, add_a_rack},
+};
+
+static void run(const Upheaval &upheaval, uint32_t item_count) {
+  const Case &how = upheaval.how;
+  Rng rng(1);
+  Job job = how.build(item_count, rng);
+  disturb(job, how, rng);
+  upheaval.change(job);
+
+  Placement placement = job.current;
+  const double improve_time = seconds_for([&] {
+    try {
+      racksplit::improve(job.graph(), job.limits(), placement);
+    } catch (const racksplit::OverCapacity &) {
+      // It has done its search by then, which is all that's wanted here.
+    }
+  });
+
+  placement = job.current;
+  racksplit::BalanceReport report;
+  const double time = seconds_for(
+      [&] { report = racksplit::rebalance(job.graph(), job.limits(), job.floors, placement); });
+
+  const double weight = std::reduce(job.weights.begin(), job.weights.end());
+  const double size = std::reduce(job.sizes.begin(), job.sizes.end());
+  const int64_t fault = std::max(report.excess_before, report.shortfall_before);
+  const int64_t left = std::max(report.excess_after, report.shortfall_after);
+  std::printf("%-30s %7.2f%% %7.2f%% %7.2f%% %7.2f%% %7.2f%% %7.2fs %7.2fs\n", how.name.c_str(),
+              100 * report.crossing_before / weight, 100 * report.crossing_after / weight,
+              100 * fault / size, 100 * left / size, 100 * report.moved_size / size, time,
+              improve_time);
+  job.check_rules(placement, report);
+  if (item_count < min_items_for_goals) return;
+  CHECK(report.crossing_after <= how.goal * weight);
+  if (how.pinned == 0) CHECK(left == std::max<int64_t>(fault - job.move_budget, 0));
 }
 
 int main(int argc, char **argv) {
@@ -134,5 +211,11 @@ int main(int argc, char **argv) {
   std::printf("%-30s %8s %8s %8s %8s %8s\n", "", "before", "after", "planted", "moved", "time");
   for (const Case &how : cases) {
     if (argc < 3 || how.name.find(argv[2]) != std::string::npos) run(how, item_count);
+  }
+
+  std::printf("%-30s %8s %8s %8s %8s %8s %8s %8s\n", "rebalance", "before", "after", "to mend",
+              "left", "moved", "time", "improve");
+  for (const Upheaval &each : upheavals) {
+    if (argc < 3 || each.how.name.find(argv[2]) != std::string::npos) run(each, item_count);
   }
 }

@@ -44,3 +44,32 @@ proof fn moves_match(items: Level, placement: [u32], racks: [u32]) {
       == size_if_moved(items.sizes, placement, racks, item)
   }
 }
+
+spec fn is_acceptable(graph: Graph, rules: Rules, racks: [u32]) -> Bool {
+  rules.allow(racks) and (racks == rules.start or rules.is_better(graph, racks, rules.start))
+}
+
+spec fn is_ranked(candidate: Candidate, graph: Graph, rules: Rules) -> Bool {
+  candidate.excess == rules.excess_of(candidate.racks)
+    and candidate.shortfall == rules.shortfall_of(candidate.racks)
+    and candidate.crossing == recount.crossing_weight(graph, candidate.racks)
+    and candidate.unspent
+      == rules.limits.move_budget - moved_size(rules.sizes, rules.start, candidate.racks)
+}
+
+spec fn is_relief(rules: Rules, after: [u32], before: [u32]) -> Bool {
+  rules.allow(after) and (after == before or rules.is_more_balanced(after, before))
+}
+
+// The level is the finest one of the job that the rules are for.
+spec fn is_level_for(items: Level, graph: Graph, rules: Rules) -> Bool {
+  is_graph(graph)
+    and rules.are_well_formed()
+    and items.is_valid()
+    and items.sizes == rules.sizes == graph.sizes
+    and items.rack_count == rules.limits.capacities.size
+    and every item, rack in rules.start {
+      items.homes_of(item) == [Home { rack, size: items.sizes[item] }]
+        and items.is_pinned[item] == (rules.limits.pinned[item] != 0)
+    }
+}
