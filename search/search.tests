@@ -1,4 +1,4 @@
-import /tests/jobs { Job, random_job }
+import /tests/jobs { Job, lopsided_job, random_job, wild_job }
 
 test "fitting the racks outranks filling them, then traffic, and then the budget" {
   plain = Candidate { racks: [], excess: 1, shortfall: 1, crossing: 5, unspent: 5 }
@@ -50,4 +50,19 @@ test "a proposal is never worse than the seed's two candidates, and polishing ma
   }
 
   expect polished > 0
+}
+
+test "mending makes no rack worse, so its work is never thrown away" (seed: Int, item_count: u8) {
+  fault: Fault = each(:excess, :shortfall)
+  for job in [lopsided_job(seed, item_count, 9), wild_job(seed, item_count).with_floors(seed)] {
+    var mender = Search.new(job.graph(), job.limits(), random.new(seed), job.floors)
+    expect job.allows(mender.mend_level(job.finest(), job.placement, fault))
+  }
+}
+
+test "mended racks are only used if they keep the rules and are more balanced" {
+  job = Job.new([], [0, 0, 0], [1, 1, 0])
+  expect checked(job.rules(), [0, 0, 1], job.placement) == [0, 0, 1]
+  expect checked(job.rules(), [0, 1, 2], job.placement) == [0, 0, 0]
+  expect checked(job.rules(), [0, 1, 0], [0, 0, 1]) == [0, 0, 1]
 }

@@ -196,3 +196,105 @@ test "linked items of unlike sizes move together too, when the budget runs out" 
   moved = rebalanced(job)
   expect job.crossing(moved) <= 40 and job.moved(moved) > job.move_budget - 2_000
 }
+
+// Tries every placement, and returns the best standing of those that are allowed.
+fn best_standing(job: Job) -> (Int, Int, Int) {
+  rack_count = job.capacities.size
+  var best = job.standing(job.placement), racks = copy job.placement
+  for code in 0..rack_count.pow(racks.size) {
+    for item in 0..racks.size { racks[item] = u32(code / rack_count.pow(item) % rack_count) }
+    if job.moved(racks) <= job.move_budget and job.allows(racks) {
+      standing = job.standing(racks)
+      if standing < best { best = standing }
+    }
+  }
+
+  best
+}
+
+// Of the small jobs that can be bettered, returns how many there are, how many get the least excess
+// and shortfall, and how many also get the least crossing weight.
+fn score_on_small_jobs(max_size: Int) -> (Int, Int, Int) {
+  var total = 0, balanced = 0, solved = 0
+  for seed in 0..600 {
+    job = lopsided_job(seed, 6, max_size)
+    best = best_standing(job)
+    if best == job.standing(job.placement) { continue }
+    found = job.standing(rebalanced(job))
+    total += 1
+    balanced += Int((found.0, found.1) == (best.0, best.1))
+    solved += Int(found == best)
+  }
+
+  (total, balanced, solved)
+}
+
+test "small jobs with items of size 1 all get the best balance, and most the least traffic too" {
+  (total, balanced, solved) = score_on_small_jobs(1)
+  expect total > 300 and balanced == total and solved * 100 >= total * 85
+}
+
+test "three in four small jobs with unlike sizes get the best balance" {
+  (total, balanced, solved) = score_on_small_jobs(9)
+  expect total > 300 and balanced * 4 >= total * 3 and solved * 3 >= total * 2
+}
+
+// If every item has size 1, each move can cure 1 of the excess and 1 of the shortfall, for as long
+// as there's budget, an item that's free to leave, and a rack to take it.
+fn least_imbalance(job: Job) -> (Int, Int) {
+  var free = List.filled(job.capacities.size, 0)
+  for item, rack in job.placement { free[rack] += Int(job.pinned[item] == 0) }
+
+  var over_capacity = 0, over_floor = 0, room = 0
+  for rack, load in job.loads(job.placement) {
+    over_capacity += (load - job.capacities[rack]).clamp(0, free[rack])
+    over_floor += (load - job.floors[rack]).clamp(0, free[rack])
+    room += max(job.capacities[rack] - load, 0)
+  }
+
+  (excess, shortfall) = job.imbalance(job.placement)
+  (
+    excess - min(min(over_capacity, room), job.move_budget),
+    shortfall - min(min(over_floor, shortfall), job.move_budget),
+  )
+}
+
+test "the least imbalance is what trying every placement finds" (seed: Int) {
+  job = lopsided_job(seed, 5, 1)
+  (excess, shortfall, _) = best_standing(job)
+  expect least_imbalance(job) == (excess, shortfall)
+}
+
+test "larger jobs with items of size 1 get the least excess, and then the least shortfall" (
+  seed: Int,
+  item_count: u8,
+  search_seed: u64,
+) {
+  var many_racks = wild_job(seed, item_count)
+  many_racks.sizes = List.filled(item_count, 1)
+  var rng = random.new(seed)
+  many_racks.capacities = many_racks.capacities.map(_ => rng.below(item_count / 4 + 2))
+  many_racks.move_budget = rng.below(item_count + 1)
+
+  for job in [lopsided_job(seed, item_count, 1), many_racks.with_floors(seed)] {
+    expect job.imbalance(rebalanced(job, Options { seed: search_seed })) == least_imbalance(job)
+  }
+}
+
+test "large items get the budget that they need to leave, before a floor or traffic does" {
+  // Rack 0 is over by 1, but its items have size 100. Rack 2's small items could fill rack 3.
+  var job = Job { ..Job.new([], [], [199, 100, 60, 60]), floors: [0, 0, 0, 50], move_budget: 102 }
+  for _ in 0..2 { job.add_item(100, 0, [(0, 1)]) }
+  for at in 0..60 { job.add_item(1, 2, [(2 + at / 2, 5)]) }
+  expect job.imbalance(rebalanced(job)) == (0, 48)
+}
+
+test "of two placements that are as good, it takes the one that moves less" (seed: u64) {
+  options = Options { seed }
+  outgrown = Job { ..Job.new([], [0, 0, 0], [15, 20]), sizes: [9, 2, 5] }
+  expect rebalanced(outgrown, options) == [0, 1, 0]
+  expect rebalanced(Job { ..outgrown, capacities: [20, 20], floors: [0, 1] }, options) == [0, 1, 0]
+
+  unlinked = Job { ..Job.new([], List.filled(200, u32(0)), [999, 999]), floors: [0, 3] }
+  expect unlinked.moved(rebalanced(unlinked, options)) == 3
+}
