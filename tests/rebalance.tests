@@ -298,3 +298,13 @@ test "of two placements that are as good, it takes the one that moves less" (see
   unlinked = Job { ..Job.new([], List.filled(200, u32(0)), [999, 999]), floors: [0, 3] }
   expect unlinked.moved(rebalanced(unlinked, options)) == 3
 }
+
+test "a stuck rack doesn't make the others spend more of the budget than they need" {
+  job = Job {
+    ..Job.new([], [0, 1, 1, 2, 2], [0, 10, 10, 99]),
+    sizes: [100, 9, 2, 9, 2],
+    move_budget: 10,
+  }
+
+  expect rebalanced(job) == [0, 1, 3, 2, 3]
+}
