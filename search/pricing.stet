@@ -10,10 +10,13 @@ data Bid { rate: F64, amount: Int, has_moved: Bool }
 // Returns the rate of the best bid that misses out, or 0 if there's enough for all of them.
 // `relief_size` of it has gone on moves that had to be made, and isn't for sale.
 pub fn going_rate(edit layout: Layout, budget: Int, relief_size: Int = 0) -> F64 {
+  proved require layout.unspent >= 0 and relief_size >= 0
+
   var bids = List<Bid>(), supply = layout.unspent
   for node in 0..u32(layout.racks.size) {
     invariant every bid in bids { bid.amount > 0 }
-    invariant layout.unspent
+    invariant 0
+      <= layout.unspent
       <= supply
       <= layout.unspent + layout.level.moved_size(layout.racks[..node])
 

@@ -9,6 +9,7 @@ pub fn propose_rebalanced(graph: Graph, rules: Rules, options: Options) -> List<
   claim is_acceptable(graph, rules, result) and rules.leave_no_helpful_move(result)
 
   items = level.finest(graph, rules.limits, rules.start)
+  prove is_level_for(items, graph, rules)
   drained = drain(graph, items, rules, random.stream(options.seed, 2))
   relieved = fill(graph, items, rules, drained, random.stream(options.seed, 3))
   var best = rank(graph, rules, relieved)
@@ -19,18 +20,32 @@ pub fn propose_rebalanced(graph: Graph, rules: Rules, options: Options) -> List<
   var adjuster = Search.new(graph, limits, random.stream(options.seed, 0), floors)
   var rebuilder = Search.new(graph, limits, random.stream(options.seed, 1), floors)
   adjuster.relief_size = limits.move_budget - best.unspent
+  proof rules_carry_over(items, graph, rules, relieved)
   var leader = Candidate { ..best, excess: 0, shortfall: 0 }
 
   for _ in 0..1 + Int(options.extra_cycles) {
-    leader = cycle(graph, items, edit adjuster, edit rebuilder, leader)
+    invariant identical(adjuster.limits, limits) and identical(rebuilder.limits, limits)
+    invariant is_sound(leader, items, limits) and is_proposable(best, graph, rules)
 
-    // Its moves may have made room for more relief.
-    if rules.are_kept_by(leader.racks) {
-      best = better(best, rank(graph, rules, finisher.finish(rules, leader.racks, :best_balance)))
-    }
+    leader = cycle(graph, items, edit adjuster, edit rebuilder, leader)
+    best = finish_and_compare(graph, rules, best, leader.racks)
   }
 
   best.racks
+}
+
+// Returns the better of the candidate and the placement, once that's been finished, since its moves
+// may have made room for more relief.
+fn finish_and_compare(graph: Graph, rules: Rules, take best: Candidate, racks: [u32]) -> Candidate {
+  proved require is_graph(graph) and rules.sizes == graph.sizes and rules.are_well_formed()
+  proved require is_proposable(best, graph, rules)
+  claim is_proposable(result, graph, rules)
+
+  if not rules.are_kept_by(racks) { return best }
+  finished = rank(graph, rules, finisher.finish(rules, racks, :best_balance))
+  prove moved_size(rules.sizes, rules.start, rules.start) == 0
+  prove moved_size(rules.sizes, rules.start, finished.racks) >= 0
+  better(best, finished)
 }
 
 // Takes as much off the overfull racks as it can.
@@ -39,6 +54,7 @@ fn drain(graph: Graph, items: Level, rules: Rules, take rng: Rng) -> List<u32> {
   claim is_relief(rules, result, rules.start)
 
   excess = recount.count_excess(rules.sizes, rules.limits.capacities, rules.start)
+  proof rules_carry_over(items, graph, rules, rules.start)
   if excess == 0 { return copy rules.start }
 
   // With no more budget than the excess, a group can only leave if it's all excess. So it can't
@@ -62,6 +78,7 @@ fn fill(graph: Graph, items: Level, rules: Rules, drained: [u32], take rng: Rng)
   // What excess is left can't be cured, so it mustn't hold back any of the budget.
   (capacities, _) = limits_around(rules, drained)
   var filler = Search.new(graph, Limits { ..rules.limits, capacities }, rng, rules.floors)
+  proof rules_carry_over(items, graph, rules, drained)
   filled = filler.mend_level(items, drained, :shortfall)
   finisher.finish(rules, checked(rules, filled, drained), :best_balance)
 }
@@ -108,7 +125,7 @@ fn Search.mend_level(edit self, fine: Level, racks: [u32], fault: Fault) -> List
 // Returns the capacities and the floors, each eased just enough for this placement to meet it.
 fn limits_around(rules: Rules, racks: [u32]) -> (List<Int>, List<Int>) {
   proved require rules.are_well_formed() and rules.allow(racks)
-  claim result.0.size == rules.limits.capacities.size
+  claim result.0.size == rules.limits.capacities.size and fits(rules.sizes, result.0, racks)
   claim are_limits(result.0, rules.limits.move_budget) and are_floors(result.1, result.0)
 
   capacities = rules.limits.capacities

@@ -45,6 +45,7 @@ type Search {
 fn Search.new(graph: Graph, limits: Limits, take rng: Rng, floors: [Int] = []) -> Search {
   proved require is_graph(graph) and are_limits(limits.capacities, limits.move_budget)
   proved require are_floors(floors, limits.capacities)
+  claim identical(result.limits, limits)
 
   Search {
     limits,
@@ -139,7 +140,7 @@ fn judge(graph: Graph, found: Layout) -> Candidate {
 
 // Fitting the racks comes first, then filling them, then less traffic, and then moving less data.
 fn better(take a: Candidate, take b: Candidate) -> Candidate {
-  claim result == a or result == b
+  claim result == if is_no_worse(a, b) { a } else { b }
   claim is_no_worse(result, a) and is_no_worse(result, b)
 
   is_b_ahead =
@@ -178,6 +179,7 @@ fn Search.relieve(self, items: Level, racks: [u32]) -> List<u32> {
 }
 
 fn Search.going_price(self, edit layout: Layout) -> F64 {
+  proved require layout.unspent >= 0
   claim layout.follows(old layout)
 
   max(discount * pricing.going_rate(edit layout, @limits.move_budget, @relief_size), @token_price)

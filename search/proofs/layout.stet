@@ -75,7 +75,7 @@ proof fn rooms_are_bounded(rooms: [Int], sizes: [Int], capacities: [Int], racks:
     can_be_totaled(sizes),
     racks.size == sizes.size
   require every capacity in capacities { capacity >= 0 }
-  claim every rack, room in rooms { -sizes.sum() <= room <= capacities[rack] }
+  claim every rack, room in rooms { capacities[rack] - sizes.sum() <= room <= capacities[rack] }
   claim 0 <= total_overflow(rooms) <= sizes.sum()
 
   loads_are_bounded(sizes, racks, rooms.size)
@@ -132,6 +132,8 @@ proof fn shortfall_after(layout: Layout, move: Move) {
   totals_after(layout, move)
   rooms_are_bounded(layout.rooms, layout.level.sizes, layout.capacities, layout.racks)
   rooms_are_bounded(rooms_after(layout, move), layout.level.sizes, layout.capacities, after)
+  prove layout.capacities[move.to] - rooms_after(layout, move)[move.to] <= Int.max_value()
+  prove floor_of(layout.floors, move.to) >= 0
   shortfall_is_bounded(layout.surpluses, layout.floors)
   shortfall_is_bounded(surpluses, layout.floors)
 }

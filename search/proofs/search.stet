@@ -73,3 +73,19 @@ spec fn is_level_for(items: Level, graph: Graph, rules: Rules) -> Bool {
         and items.is_pinned[item] == (rules.limits.pinned[item] != 0)
     }
 }
+
+spec fn is_proposable(candidate: Candidate, graph: Graph, rules: Rules) -> Bool {
+  is_ranked(candidate, graph, rules)
+    and is_acceptable(graph, rules, candidate.racks)
+    and rules.leave_no_helpful_move(candidate.racks)
+}
+
+proof fn rules_carry_over(items: Level, graph: Graph, rules: Rules, racks: [u32]) {
+  require is_level_for(items, graph, rules), racks == rules.start or rules.allow(racks)
+  claim rules.allow(racks) and items.admits(racks) and is_finest(items, graph)
+  claim items.moved_size(racks) == moved_size(rules.sizes, rules.start, racks)
+  claim items.moved_size(racks) <= rules.limits.move_budget
+  claim racks != rules.start or items.moved_size(racks) == 0
+
+  moves_match(items, rules.start, racks)
+}
