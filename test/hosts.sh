@@ -10,7 +10,7 @@ for program in planner tests bench; do
 done
 
 dist/tests
-dist/bench 50000
+dist/bench 50000 improve
 dist/bench 1000000 "hashed, pins"
 
 dist/planner > dist/planner.txt
@@ -18,4 +18,9 @@ diff - dist/planner.txt <<END
 crossing weight 33 -> 1, moved size 40
 move item 2 to rack 0
 move item 3 to rack 1
+excess 40 -> 0, shortfall 30 -> 0, crossing weight 1 -> 1, moved size 40
+loads 40 0 40
+move item 3 to rack 2
+move item 4 to rack 2
+move item 5 to rack 2
 END

@@ -1,7 +1,7 @@
 // Times the library on generated graphs, checks every rule, and compares what it finds with the
 // placement that each graph was built around. A rebalance is timed beside `improve` on the same job.
 //
-//   bench [ITEMS [PART OF A CASE'S NAME]]
+//   bench [ITEMS [improve | rebalance | PART OF A CASE'S NAME]]
 #include <algorithm>
 #include <chrono>
 #include <cmath>
@@ -208,14 +208,20 @@ static void run(const Upheaval &upheaval, uint32_t item_count) {
 int main(int argc, char **argv) {
   const long item_count = argc > 1 ? std::atol(argv[1]) : 100'000;
   CHECK(rack_count <= item_count && item_count <= UINT32_MAX);
-  std::printf("%-30s %8s %8s %8s %8s %8s\n", "", "before", "after", "planted", "moved", "time");
+  const std::string wanted = argc > 2 ? argv[2] : "";
+  auto is_wanted = [&](const char *call, const Case &how) {
+    return wanted == call || how.name.find(wanted) != std::string::npos;
+  };
+
+  std::printf("%-30s %8s %8s %8s %8s %8s\n", "improve", "before", "after", "planted", "moved",
+              "time");
   for (const Case &how : cases) {
-    if (argc < 3 || how.name.find(argv[2]) != std::string::npos) run(how, item_count);
+    if (is_wanted("improve", how)) run(how, item_count);
   }
 
   std::printf("%-30s %8s %8s %8s %8s %8s %8s %8s\n", "rebalance", "before", "after", "to mend",
               "left", "moved", "time", "improve");
   for (const Upheaval &each : upheavals) {
-    if (argc < 3 || each.how.name.find(argv[2]) != std::string::npos) run(each, item_count);
+    if (is_wanted("rebalance", each.how)) run(each, item_count);
   }
 }

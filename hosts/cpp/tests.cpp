@@ -84,6 +84,14 @@ static void passes_extra_cycles_on() {
   CHECK(total_gain > 0);
 }
 
+static void rebalance_passes_the_options_on() {
+  const Job torus = scattered_torus();
+  for (uint64_t seed = 0; seed < 3; seed++) {
+    const racksplit::Options options{.seed = seed, .extra_cycles = 4};
+    CHECK(rebalanced(torus, options) == improved(torus, options));
+  }
+}
+
 static void accepts_empty_vectors() {
   CHECK(improved(Job{}).empty());
   CHECK(rebalanced(Job{}).empty());
@@ -212,6 +220,18 @@ static void copes_with_a_hub() {
   CHECK(star.crossing(improved(star)) == 300'000 - 31'000);
 }
 
+// No item fits in what any rack is short of, and the rack that has room needs nothing. Trying every
+// rack for every item, to be sure of that, would take minutes.
+static void copes_with_many_racks_that_cant_be_filled() {
+  Job job;
+  job.capacities.assign(50'000, 9);
+  job.floors = job.capacities;
+  job.capacities[0] = 1'000'000;
+  job.floors[0] = 0;
+  for (uint32_t item = 0; item < 500'000; item++) job.add_item(2, item < 200'000 ? item / 4 : 0);
+  CHECK(rebalanced(job) == job.current);
+}
+
 // Running out of stack is the one panic that isn't proved impossible. The search recurses once for
 // each level, and a long path has many.
 static void fits_in_the_stack_that_the_readme_asks_for() {
@@ -223,6 +243,11 @@ static void fits_in_the_stack_that_the_readme_asks_for() {
       if (item > 0) path.add_link(item - 1, item);
     }
     CHECK(path.crossing(improved(path)) == 0);
+
+    path.capacities = {100'000, 1'000'000, 1'000'000};
+    path.floors = {0, 0, 100'000};
+    const auto [excess, shortfall, crossing] = path.standing(rebalanced(path));
+    CHECK(excess == 0 && shortfall == 0);
     return nullptr;
   };
 
@@ -260,6 +285,7 @@ int main() {
   overwrites_the_placement();
   passes_the_seed_on();
   passes_extra_cycles_on();
+  rebalance_passes_the_options_on();
   accepts_empty_vectors();
   reports_on_a_rebalance();
   names_a_bad_floor();
@@ -270,6 +296,7 @@ int main() {
   rebalance_survives_running_out_of_memory();
   items_without_links_cost_less_than_linked_ones();
   copes_with_a_hub();
+  copes_with_many_racks_that_cant_be_filled();
   fits_in_the_stack_that_the_readme_asks_for();
   threads_can_share_a_graph();
   threads_can_rebalance_the_same_graph();
