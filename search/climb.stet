@@ -63,12 +63,13 @@ pub fn Terms.best_filling(self, edit layout: Layout, node: u32, neediest: u32?) 
   )
 }
 
-fn Terms.allow_leaving(self, layout: Layout, node: u32) -> Bool {
+inline fn Terms.allow_leaving(self, layout: Layout, node: u32) -> Bool {
   proved require node < layout.racks.size
 
   if layout.outlooks[node].least_cost > F32(max(layout.unspent, 0)) { return false }
   rack = layout.racks[node]
-  is_surplus(layout, node)
+  layout.floors.is_empty()
+    or is_surplus(layout, node)
     or (@leeways.get(rack) is some(some(amount)) and F64(layout.surpluses[rack]) >= -amount)
 }
 
@@ -80,12 +81,12 @@ fn is_surplus(layout: Layout, node: u32) -> Bool {
 }
 
 // A rack only runs short for a gain, since any budget that it gave back would go on refilling it.
-fn Terms.allow(self, layout: Layout, move: Move) -> Bool {
+inline fn Terms.allow(self, layout: Layout, move: Move) -> Bool {
   proved require layout.can_make(move)
   claim if result { layout.can_pay_for(move) }
 
   (layout.has_room_for(move) or @allow_overfill(layout, move))
-    and (move.gain > 0.0 or is_surplus(layout, move.node))
+    and (layout.floors.is_empty() or move.gain > 0.0 or is_surplus(layout, move.node))
     and layout.can_afford(move)
 }
 

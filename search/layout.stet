@@ -259,7 +259,7 @@ pub fn Layout.can_afford(self, move: Move) -> Bool {
   proof totals_after(self, move)
   proof shortfall_after(self, move)
   @leaves_enough(move.cost, @excess, @excess_growth(move))
-    and @leaves_enough(move.cost, @shortfall, @shortfall_growth(move))
+    and (@floors.is_empty() or @leaves_enough(move.cost, @shortfall, @shortfall_growth(move)))
 }
 
 inline fn Layout.leaves_enough(self, cost: Int, debt: Int, growth: Int) -> Bool {
