@@ -32,6 +32,7 @@ For `rebalance`, where excess is the load above the capacities and shortfall is 
 - A graph with no items is accepted, even with no racks. There may be up to 2^32 - 1 items, and as many racks.
 - `improve` relieves overfull racks before room or budget goes on traffic, if that's what it takes to fit. It can still miss a placement that needs nearly all of either.
 - `rebalance` spends the budget on excess first, then on shortfall, and then on traffic. If all items have size 1, it reaches the least excess possible, and then the least shortfall.
+- An item that leaves an overfull rack goes first to a rack that's under its floor. A rack may end well above its floor, or well under its capacity, if that keeps linked items together.
 - In rule 10, the one more item may be one that has moved already, which costs no more of the budget. The rules are judged against the placement that was passed in.
 - An empty array of floors means that all are 0. With floors of 0 and a placement that fits, `rebalance` gives the placement that `improve` does.
 - The search rounds weights to 24 significant bits, so it may miss a gain that's smaller than that. Reports, limits and the decision to overwrite are exact.

@@ -2,6 +2,8 @@
 
 A library for C++ that splits a weighted graph across racks, so that less traffic crosses between them. You pass adjacency arrays, item sizes, rack capacities, pins, a budget for moved data and the current placement. It overwrites the placement if it finds a better one, and reports the crossing weight. Measuring traffic and migrating data are left to you.
 
+There are two calls. `improve` only ever lowers traffic. When racks are outgrown, retired or added, use [`rebalance`](#rebalance), which puts capacities and floors first.
+
 ## Build and run
 
     stet release racksplit.stet --lib c -o out
@@ -15,6 +17,11 @@ That prints:
 crossing weight 33 -> 1, moved size 40
 move item 2 to rack 0
 move item 3 to rack 1
+excess 40 -> 0, shortfall 30 -> 0, crossing weight 1 -> 1, moved size 40
+loads 40 0 40
+move item 3 to rack 2
+move item 4 to rack 2
+move item 5 to rack 2
 ```
 
 ## Call it
@@ -44,15 +51,50 @@ If the call throws, the placement is unchanged.
 | Exception | When |
 |-|-|
 | `racksplit::Malformed` | An array is wrong. The message says where |
-| `racksplit::OverCapacity` | A rack was over its capacity already, and no placement was found that fits and also has less crossing weight |
+| `racksplit::OverCapacity` | A rack was over its capacity already, and no placement was found that fits and also has less crossing weight. `rebalance` takes such a job, and never throws this |
 | `std::bad_alloc` | Memory ran out |
 | `std::logic_error` | `placement` overlaps another array, or the library ran out of stack. Leave it a little over 1 MiB |
 
 A call uses several cores, unless you limit them with `racksplit_limit_threads(n)`. Threads may call at the same time and share a graph, each with its own placement.
 
+## Rebalance
+
+```cpp
+std::vector<int64_t> capacities{60, 0, 60};  // Rack 1 is retired, and rack 2 is new.
+std::vector<int64_t> floors{30, 0, 30};
+racksplit::BalanceReport balance = racksplit::rebalance(
+    {.offsets = offsets, .neighbors = neighbors, .weights = weights, .sizes = sizes},
+    {.capacities = capacities, .pinned = pinned, .move_budget = 40}, floors, placement);
+```
+
+It takes what `improve` does, and a floor for each rack: the least load that you want there. Pass `{}` if they're all 0. A floor is from 0 to its rack's capacity, and they must add up to less than 2^63, though that may be more than all the data. Otherwise it throws `Malformed`.
+
+*Excess* is the load above the capacities, and *shortfall* is the load missing below the floors, each summed over the racks.
+- **Less excess wins, then less shortfall, and then less crossing weight.** So traffic may rise, and only gets the budget that relief leaves. The placement is only overwritten by one that's strictly better in that order. Among equals, it prefers to move less.
+- **No rack gets worse.** None ends above both its capacity and its starting load. None ends below both its floor and its starting load, unless it started over capacity.
+- **A well-formed job is never refused.** If budget, room or pins prevent a full cure, it does what it can, and you can call it again the next night. It never stops where moving one more item would lower the excess, or the shortfall at equal excess.
+- **If all items have size 1, it reaches the least excess possible, and then the least shortfall. With unlike sizes it may miss those,** as when a cure takes a trade of two items, or just the right items for a tight budget. It missed them for a quarter of the tests' cramped six-item jobs. Rarely, `improve` finds such a trade where `rebalance` doesn't.
+- With no floors and a placement that fits, it gives the placement that `improve` does.
+
+The report has `crossing_before` and `crossing_after`, the same for `excess` and `shortfall`, `moved_size`, and each rack's final load in `loads`.
+
+Here is part of `out/bench 1000000 rebalance`, on the social graph that's described below, starting from its planted placement. The new rack is the 65th, and every floor is then 97% of the mean load. The budget and the excess or shortfall are shares of all the data. The times are from a slower run than those below, so `improve`'s time on the same job is beside them. The run peaks at 1.1 GB.
+
+| A million items | Budget | Excess or shortfall | Crossing weight | Moved | Time | `improve` |
+|-|-:|-:|-:|-:|-:|-:|
+| A rack is 10% over capacity | 5% | 0.14% to 0 | 19.68% to 19.61% | 5.00% | 23 s | 23 s |
+| A rack is drained | 2% | 1.58% to 0 | 19.68% to 19.66% | 1.67% | 23 s | 24 s |
+| The same, on the first of two nights | 0.8% | 1.58% to 0.78% | 19.68% to 19.68% | 0.80% | 10 s | 22 s |
+| A rack is added | 2% | 1.49% to 0 | 19.68% to 19.66% | 2.00% | 22 s | 20 s |
+| The same, with a tenth of the items misplaced | 3.5% | 1.49% to 0 | 34.52% to 24.97% | 3.50% | 25 s | 21 s |
+
+It takes up to about twice as long as `improve`. The worst that's been measured is three times, for filling 15,000 new racks with items that have no links, where `improve` has nothing to do.
+
 ## How it works
 
 The search, in search/, makes two candidates by collapsing strongly linked pairs, improving the small graph and refining the boundaries as it expands. One pairs items within their racks, and puts a price on the budget so that it goes to the best moves. The other pairs across racks, which finds scattered communities, and then takes moves back until it's within the budget. The better one is polished. If a rack starts out overfull, there's a third candidate, whose items leave that rack before any budget goes on traffic. The best is proposed. The code in core/ checks the input, recounts the proposal and decides whether to write it.
+
+`rebalance` first drains the overfull racks, and then fills the short ones. Each step collapses the graph and moves the largest groups first, so that linked items go together, and ends by trying every single move. Then the search above spends the rest of the budget, within limits that give none of the relief back.
 
 The result may not be the best there is. Leave the racks some room: the search can trade items between full racks, but finds little or nothing if they're exactly full and few items have the same size.
 
@@ -68,20 +110,31 @@ The result may not be the best there is. Leave the racks some room: the search c
 
 ## What's proved, checked and tested
 
-**Proved,** for any input and options (the claims are in racksplit.stet):
+**Proved** of both calls, for any input and options (the claims are in racksplit.stet):
 - A call ends, in a report or a refusal. It can't overflow, index out of range or panic in any other way, unless it runs out of memory or stack.
-- Malformed arrays are always refused. Well-formed ones whose placement fits always get a report, and the others are only refused if the rack that's named is over its capacity.
-- After a report, no rack is over its capacity, no pinned item has moved, and the moved size is within the budget. The search is proved never to propose anything else. Its proposal is still checked on every call, and that check is proved never to fail.
-- The reported crossing weights and moved size equal an exact recount.
-- The placement only changes to one with strictly less crossing weight, and never in a call that's refused.
-- If the search proposes a placement with less crossing weight, it's written (the claim is in core/review.stet).
-- When the search compares two candidates, it keeps the one that overfills less, then the one with less crossing weight, and then the one that moves less (the claims are in search/search.stet). That it compares all of its candidates is only tested.
+- Malformed arrays are always refused, and a call that's refused leaves the placement alone.
+- No pinned item moves, and the moved size is within the budget.
+- Every figure in a report equals an exact recount.
+- When the search compares two candidates, it keeps the one with less excess, then less shortfall, then less crossing weight, and then the one that moves less (the claims are in search/search.stet). That it compares all of its candidates is only tested.
 
-**Where the proofs stop.** They don't say that the search finds anything: one that never moved an item would meet them all. They put no limit on time, memory or the depth of its recursion. They cover the Stet code and not the C++ header, and assume that parallel work gives a plain loop's result.
+Of `improve`:
+- Well-formed arrays whose placement fits always get a report, and the others are only refused if the rack that's named is over its capacity.
+- After a report, no rack is over its capacity. The search is proved never to propose a placement that breaks a limit. Its proposal is still checked on every call, and that check is proved never to fail.
+- The placement only changes to one with strictly less crossing weight.
+- If the search proposes a placement with less crossing weight, it's written (the claim is in core/review.stet).
+
+Of `rebalance` (its terms are defined in core/rules.stet):
+- Bad floors are always refused, and a well-formed job never is.
+- No rack gets worse. This is checked on every call: the search drops any candidate that would break it. That it never has to is only tested.
+- The placement only changes to one that's strictly better.
+- When it returns, no single move that the rules allow would lower the excess, or the shortfall at equal excess.
+
+**Where the proofs stop.** They don't say that the search lowers traffic: one that never moved an item for traffic's sake would meet them all. Nor do they say that relief makes the best use of the budget. They put no limit on time, memory or the depth of recursion. They cover the Stet code and not the C++ header, and assume that Stet's own library works as it says, and that parallel work gives a plain loop's result.
 
 **Only tested:**
 - That it finds good placements, against every placement of small jobs and the planted ones of large graphs.
-- That it relieves an overfull rack when a placement exists that fits and has less crossing weight. It can miss one if there's little room, budget or traffic to spare, and did for 3 of 218 such jobs with six items.
+- That `improve` relieves an overfull rack when a placement exists that fits and has less crossing weight. It can miss one if there's little room, budget or traffic to spare, and did for 3 of 218 such jobs with six items.
+- That `rebalance` reaches the least excess and shortfall if all items have size 1, gives relief the budget first, moves linked items together, and matches `improve` when there's nothing to relieve. Its time is only measured.
 - That items with no links take less memory than linked ones.
 - That each extra cycle is run, and never makes the result worse.
 - That the same input and options give the same result on any number of cores.
