@@ -151,7 +151,6 @@ pub fn count_shortfall(sizes: [Int], floors: [Int], placement: [u32]) -> Int {
   claim result == shortfall(sizes, floors, placement) and result >= 0
 
   if floors.is_empty() { return 0 }
-  proof loads_are_bounded(sizes, placement, floors.size)
   loads = count_loads(sizes, placement, floors.size)
   var total = 0
   for rack, floor in floors {

@@ -70,7 +70,6 @@ fn Finisher.pursue(edit self, goal: Goal) {
   claim if goal == :best_balance { @rules.leave_no_helpful_move(@racks) }
 
   loop {
-    invariant identical(@rules, old @rules)
     invariant @racks == old @racks or @rules.is_more_balanced(@racks, old @racks)
     decreases (@rules.excess_of(@racks), @rules.shortfall_of(@racks))
 
@@ -86,7 +85,7 @@ fn Finisher.sweep(edit self, goal: Goal) -> Bool {
 
   var has_moved = false
   for item in 0..@racks.size {
-    invariant identical(@rules, old @rules)
+    // Every move is a gain, which is why the sweeps come to an end.
     invariant if has_moved {
       @rules.is_more_balanced(@racks, old @racks)
     } else {

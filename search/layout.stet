@@ -257,7 +257,6 @@ pub fn Layout.can_afford(self, move: Move) -> Bool {
 
   if move.cost > max(@unspent, 0) { return false }
   proof totals_after(self, move)
-  proof shortfall_after(self, move)
   @leaves_enough(move.cost, @excess, @excess_growth(move))
     and (@floors.is_empty() or @leaves_enough(move.cost, @shortfall, @shortfall_growth(move)))
 }

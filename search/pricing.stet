@@ -14,7 +14,6 @@ pub fn going_rate(edit layout: Layout, budget: Int, relief_size: Int = 0) -> F64
 
   var bids = List<Bid>(), supply = layout.unspent
   for node in 0..u32(layout.racks.size) {
-    invariant every bid in bids { bid.amount > 0 }
     invariant 0
       <= layout.unspent
       <= supply

@@ -130,10 +130,12 @@ fn limits_around(rules: Rules, racks: [u32]) -> (List<Int>, List<Int>) {
 
   capacities = rules.limits.capacities
   loads = recount.count_loads(rules.sizes, racks, capacities.size)
-  (
-    List.filled_by(capacities.size, rack => max(capacities[rack], loads[rack])),
-    List.filled_by(rules.floors.size, rack => min(rules.floors[rack], loads[rack])),
-  )
+  floors = List.filled_by(rules.floors.size, rack => min(rules.floors[rack], loads[rack]))
+
+  // Lowering the floors can't make their total overflow.
+  prove every rack, floor in floors { 0 <= floor <= rules.floors[rack] }
+  prove floors.sum() <= rules.floors.sum()
+  (List.filled_by(capacities.size, rack => max(capacities[rack], loads[rack])), floors)
 }
 
 // Measures a placement against the planner's own limits.

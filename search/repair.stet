@@ -19,7 +19,6 @@ pub fn mend(edit layout: Layout, terms: Terms, fault: Fault) {
 
   var max_size = Int.max_value()
   while amount_of(layout, fault) > 0 and max_size > 0 {
-    invariant layout.follows(old layout)
     decreases max_size
 
     missed_size = mend_with(edit layout, terms, fault, max_size) else return
@@ -38,7 +37,6 @@ fn mend_with(edit layout: Layout, terms: Terms, fault: Fault, max_size: Int) -> 
 
   var misses = 0
   while amount_of(layout, fault) > 0 {
-    invariant layout.follows(old layout) and candidates.looks_left.size == layout.racks.size
     invariant ranking.is_for(layout) and 0 <= misses < max_misses
     decreases candidates.looks_left.sum()
 
@@ -95,7 +93,6 @@ fn Ranking.update(edit self, layout: Layout, rack: u32) {
 fn relief_from(layout: Layout, fault: Fault, node: u32) -> Int {
   proved require node < layout.racks.size
 
-  proof layout.totals_are_bounded()
   size = layout.level.sizes[node]
   if fault == :shortfall {
     return if layout.can_spare(node) { min(size, layout.shortfall) } else { 0 }

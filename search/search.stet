@@ -1,4 +1,5 @@
-// Looks for a placement with less crossing weight, or better balance. What it finds is only a proposal.
+// Looks for a placement with less crossing weight, or better balance. What it finds is only a
+// proposal.
 
 part rebalancing, proofs/search
 

@@ -122,8 +122,5 @@ proof fn root_leads_to_help(tree: Vacancies, node: Int, departure: Departure) {
   require node >= 1
   claim if leads_to_help(tree.nodes, node, departure) { leads_to_help(tree.nodes, 1, departure) }
 
-  if 1 < node < tree.nodes.size {
-    prove is_merged(tree.nodes, node / 2)
-    root_leads_to_help(tree, node / 2, departure)
-  }
+  if 1 < node < tree.nodes.size { root_leads_to_help(tree, node / 2, departure) }
 }

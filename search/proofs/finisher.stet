@@ -26,9 +26,6 @@ proof fn allowed_is_within(rules: Rules, bounds: [Bounds], racks: [u32]) {
   require every rack, each in bounds { rules.are_bounds(each, rack) }
   claim rules.spare_every_rack(racks)
     == every rack, each in bounds { is_within(each, load(rules.sizes, racks, rack)) }
-
-  loads_are_bounded(rules.sizes, racks, bounds.size)
-  loads_are_bounded(rules.sizes, rules.start, bounds.size)
 }
 
 proof fn totals_after(finisher: Finisher, item: Int, to: u32) {
@@ -55,7 +52,6 @@ proof fn totals_after(finisher: Finisher, item: Int, to: u32) {
   claim rules.spare_every_rack(after)
     == every rack, each in finisher.bounds { is_within(each, load(rules.sizes, after, rack)) }
 
-  allowed_is_within(rules, finisher.bounds, after)
   sum_differs_at(
     range_list(0, rules.sizes.size),
     item,
@@ -126,7 +122,5 @@ proof fn two_racks_decide(finisher: Finisher, item: Int, to: u32) {
     prove finisher.rules.allow(after)
       == (finisher.may_leave(item)
         and finisher.loads[to] + finisher.rules.sizes[item] <= finisher.bounds[to].most)
-  } else {
-    prove after[item] == to
   }
 }

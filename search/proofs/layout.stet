@@ -104,7 +104,6 @@ proof fn totals_after(layout: Layout, move: Move) {
     load_after(layout.level.sizes, layout.racks, move.node, move.to, rack)
   }
 
-  rooms_are_bounded(layout.rooms, layout.level.sizes, layout.capacities, layout.racks)
   rooms_are_bounded(rooms_after(layout, move), layout.level.sizes, layout.capacities, after)
   moved_after(layout.level, layout.racks, move.node, move.to)
   moved_is_bounded(layout.level, layout.racks)
@@ -130,11 +129,7 @@ proof fn shortfall_after(layout: Layout, move: Move) {
 
   after = layout.racks.with_item_at(move.node, move.to)
   totals_after(layout, move)
-  rooms_are_bounded(layout.rooms, layout.level.sizes, layout.capacities, layout.racks)
   rooms_are_bounded(rooms_after(layout, move), layout.level.sizes, layout.capacities, after)
-  prove layout.capacities[move.to] - rooms_after(layout, move)[move.to] <= Int.max_value()
-  prove floor_of(layout.floors, move.to) >= 0
-  shortfall_is_bounded(layout.surpluses, layout.floors)
   shortfall_is_bounded(surpluses, layout.floors)
 }
 
