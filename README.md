@@ -129,7 +129,7 @@ Of `rebalance` (its terms are defined in core/rules.stet):
 - The placement only changes to one that's strictly better.
 - When it returns, no single move that the rules allow would lower the excess, or the shortfall at equal excess.
 
-**Where the proofs stop.** They don't say that the search lowers traffic: one that never moved an item for traffic's sake would meet them all. Nor do they say that relief makes the best use of the budget. They put no limit on time, memory or the depth of recursion. They cover the Stet code and not the C++ header, and assume that Stet's own library works as it says, and that parallel work gives a plain loop's result.
+**Where the proofs stop.** They don't say that the search lowers traffic: one that never moved an item for traffic's sake would meet them all. Nor do they say that relief makes the best use of the budget. They put no limit on time, memory or the depth of recursion. They cover the Stet code and not the C++ header, and rely on the claims of Stet's own library, which are proved separately. They assume that parallel work gives a plain loop's result.
 
 **Only tested:**
 - That it finds good placements, against every placement of small jobs and the planted ones of large graphs.

@@ -48,7 +48,9 @@ pub fn Vacancies.new(vacancies: [Vacancy], keys: [(Int, Int)]) -> Vacancies {
   claim result.rack_count() == vacancies.size
   claim every rack, vacancy in vacancies { result.at(rack) == vacancy }
 
-  order = List.filled_by(keys.size, rack => u32(rack)).sorted_by(rack => keys[rack])
+  // A sort that looked up `keys[rack]` would only be proved in range by a claim that std assumes.
+  keyed = List.filled_by(keys.size, rack => (keys[rack], u32(rack)))
+  order = keyed.sorted().map(entry => entry.1)
   var places = List.filled(order.size, u32(0))
   for place, rack in order { places[rack] = u32(place) }
 

@@ -29,3 +29,8 @@ test "an item goes where it's needed, before it goes where there's more room" {
   tree = Vacancies.new(vacancies, List.filled(5, (0, 0)))
   expect tree.find(Departure { size: 1, relief: 1, loss: 0 }) == u32(needy)
 }
+
+test "racks are in order of their keys, and then of their numbers" {
+  keys = [(1, 0), (0, 7), (1, 0), (0, 2), (0, 7)]
+  expect Vacancies.new(List.filled(5, no_vacancy), keys).order == [3, 1, 4, 0, 2]
+}
