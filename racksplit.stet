@@ -3,13 +3,13 @@
 must only panic explicitly
 
 import ./core/input { Graph, Limits, are_floors, is_well_formed }
-import ./core/recount { crossing_weight, fits, load, moved_size }
+import ./core/recount { crossing_weight, fits, gain, load, moved_size }
 import ./core/review { BalanceReport, Refusal, Report, keeps_pins }
 import ./core/rules { Rules }
 import ./search/search { Options }
 
-// Looks for a placement with less crossing weight, and overwrites `placement` if it finds one.
-// `placement` has each item's rack, as a position in the capacities.
+// Looks for a placement with less crossing weight, and overwrites `placement` if it finds one that
+// gains at least the least gain. `placement` has each item's rack, as a position in the capacities.
 export fn improve(
   graph: Graph,
   limits: Limits,
@@ -43,13 +43,18 @@ export fn improve(
     or crossing_weight(graph, placement) < crossing_weight(graph, old placement)
   claim if fails { placement == old placement }
 
+  // **Least gain.**
+  claim placement == old placement or gain(graph, old placement, placement) >= options.least_gain
+
   // **Fair refusal.**
-  claim (fails :malformed(_)) == not is_well_formed(graph, limits, old placement)
+  claim (fails :malformed(_))
+    == (not is_well_formed(graph, limits, old placement) or options.least_gain < 0)
   claim if fails :over_capacity(rack) {
     rack < limits.capacities.size and load(graph.sizes, placement, rack) > limits.capacities[rack]
   }
 
   claim if is_well_formed(graph, limits, old placement)
+      and options.least_gain >= 0
       and fits(graph.sizes, limits.capacities, old placement) {
     succeeds
   }
@@ -60,8 +65,9 @@ export fn improve(
   claim terminates
 
   if input.find_flaw(graph, limits, placement) is some(flaw) { fail :malformed(flaw) }
+  if options.least_gain < 0 { fail :malformed(:negative_least_gain) }
   proposal = search.propose(graph, limits, placement, options)
-  review.adopt_if_better(graph, limits, edit placement, proposal)
+  review.adopt_if_better(graph, limits, edit placement, proposal, options.least_gain)
 }
 
 // Looks for a placement with less excess over the capacities, then less shortfall below the floors,

@@ -1,5 +1,5 @@
 import random
-import ./tests/jobs { Edge, Job, overfull_job, random_job, wild_job }
+import ./tests/jobs { Edge, Job, heavy_pair, overfull_job, random_job, split_pairs, wild_job }
 
 // Improves the job's placement, checks every rule against the plain model, and returns the result.
 fn improved(job: Job, options: Options = Options {}) -> List<u32> {
@@ -12,6 +12,8 @@ fn improved(job: Job, options: Options = Options {}) -> List<u32> {
   expect report.crossing_before == job.crossing(job.placement)
   expect report.crossing_after == job.crossing(placement)
   expect placement == job.placement or report.crossing_after < report.crossing_before
+  expect placement == job.placement
+    or report.crossing_before - report.crossing_after >= options.least_gain
   placement
 }
 
@@ -352,6 +354,67 @@ test "data that has nothing to gain stays where it is, whatever the budget" {
   expect improved(job) == [0, 0, 0, 0, 1, 1, 1, 1, 2]
 }
 
+test "a gain below the least gain moves nothing, and small moves may add up to enough" {
+  job = split_pairs()
+  expect improved(job, Options { least_gain: 11 }) == [0, 1, 0, 1]
+  expect improved(job, Options { least_gain: each(10, 8, 0) }) == [0, 0, 0, 0]
+  expect improved(job) == [0, 0, 0, 0]
+  expect job.crossing(job.placement) == 10 and job.moved([0, 0, 0, 0]) == 2
+}
+
+test "only the gain that the budget buys counts" {
+  job = Job { ..split_pairs(), move_budget: 1 }
+  expect improved(job, Options { least_gain: 8 }) == [0, 1, 0, 1]
+  expect improved(job, Options { least_gain: 7 }) == [0, 0, 0, 1]
+  expect job.crossing([0, 0, 0, 1]) == 3
+}
+
+test "the comparison with the least gain is exact" {
+  expect improved(heavy_pair(), Options { least_gain: (1 << 62) + 1 }) == [0, 0]
+  least_gain = each((1 << 62) + 2, Int.max_value())
+  expect improved(heavy_pair(), Options { least_gain }) == [0, 1]
+}
+
+test "a negative least gain is malformed" {
+  job = split_pairs()
+  var placement = copy job.placement
+  options = Options { least_gain: each(-1, Int.min_value()) }
+  expect improve(job.graph(), job.limits(), edit placement, options) fails :malformed(
+    :negative_least_gain
+  )
+  expect placement == [0, 1, 0, 1]
+}
+
+test "an overfull job that gains too little is refused, and not reported as fitting" {
+  job = Job.new([(0, 2, 5)], [0, 0, 1], [1, 2])
+  expect improved(job, Options { least_gain: 5 }) == [1, 0, 1]
+
+  var placement = copy job.placement
+  expect improve(job.graph(), job.limits(), edit placement, Options {
+    least_gain: 6,
+  }) fails :over_capacity(0)
+
+  expect placement == [0, 0, 1]
+}
+
+test "the least gain takes or leaves the placement that's found after all the cycles" (
+  seed: Int,
+  item_count: u8,
+  search_seed: u64,
+  cycles: u8,
+) {
+  options = Options { seed: search_seed, extra_cycles: cycles % 3 }
+  for job in [random_job(seed, item_count), wild_job(seed, item_count)] {
+    if not job.fits(job.placement) { continue }
+    found = improved(job, options)
+    gained = job.crossing(job.placement) - job.crossing(found)
+    expect improved(job, Options { ..options, least_gain: gained }) == found
+    if gained < Int.max_value() {
+      expect improved(job, Options { ..options, least_gain: gained + 1 }) == job.placement
+    }
+  }
+}
+
 test "a refusal's message names the rack, or the array and the entry" {
   (flaw, start): (input.Flaw, Str) = each(
     (:offsets_length, "offsets must"),
@@ -371,6 +434,7 @@ test "a refusal's message names the rack, or the array and the entry" {
     (:negative_floor(7), "floors[7] is negative"),
     (:floor_over_capacity(7), "floors[7] is more than its rack's capacity"),
     (:floors_too_large(7), "floors[7] takes the total past"),
+    (:negative_least_gain, "least_gain "),
   )
 
   expect describe(:malformed(flaw)).starts_with(start)

@@ -33,6 +33,7 @@ pub type Flaw =
   | negative_floor(Int)
   | floor_over_capacity(Int)
   | floors_too_large(Int)
+  | negative_least_gain
 
 pub Flaw is Shown {
   fn text(self) -> Text {
@@ -54,6 +55,7 @@ pub Flaw is Shown {
       :negative_floor(at) => "floors[{at}] is negative"
       :floor_over_capacity(at) => "floors[{at}] is more than its rack's capacity"
       :floors_too_large(at) => "floors[{at}] takes the total past 2^63 - 1"
+      :negative_least_gain => "least_gain is negative"
     }
   }
 }

@@ -18,6 +18,11 @@ spec fn weight_if_crossing(graph: Graph, placement: [u32], item: Int, link: Int)
   if placement.get(neighbor) == placement.get(item) { 0 } else { graph.weights.get(link) else 0 }
 }
 
+// How much less weight crosses after than before. It's negative if more does.
+pub spec fn gain(graph: Graph, before: [u32], after: [u32]) -> Int {
+  crossing_weight(graph, before) - crossing_weight(graph, after)
+}
+
 // The total size of the items on a rack.
 pub spec fn load(sizes: [Int], placement: [u32], rack: Int) -> Int {
   range_list(0, sizes.size).sum(item => size_if_on(sizes, placement, rack, item))
@@ -64,7 +69,7 @@ pub spec fn size_if_moved(sizes: [Int], before: [u32], after: [u32], item: Int) 
 
 pub fn count_crossing(graph: Graph, placement: [u32]) -> Int {
   proved require is_graph(graph) and placement.size == graph.sizes.size
-  claim result == crossing_weight(graph, placement)
+  claim result == crossing_weight(graph, placement) and result >= 0
 
   var total = 0
   for item in 0..placement.size {

@@ -3,7 +3,7 @@
 
 import ./input { Graph, Limits, Flaw, are_floors, can_be_totaled, is_graph, is_placement }
 import ./input { is_well_formed }
-import ./recount { crossing_weight, fits, load, moved_size }
+import ./recount { crossing_weight, fits, gain, load, moved_size }
 import ./rules { Rules }
 
 pub data Report {
@@ -47,7 +47,7 @@ pub spec fn BalanceReport.is_exact(self, graph: Graph, rules: Rules, after: [u32
 pub type Refusal =
   | malformed(Flaw)
   // This rack was over its capacity already, and no placement was found that keeps every limit and
-  // also has less crossing weight.
+  // also has less crossing weight, by at least the least gain.
   | over_capacity(Size)
 
 pub Refusal is Shown {
@@ -77,12 +77,14 @@ pub fn adopt_if_better(
   limits: Limits,
   edit placement: [u32],
   proposal: List<u32>?,
+  least_gain: Int = 0,
 ) -> Report fails Refusal {
   proved require is_well_formed(graph, limits, placement)
 
-  // A better placement is never thrown away.
+  // A better placement that gains enough is never thrown away.
   claim if proposal is some(proposed)
-      and crossing_weight(graph, proposed) < crossing_weight(graph, old placement) {
+      and crossing_weight(graph, proposed) < crossing_weight(graph, old placement)
+      and gain(graph, old placement, proposed) >= least_gain {
     succeeds and placement == proposed
   }
 
@@ -93,7 +95,7 @@ pub fn adopt_if_better(
     }
 
     crossing_after = recount.count_crossing(graph, proposed)
-    if crossing_after < crossing_before {
+    if crossing_after < crossing_before and crossing_before - crossing_after >= least_gain {
       moved = recount.count_moved(graph.sizes, placement, proposed)
       placement.copy_from(proposed)
       return Report { crossing_before, crossing_after, moved_size: moved }

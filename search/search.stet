@@ -27,6 +27,9 @@ pub data Options {
   seed: u64 = 0,
   // Each one searches again, for as long as a plain call, and never makes the result worse.
   extra_cycles: u32 = 0,
+  // The least fall in crossing weight that's worth a migration. It's applied to what the search
+  // finds, and doesn't steer it.
+  least_gain: Int = 0,
 }
 
 type Search {

@@ -65,6 +65,17 @@ pub fn Job.rules(self) -> Rules {
 
 pub fn Job.finest(self) -> Level { level.finest(@graph(), @limits(), @placement) }
 
+// Two pairs are each split between the racks. Joining the first gains 7, and the second 3.
+pub fn split_pairs() -> Job {
+  job = Job.new([(0, 1, 7), (2, 3, 3)], [0, 1, 0, 1], [4, 4])
+  Job { ..job, pinned: [1, 0, 1, 0], move_budget: 2 }
+}
+
+// One pair is split, and the weight of its link is 2^62 + 1, which no float can hold.
+pub fn heavy_pair() -> Job {
+  Job { ..Job.new([(0, 1, (1 << 62) + 1)], [0, 1], [2, 2]), pinned: [1, 0], move_budget: 1 }
+}
+
 // A job with uneven sizes and weights, repeated links and some pins. Its placement fits, though
 // often with no room to spare, and its budget may be anything up to the total size.
 pub fn random_job(seed: Int, item_count: Size) -> Job {
