@@ -72,7 +72,8 @@ export fn improve(
 
 // Looks for a placement with less excess over the capacities, then less shortfall below the floors,
 // and then less crossing weight, and overwrites `placement` if it finds one. `floors` has the least
-// load that's wanted on each rack, or is empty if they're all 0.
+// load that's wanted on each rack, or is empty if they're all 0. The least gain holds back a
+// migration as in `improve`, but never a single move that would lessen the excess or the shortfall.
 export fn rebalance(
   graph: Graph,
   limits: Limits,
@@ -107,7 +108,9 @@ export fn rebalance(
 
   // **Fair refusal.**
   claim succeeds
-    == (is_well_formed(graph, limits, old placement) and are_floors(floors, limits.capacities))
+    == (is_well_formed(graph, limits, old placement)
+      and are_floors(floors, limits.capacities)
+      and options.least_gain >= 0)
   claim fails == (fails :malformed(_))
 
   // **Always an answer.**
@@ -116,6 +119,7 @@ export fn rebalance(
 
   if input.find_flaw(graph, limits, placement) is some(flaw) { fail :malformed(flaw) }
   if input.find_flaw_in_floors(floors, limits.capacities) is some(flaw) { fail :malformed(flaw) }
+  if options.least_gain < 0 { fail :malformed(:negative_least_gain) }
   given = Rules { sizes: graph.sizes, limits, floors, start: placement }
   proposal = search.propose_rebalanced(graph, given, options)
   review.adopt_rebalanced(graph, limits, floors, edit placement, proposal)

@@ -23,6 +23,18 @@ pub fn finish(rules: Rules, take racks: List<u32>, goal: Goal) -> List<u32> {
   finisher.racks
 }
 
+pub fn has_helpful_move(rules: Rules, racks: [u32]) -> Bool {
+  proved require rules.are_well_formed() and rules.allow(racks)
+  claim result == not rules.leave_no_helpful_move(racks)
+
+  finisher = Finisher.new(rules, racks)
+  for item in 0..racks.size {
+    if finisher.destination(item) is not none { return true }
+  }
+
+  false
+}
+
 // Whether a move lessens the excess depends on a rack's room and space, which differ by a fixed
 // amount. So if the racks are in order of that amount, a search seldom takes a wrong branch. The
 // same goes for shortfall, with need and room.

@@ -13,6 +13,14 @@ test "no helpful move is left" (seed: Int) {
   }
 }
 
+test "a helpful move is noticed exactly if trying each move finds any" (seed: Int) {
+  for job in [lopsided_job(seed, 12, 9), wild_job(seed, 12).with_floors(seed)] {
+    for racks in [job.placement, finished(job)] {
+      expect has_helpful_move(job.rules(), racks) == (job.missed_move(racks) is not none)
+    }
+  }
+}
+
 test "excess gets the budget before shortfall does" {
   job = Job { ..Job.new([], [0, 1, 1], [9, 1, 9]), floors: [0, 0, 2], move_budget: 1 }
   expect finished(job) == [0, 2, 1]

@@ -31,7 +31,32 @@ pub fn propose_rebalanced(graph: Graph, rules: Rules, options: Options) -> List<
     best = finish_and_compare(graph, rules, best, leader.racks)
   }
 
-  best.racks
+  apply_least_gain(graph, rules, best, relieved, options.least_gain)
+}
+
+// Returns what the search found, unless it gains too little. Then nothing moves, unless that would
+// leave a helpful move undone. In that case relief goes ahead, and the moves for traffic have to
+// earn the least gain on top of it.
+fn apply_least_gain(
+  graph: Graph,
+  rules: Rules,
+  take found: Candidate,
+  relieved: [u32],
+  least_gain: Int,
+) -> List<u32> {
+  proved require is_graph(graph) and rules.sizes == graph.sizes and rules.are_well_formed()
+  proved require is_proposable(found, graph, rules) and rules.allow(relieved)
+
+  // A least gain of 0 is none at all, since relief may add traffic.
+  if least_gain == 0 { return found.racks }
+  if recount.count_crossing(graph, rules.start) - found.crossing >= least_gain {
+    return found.racks
+  }
+
+  if not finisher.has_helpful_move(rules, rules.start) { return copy rules.start }
+
+  gain_over_relief = recount.count_crossing(graph, relieved) - found.crossing
+  if gain_over_relief >= least_gain { found.racks } else { copy relieved }
 }
 
 // Returns the better of the candidate and the placement, once that's been finished, since its moves

@@ -1,7 +1,7 @@
 import random
 import /racksplit
 import /search/search { Options }
-import ./jobs { Job, lopsided_job, random_job, wild_job }
+import ./jobs { Job, heavy_pair, lopsided_job, random_job, split_pairs, wild_job }
 
 // Rebalances the job, checks every rule against the plain model, and returns the result.
 fn rebalanced(job: Job, options: Options = Options {}) -> List<u32> {
@@ -307,4 +307,123 @@ test "a stuck rack doesn't make the others spend more of the budget than they ne
   }
 
   expect rebalanced(job) == [0, 1, 3, 2, 3]
+}
+
+test "a gain below the least gain moves nothing, and small moves may add up to enough" {
+  job = split_pairs()
+  expect rebalanced(job, Options { least_gain: 11 }) == [0, 1, 0, 1]
+  expect rebalanced(job, Options { least_gain: each(10, 8, 0) }) == [0, 0, 0, 0]
+  expect rebalanced(job) == [0, 0, 0, 0]
+}
+
+test "only the gain that the budget buys, or the floors allow, counts" {
+  job = each(Job { ..split_pairs(), move_budget: 1 }, Job { ..split_pairs(), floors: [1, 1] })
+  expect rebalanced(job, Options { least_gain: 8 }) == [0, 1, 0, 1]
+  expect job.standing([0, 1, 0, 1]) == (0, 0, 10) and job.loads([0, 1, 0, 1]) == [2, 2]
+  expect rebalanced(job, Options { least_gain: 7 }) == [0, 0, 0, 1]
+  expect job.standing([0, 0, 0, 1]) == (0, 0, 3) and job.loads([0, 0, 0, 1]) == [3, 1]
+}
+
+test "the comparison with the least gain is exact" {
+  expect rebalanced(heavy_pair(), Options { least_gain: (1 << 62) + 1 }) == [0, 0]
+  least_gain = each((1 << 62) + 2, Int.max_value())
+  expect rebalanced(heavy_pair(), Options { least_gain }) == [0, 1]
+}
+
+test "a negative least gain is malformed" {
+  job = split_pairs()
+  var placement = copy job.placement
+  options = Options { least_gain: each(-1, Int.min_value()) }
+  expect racksplit.rebalance(
+    job.graph(),
+    job.limits(),
+    [],
+    edit placement,
+    options,
+  ) fails :malformed(:negative_least_gain)
+  expect placement == [0, 1, 0, 1]
+}
+
+test "no least gain stops a drain or the filling of a new rack" {
+  options = Options { least_gain: each(0, 1, Int.max_value()) }
+  expect rebalanced(drain(), options) == [1, 2, 1, 2]
+  expect rebalanced(row_and_new_rack(), options) == [0, 0, 0, 0, 1, 1]
+}
+
+test "moves for traffic only go along with relief if they earn the least gain" {
+  // Item 0 has to leave rack 0, which changes the crossing weight by 5 - `pull`. Item 2 can gain 4.
+  (pull, enough) = each((2, 4), (8, 7))
+  job = Job {
+    ..Job.new([(0, 1, 5), (0, 3, pull), (2, 3, 4)], [0, 0, 1, 2], [1, 1, 3]),
+    pinned: [0, 1, 0, 1],
+  }
+
+  expect rebalanced(job, Options { least_gain: enough }) == [2, 0, 2, 2]
+  expect rebalanced(job, Options { least_gain: enough + 1 }) == [2, 0, 1, 2]
+}
+
+test "a rack that can't be cured is no reason to move data for a small gain" {
+  var job = split_pairs()
+  job.capacities.push(0)
+  job.add_item(1, 2, [])
+  job.pinned[4] = 1
+  expect rebalanced(job, Options { least_gain: 10 }) == [0, 0, 0, 0, 2]
+  expect rebalanced(job, Options { least_gain: 11 }) == job.placement
+}
+
+test "relief that no single move can begin is held to the least gain" {
+  // Item 0 only fits on rack 1 once item 1 has left it, which gains 3.
+  job = Job { ..Job.new([(1, 2, 3)], [0, 1, 2], [0, 5, 2]), sizes: [5, 1, 1], pinned: [0, 0, 1] }
+
+  expect job.missed_move(job.placement) is none
+  expect rebalanced(job, Options { least_gain: each(0, 3) }) == [1, 2, 2]
+  expect rebalanced(job, Options { least_gain: 4 }) == job.placement
+}
+
+// Tries least gains on both sides of what the call gains without one.
+fn expect_least_gain_applied(job: Job, options: Options) {
+  found = rebalanced(job, options)
+  gained = job.crossing(job.placement) - job.crossing(found)
+  if gained > 0 {
+    expect rebalanced(job, Options { ..options, least_gain: gained }) == found
+  }
+
+  if gained == Int.max_value() { return }
+
+  for least_gain in [max(gained + 1, 1), Int.max_value()] {
+    placement = rebalanced(job, Options { ..options, least_gain })
+    if job.missed_move(job.placement) is none {
+      expect placement == job.placement
+    } else {
+      expect job.imbalance(placement) < job.imbalance(job.placement)
+    }
+  }
+}
+
+test "the least gain takes or leaves what's found after all the cycles, unless relief is due" (
+  seed: Int,
+  item_count: u8,
+  search_seed: u64,
+  cycles: u8,
+) {
+  options = Options { seed: search_seed, extra_cycles: cycles % 3 }
+  expect_least_gain_applied(random_job(seed, item_count % 41), options)
+  expect_least_gain_applied(lopsided_job(seed, item_count % 41, 9), options)
+  expect_least_gain_applied(wild_job(seed, item_count % 41).with_floors(seed), options)
+}
+
+test "if no gain is enough, items of size 1 get the best balance, and only move for relief" (
+  seed: Int,
+  item_count: u8,
+) {
+  job = lopsided_job(seed, item_count, 1)
+  placement = rebalanced(job, Options { least_gain: Int.max_value() })
+  expect job.imbalance(placement) == least_imbalance(job)
+
+  // It needn't be the fewest moves, since linked items may fill a rack past its floor.
+  loads = job.loads(job.placement)
+  for item, to in placement {
+    from = job.placement[item]
+    expect to == from or loads[from] > job.capacities[from] or loads[to] < job.floors[to]
+  }
 }
