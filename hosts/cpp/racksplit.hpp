@@ -31,6 +31,7 @@ struct Limits {
 struct Options {
   uint64_t seed = 0;          // The same input and options always give the same placement.
   uint32_t extra_cycles = 0;  // Each one searches again, and never makes the result worse.
+  int64_t least_gain = 0;     // The least fall in crossing weight that's worth a migration.
 };
 
 struct Report {
@@ -48,13 +49,13 @@ struct BalanceReport {
   std::vector<int64_t> loads;                 // The total size of the items that each rack now has.
 };
 
-// The message names the array and the entry that are at fault.
+// The message names the option, or the array and the entry, that's at fault.
 struct Malformed : std::runtime_error {
   using runtime_error::runtime_error;
 };
 
 // A rack was over its capacity already, and `improve` found no placement that keeps every limit and
-// also has less crossing weight.
+// also has less crossing weight, by at least the least gain.
 struct OverCapacity : std::runtime_error {
   OverCapacity(const std::string &message, uint32_t which) : runtime_error(message), rack(which) {}
   uint32_t rack;
@@ -103,13 +104,16 @@ inline racksplit_Limits to_c(const Limits &limits) {
 }
 
 inline racksplit_Options to_c(const Options &options) {
-  return {.seed = options.seed, .extra_cycles = options.extra_cycles};
+  return {.seed = options.seed,
+          .extra_cycles = options.extra_cycles,
+          .least_gain = options.least_gain};
 }
 
 }  // namespace detail
 
 // Overwrites `placement`, which has each item's rack, if a placement with less crossing weight is
-// found within the limits. If this throws, `placement` is unchanged.
+// found within the limits, and gains at least the least gain. If this throws, `placement` is
+// unchanged.
 inline Report improve(const Graph &graph, const Limits &limits, std::span<uint32_t> placement,
                       const Options &options = {}) {
   const racksplit_Graph c_graph = detail::to_c(graph);
@@ -128,7 +132,9 @@ inline Report improve(const Graph &graph, const Limits &limits, std::span<uint32
 
 // Overwrites `placement` if one is found with less excess, or as much and less shortfall, or as much
 // of both and less crossing weight. `floors` has the least load that's wanted on each rack, or is
-// empty if they're all 0. It never throws OverCapacity, and if it throws, `placement` is unchanged.
+// empty if they're all 0. The least gain holds back a migration as in `improve`, but never a single
+// move that would lessen the excess or the shortfall. It never throws OverCapacity, and if it
+// throws, `placement` is unchanged.
 inline BalanceReport rebalance(const Graph &graph, const Limits &limits,
                                std::span<const int64_t> floors, std::span<uint32_t> placement,
                                const Options &options = {}) {

@@ -92,6 +92,27 @@ static void rebalance_passes_the_options_on() {
   }
 }
 
+// A double couldn't tell the first two least gains apart.
+static void passes_the_least_gain_on() {
+  const int64_t weight = (int64_t{1} << 62) + 1;
+  Job job = split_pairs(1);
+  job.weights = {weight, 0};
+  job.pinned = {1, 0};
+  for (auto call : {improved, rebalanced}) {
+    CHECK(call(job, {.least_gain = weight}) == Placement({0, 0}));
+    CHECK(call(job, {.least_gain = weight + 1}) == job.current);
+    CHECK(call(job, {.least_gain = INT64_MAX}) == job.current);
+  }
+}
+
+static void names_a_negative_least_gain() {
+  for (auto call : {improved, rebalanced}) {
+    auto refused =
+        thrown_by<racksplit::Malformed>([&] { call(split_pairs(2), {.least_gain = -1}); });
+    CHECK(std::string(refused.what()) == "least_gain is negative");
+  }
+}
+
 static void accepts_empty_vectors() {
   CHECK(improved(Job{}).empty());
   CHECK(rebalanced(Job{}).empty());
@@ -108,6 +129,13 @@ static Job pairs_to_rebalance(uint32_t pair_count) {
 static void reports_on_a_rebalance() {
   const Job job = pairs_to_rebalance(4);
   const auto [excess, shortfall, crossing] = job.standing(rebalanced(job));
+  CHECK(excess == 0 && shortfall == 0);
+}
+
+static void relieves_racks_whatever_the_least_gain() {
+  const Job job = pairs_to_rebalance(50'000);
+  const auto [excess, shortfall, crossing] =
+      job.standing(rebalanced(job, {.least_gain = INT64_MAX}));
   CHECK(excess == 0 && shortfall == 0);
 }
 
@@ -286,8 +314,11 @@ int main() {
   passes_the_seed_on();
   passes_extra_cycles_on();
   rebalance_passes_the_options_on();
+  passes_the_least_gain_on();
+  names_a_negative_least_gain();
   accepts_empty_vectors();
   reports_on_a_rebalance();
+  relieves_racks_whatever_the_least_gain();
   names_a_bad_floor();
   names_a_malformed_entry();
   names_an_overfull_rack();
