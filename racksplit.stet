@@ -103,6 +103,9 @@ export fn rebalance(
   claim placement == old placement or rules.is_better(graph, placement, old placement)
   claim if fails { placement == old placement }
 
+  // **Least gain.**
+  claim rules.is_worthwhile(graph, placement, options.least_gain)
+
   // **Nothing left undone.**
   claim if succeeds { rules.leave_no_helpful_move(placement) }
 

@@ -1,7 +1,7 @@
 // The rules of rebalancing: where it may end, and which of two placements is the better.
 
 import ./input { Graph, Limits, are_floors, are_limits, can_be_totaled, floor_of, is_placement }
-import ./recount { crossing_weight, excess, load, moved_size, shortfall }
+import ./recount { crossing_weight, excess, gain, load, moved_size, shortfall }
 import ./review { keeps_pins }
 
 // `start` is the planner's placement.
@@ -60,6 +60,14 @@ pub spec fn Rules.leave_no_helpful_move(self, racks: [u32]) -> Bool {
   every item in 0..racks.size {
     every rack: u32 { not @is_helpful_move(racks, item, rack) }
   }
+}
+
+// A migration gains at least the least gain, or else it's relief that a helpful move called for.
+pub spec fn Rules.is_worthwhile(self, graph: Graph, racks: [u32], least_gain: Int) -> Bool {
+  racks == @start
+    or least_gain == 0
+    or gain(graph, @start, racks) >= least_gain
+    or (not @leave_no_helpful_move(@start) and @is_more_balanced(racks, @start))
 }
 
 pub fn Rules.are_kept_by(self, racks: [u32]) -> Bool {

@@ -7,6 +7,7 @@ pub fn propose_rebalanced(graph: Graph, rules: Rules, options: Options) -> List<
   proved require is_well_formed(graph, rules.limits, rules.start)
   proved require rules.are_well_formed() and rules.sizes == graph.sizes
   claim is_acceptable(graph, rules, result) and rules.leave_no_helpful_move(result)
+  claim rules.is_worthwhile(graph, result, options.least_gain)
 
   items = level.finest(graph, rules.limits, rules.start)
   prove is_level_for(items, graph, rules)
@@ -26,6 +27,7 @@ pub fn propose_rebalanced(graph: Graph, rules: Rules, options: Options) -> List<
   for _ in 0..1 + Int(options.extra_cycles) {
     invariant identical(adjuster.limits, limits) and identical(rebuilder.limits, limits)
     invariant is_sound(leader, items, limits) and is_proposable(best, graph, rules)
+    invariant not rules.is_more_balanced(relieved, best.racks)
 
     leader = cycle(graph, items, edit adjuster, edit rebuilder, leader)
     best = finish_and_compare(graph, rules, best, leader.racks)
@@ -45,7 +47,22 @@ fn apply_least_gain(
   least_gain: Int,
 ) -> List<u32> {
   proved require is_graph(graph) and rules.sizes == graph.sizes and rules.are_well_formed()
-  proved require is_proposable(found, graph, rules) and rules.allow(relieved)
+  proved require is_proposable(found, graph, rules)
+  proved require is_relief(rules, relieved, rules.start) and rules.leave_no_helpful_move(relieved)
+  proved require not rules.is_more_balanced(relieved, found.racks)
+  claim is_acceptable(graph, rules, result) and rules.leave_no_helpful_move(result)
+  claim rules.is_worthwhile(graph, result, least_gain)
+
+  // What gains enough is never thrown away.
+  claim if least_gain == 0 or gain(graph, rules.start, old found.racks) >= least_gain {
+    result == old found.racks
+  }
+
+  // Nothing but relief moves for too small a gain.
+  claim result == rules.start
+    or result == relieved
+    or least_gain == 0
+    or max(gain(graph, rules.start, result), gain(graph, relieved, result)) >= least_gain
 
   // A least gain of 0 is none at all, since relief may add traffic.
   if least_gain == 0 { return found.racks }
@@ -64,7 +81,7 @@ fn apply_least_gain(
 fn finish_and_compare(graph: Graph, rules: Rules, take best: Candidate, racks: [u32]) -> Candidate {
   proved require is_graph(graph) and rules.sizes == graph.sizes and rules.are_well_formed()
   proved require is_proposable(best, graph, rules)
-  claim is_proposable(result, graph, rules)
+  claim is_proposable(result, graph, rules) and is_no_worse(result, old best)
 
   if not rules.are_kept_by(racks) { return best }
   finished = rank(graph, rules, finisher.finish(rules, racks, :best_balance))

@@ -6,7 +6,7 @@ part rebalancing, proofs/search
 import parallel
 import random { Rng }
 import /core/input { Graph, Limits, are_floors, are_limits, is_graph, is_well_formed }
-import /core/recount { fits, moved_size, size_if_moved }
+import /core/recount { fits, gain, moved_size, size_if_moved }
 import /core/review { is_within_limits }
 import /core/rules { Rules }
 import ./climb { Terms }

@@ -52,7 +52,7 @@ spec fn is_acceptable(graph: Graph, rules: Rules, racks: [u32]) -> Bool {
 spec fn is_ranked(candidate: Candidate, graph: Graph, rules: Rules) -> Bool {
   candidate.excess == rules.excess_of(candidate.racks)
     and candidate.shortfall == rules.shortfall_of(candidate.racks)
-    and candidate.crossing == recount.crossing_weight(graph, candidate.racks)
+    and 0 <= candidate.crossing == recount.crossing_weight(graph, candidate.racks)
     and candidate.unspent
       == rules.limits.move_budget - moved_size(rules.sizes, rules.start, candidate.racks)
 }
