@@ -3,7 +3,7 @@
 ## Open questions
 The ticket for the least gain says that a call which gains too little leaves the placement alone, and reports on it. It doesn't mention racks that are over capacity or under a floor, where that can break a rule below. Those rules were kept.
 - **Should a least gain hold up relief?** A drain often adds traffic, so any least gain would stop it for good, against rule 11. For now, if a single move would lessen the excess or the shortfall, `rebalance` relieves the racks whatever the gain.
-- **Should it hold up relief that takes several moves at once,** such as a trade of two items? No rule demands that relief, so for now it does, as the ticket says. This can only happen with unlike sizes.
+- **Should it hold up relief that takes several moves at once,** such as a trade of two items? No rule demands that relief, so for now it does, as the ticket says. It also holds up any further relief that the skipped moves for traffic would have made room for. Both can only happen with unlike sizes.
 - **Should `improve` cure an overfull rack for too small a gain?** A report on the old placement would break rule 6, so for now it refuses the job as over capacity, and moves nothing.
 
 ## Rules that always hold

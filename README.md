@@ -44,14 +44,14 @@ racksplit::Report report = racksplit::improve(
 | `pinned` | `uint8_t` | items | An item stays where it is unless this is 0 |
 | `placement` | `uint32_t` | items | Each item's rack |
 
-No number may be negative, and the weights and the sizes must each add up to less than 2^63. The report has `crossing_before`, `crossing_after` and `moved_size`. An optional last argument, such as `{.seed = 7, .extra_cycles = 2}`, varies the search or lengthens it.
+No number may be negative, and the weights and the sizes must each add up to less than 2^63. The report has `crossing_before`, `crossing_after` and `moved_size`. An optional last argument, such as `{.seed = 7, .extra_cycles = 2}`, varies the search or lengthens it, and can set a [least gain](#skip-a-small-gain).
 
 If the call throws, the placement is unchanged.
 
 | Exception | When |
 |-|-|
-| `racksplit::Malformed` | An array is wrong. The message says where |
-| `racksplit::OverCapacity` | A rack was over its capacity already, and no placement was found that fits and also has less crossing weight. `rebalance` takes such a job, and never throws this |
+| `racksplit::Malformed` | An array is wrong, or the budget or the least gain is negative. The message says where |
+| `racksplit::OverCapacity` | A rack was over its capacity already, and no placement was found that fits and also has less crossing weight, by at least the least gain. `rebalance` takes such a job, and never throws this |
 | `std::bad_alloc` | Memory ran out |
 | `std::logic_error` | `placement` overlaps another array, or the library ran out of stack. Leave it a little over 1 MiB |
 
@@ -90,6 +90,22 @@ Here is part of `out/bench 1000000 rebalance`, on the social graph that's descri
 
 It takes up to about twice as long as `improve`. The worst that's been measured is three times, for filling 15,000 new racks with items that have no links, where `improve` has nothing to do.
 
+## Skip a small gain
+
+```cpp
+racksplit::Report report = racksplit::improve(graph, limits, placement, {.least_gain = 50'000});
+```
+
+Both calls take `least_gain`, in the units of the weights, from 0 to 2^63 - 1. A call's gain is the crossing weight before it, less that of the placement that it found after all its cycles. If the gain is below `least_gain`, your placement is left alone, and the report describes it: each figure is the same after as before, and `moved_size` is 0. Otherwise you get the placement that you would without the option. The default of 0 holds nothing back. The search takes as long either way.
+
+To choose a value, take the least saving in traffic that would repay scheduling and watching one migration, such as 1% of the last report's `crossing_after`.
+
+Racks that are over capacity or under a floor are treated differently:
+- **`improve`** throws `OverCapacity` if a rack is overfull and the cure gains too little.
+- **`rebalance` still relieves racks, whatever the gain,** if moving any single item would lower the excess, or the shortfall at equal excess. If the call gains too little, it makes just the moves for relief, and adds those for traffic only if they save `least_gain` compared with that. With unlike sizes, the moves that it skips might have made room for more relief.
+
+On the million-item social graph, with a least gain of 1% of all the weight, `improve` moves nothing where it would have moved 5% of the data to go from 19.68% to 19.61%. If a rack is also 10% over capacity, `rebalance` cures it by moving 0.14% of the data, and not 5%.
+
 ## How it works
 
 The search, in search/, makes two candidates by collapsing strongly linked pairs, improving the small graph and refining the boundaries as it expands. One pairs items within their racks, and puts a price on the budget so that it goes to the best moves. The other pairs across racks, which finds scattered communities, and then takes moves back until it's within the budget. The better one is polished. If a rack starts out overfull, there's a third candidate, whose items leave that rack before any budget goes on traffic. The best is proposed. The code in core/ checks the input, recounts the proposal and decides whether to write it.
@@ -112,21 +128,23 @@ The result may not be the best there is. Leave the racks some room: the search c
 
 **Proved** of both calls, for any input and options (the claims are in racksplit.stet):
 - A call ends, in a report or a refusal. It can't overflow, index out of range or panic in any other way, unless it runs out of memory or stack.
-- Malformed arrays are always refused, and a call that's refused leaves the placement alone.
+- Malformed arrays and a negative least gain are always refused, and a call that's refused leaves the placement alone.
 - No pinned item moves, and the moved size is within the budget.
 - Every figure in a report equals an exact recount.
 - When the search compares two candidates, it keeps the one with less excess, then less shortfall, then less crossing weight, and then the one that moves less (the claims are in search/search.stet). That it compares all of its candidates is only tested.
 
 Of `improve`:
-- Well-formed arrays whose placement fits always get a report, and the others are only refused if the rack that's named is over its capacity.
+- A well-formed job whose placement fits always gets a report, and the others are only refused if the rack that's named is over its capacity.
 - After a report, no rack is over its capacity. The search is proved never to propose a placement that breaks a limit. Its proposal is still checked on every call, and that check is proved never to fail.
-- The placement only changes to one with strictly less crossing weight.
-- If the search proposes a placement with less crossing weight, it's written (the claim is in core/review.stet).
+- The placement only changes to one with strictly less crossing weight, that gains at least the least gain.
+- If the search proposes such a placement, it's written (the claim is in core/review.stet).
 
 Of `rebalance` (its terms are defined in core/rules.stet):
 - Bad floors are always refused, and a well-formed job never is.
 - No rack gets worse. This is checked on every call: the search drops any candidate that would break it. That it never has to is only tested.
 - The placement only changes to one that's strictly better.
+- With a least gain above 0, the placement only changes if it gains that much, or if a single move could have lowered the excess or the shortfall and the new placement does lower them, excess first.
+- The step that applies the least gain keeps what the search found if that gains enough, or if the least gain is 0. It only goes beyond the placement that relief found if it saves the least gain, compared with that one or with yours (the claims are in search/rebalancing.stet).
 - When it returns, no single move that the rules allow would lower the excess, or the shortfall at equal excess.
 
 **Where the proofs stop.** They don't say that the search lowers traffic: one that never moved an item for traffic's sake would meet them all. Nor do they say that relief makes the best use of the budget. They put no limit on time, memory or the depth of recursion. They cover the Stet code and not the C++ header, and rely on the claims of Stet's own library, which are proved separately. They assume that parallel work gives a plain loop's result.
@@ -135,8 +153,9 @@ Of `rebalance` (its terms are defined in core/rules.stet):
 - That it finds good placements, against every placement of small jobs and the planted ones of large graphs.
 - That `improve` relieves an overfull rack when a placement exists that fits and has less crossing weight. It can miss one if there's little room, budget or traffic to spare, and did for 3 of 218 such jobs with six items.
 - That `rebalance` reaches the least excess and shortfall if all items have size 1, gives relief the budget first, moves linked items together, and matches `improve` when there's nothing to relieve. Its time is only measured.
+- That the least gain doesn't steer the search, so a gain that's enough gives the placement that you'd get without it, and that the placement which relief finds has no moves that are just for traffic.
 - That items with no links take less memory than linked ones.
-- That each extra cycle is run, and never makes the result worse.
+- That each extra cycle is run, and never makes what the search finds worse. With a least gain, `rebalance` may then hold back a placement that's better balanced and gains less.
 - That the same input and options give the same result on any number of cores.
 - That a refusal's message names the right array and entry.
 - The C++ interface and its exceptions, that a lack of memory leaves the placement alone, and that 1.25 MiB of stack is enough.

@@ -25,7 +25,7 @@ const discount = 0.95
 pub data Options {
   // The same input and options always give the same placement, and another seed may give another.
   seed: u64 = 0,
-  // Each one searches again, for as long as a plain call, and never makes the result worse.
+  // Each one searches again, for as long as a plain call, and never makes what's found worse.
   extra_cycles: u32 = 0,
   // The least fall in crossing weight that's worth a migration. It's applied to what the search
   // finds, and doesn't steer it.

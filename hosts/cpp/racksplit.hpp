@@ -30,7 +30,7 @@ struct Limits {
 
 struct Options {
   uint64_t seed = 0;          // The same input and options always give the same placement.
-  uint32_t extra_cycles = 0;  // Each one searches again, and never makes the result worse.
+  uint32_t extra_cycles = 0;  // Each one searches again, and never makes what's found worse.
   int64_t least_gain = 0;     // The least fall in crossing weight that's worth a migration.
 };
 
