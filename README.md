@@ -134,7 +134,7 @@ The result may not be the best there is. Leave the racks some room: the search c
 - When the search compares two candidates, it keeps the one with less excess, then less shortfall, then less crossing weight, and then the one that moves less (the claims are in search/search.stet). That it compares all of its candidates is only tested.
 
 Of `improve`:
-- A well-formed job whose placement fits always gets a report, and the others are only refused if the rack that's named is over its capacity.
+- A well-formed job whose placement fits always gets a report. If a job is refused as over capacity, the rack that's named really is.
 - After a report, no rack is over its capacity. The search is proved never to propose a placement that breaks a limit. Its proposal is still checked on every call, and that check is proved never to fail.
 - The placement only changes to one with strictly less crossing weight, that gains at least the least gain.
 - If the search proposes such a placement, it's written (the claim is in core/review.stet).
@@ -143,17 +143,22 @@ Of `rebalance` (its terms are defined in core/rules.stet):
 - Bad floors are always refused, and a well-formed job never is.
 - No rack gets worse. This is checked on every call: the search drops any candidate that would break it. That it never has to is only tested.
 - The placement only changes to one that's strictly better.
-- With a least gain above 0, the placement only changes if it gains that much, or if a single move could have lowered the excess or the shortfall and the new placement does lower them, excess first.
-- The step that applies the least gain keeps what the search found if that gains enough, or if the least gain is 0. It only goes beyond the placement that relief found if it saves the least gain, compared with that one or with yours (the claims are in search/rebalancing.stet).
+- With a least gain above 0, the placement only changes if it gains that much, or if relief was due and the racks end better balanced. Relief is due if a single move could have lowered the excess, or the shortfall at equal excess.
+- What the search found is kept if it gains enough, or if the least gain is 0. Otherwise you get your own placement, the one that relief found, or one that saves the least gain compared with relief's (the claims are in search/rebalancing.stet).
 - When it returns, no single move that the rules allow would lower the excess, or the shortfall at equal excess.
 
-**Where the proofs stop.** They don't say that the search lowers traffic: one that never moved an item for traffic's sake would meet them all. Nor do they say that relief makes the best use of the budget. They put no limit on time, memory or the depth of recursion. They cover the Stet code and not the C++ header, and rely on the claims of Stet's own library, which are proved separately. They assume that parallel work gives a plain loop's result.
+**Where the proofs stop.** They don't say that the search lowers traffic: one that never moved an item for traffic's sake would meet them all. They put no limit on time, memory or the depth of recursion. They cover the Stet code and not the C++ header, and rely on the claims of Stet's own library, which are proved separately. They assume that parallel work gives a plain loop's result.
+
+Nor do they say that relief makes good use of the budget or the room. [REVIEWS.md](REVIEWS.md) has examples of both:
+- **Once relief is due, the budget is the only proved limit on how much data moves,** whatever the least gain. A call that gains too little should make just the moves for relief, but today it can move thousands of items to cure a shortfall of 1.
+- With unlike sizes, a rack may stay overfull though there was room and budget to cure it.
 
 **Only tested:**
 - That it finds good placements, against every placement of small jobs and the planted ones of large graphs.
 - That `improve` relieves an overfull rack when a placement exists that fits and has less crossing weight. It can miss one if there's little room, budget or traffic to spare, and did for 3 of 218 such jobs with six items.
 - That `rebalance` reaches the least excess and shortfall if all items have size 1, gives relief the budget first, moves linked items together, and matches `improve` when there's nothing to relieve. Its time is only measured.
-- That the least gain doesn't steer the search, so a gain that's enough gives the placement that you'd get without it, and that the placement which relief finds has no moves that are just for traffic.
+- That the least gain doesn't steer the search, so a gain that's enough gives the placement that you'd get without it.
+- That if no gain is enough and all items have size 1, each item that `rebalance` moves leaves an overfull rack or joins one that was under its floor. Whether all of those moves were needed is only tested on a few tiny jobs.
 - That items with no links take less memory than linked ones.
 - That each extra cycle is run, and never makes what the search finds worse. With a least gain, `rebalance` may then hold back a placement that's better balanced and gains less.
 - That the same input and options give the same result on any number of cores.
