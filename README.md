@@ -144,7 +144,7 @@ Of `rebalance` (its terms are defined in core/rules.stet):
 - No rack gets worse. This is checked on every call: the search drops any candidate that would break it. That it never has to is only tested.
 - The placement only changes to one that's strictly better.
 - With a least gain above 0, the placement only changes if it gains that much, or if relief was due and the racks end better balanced. Relief is due if a single move could have lowered the excess, or the shortfall at equal excess.
-- What the search found is kept if it gains enough, or if the least gain is 0. Otherwise you get your own placement, the one that relief found, or one that saves the least gain compared with relief's (the claims are in search/rebalancing.stet).
+- What the search found is kept if it gains enough, or if the least gain is 0. Otherwise you get your own placement, the one that relief found, or one that saves the least gain compared with one of those two (the claims are in search/rebalancing.stet).
 - When it returns, no single move that the rules allow would lower the excess, or the shortfall at equal excess.
 
 **Where the proofs stop.** They don't say that the search lowers traffic: one that never moved an item for traffic's sake would meet them all. They put no limit on time, memory or the depth of recursion. They cover the Stet code and not the C++ header, and rely on the claims of Stet's own library, which are proved separately. They assume that parallel work gives a plain loop's result.
