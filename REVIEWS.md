@@ -36,3 +36,33 @@ All of it was through the C++ header, on a release build.
 - 80,000 random jobs of 2 to 151 items, with pins, floors, ties and sizes of 0. I checked the limits and the reports against a recount, that a gain equal to the least gain changes nothing, that extra cycles never hurt, that the two calls agree on a job that fits and has no floors, and that items of size 1 reach the least excess.
 - 900 jobs of 50,000 items, mixing stars, rows, trees, hubs and random links, 2 to 50,000 racks, sizes from 0 to hundreds of millions, and full, retired and boundless racks. None broke a limit or took over 6 s. Five slow ones, run together at 400,000 items, took 11 to 90 s a call.
 - An empty job, six threads on one graph, a call after `fork`, a caller with another rounding mode and floating-point traps, a placement that overlaps `neighbors`, and 60 calls in a row to look for a leak.
+
+## 2027-01-08, at 7761b4d
+A second look at the same code, where the review above didn't go. Its two bugs are still open. One more bug, in both calls, and it breaks no limit or report. The conventions are those above, and there's no least gain.
+
+### Bug 3. Items that are linked only to a pinned item stop groups from moving, anywhere in the graph
+**Input.** Ten items. Item 0 is pinned on rack 0, and each of the other nine has a link of weight 1 to it. Items 1 and 2 are on rack 1, and have a link of weight 5 between them. Items 3 to 9 are on rack 0. Capacities are 10 and 10, and the budget is 10.
+
+**Right answer.** Move items 1 and 2 to rack 0, which takes crossing from 2 to 0. SPEC.md says that the library collapses strongly linked pairs and places those, and there's room and budget for everything. Items 3 to 9 are where they belong and stand in nobody's way. Take away one of them, and the call finds this answer.
+
+**What it did.** Both calls moved nothing, and reported 2 before and after. So did `improve` for each of 100 seeds, with 10 extra cycles.
+
+README.md allows a result that isn't the best. But here the whole gain is lost without warning, over items that have no part in it, and a pinned hub with many followers is ordinary in a social network. It also shows in these:
+- **At scale.** In place of the pair, put 1,000 groups of ten on rack 1. Each item has a link of weight 5 to the rest of its group, and one of weight 1 to item 0. Capacities and the budget are the number of items. With 5,000 followers on rack 0, crossing goes from 10,000 to 0. With 10,000 or 20,000 it **stays at 10,000**. With 20,000 it goes to 0 again if the followers are pinned too, or lose their links, or if item 0 isn't pinned.
+- **In a part of the graph that has no link to them.** Take bench.cpp's `grid_graph(50000)`, shuffled over its 64 racks, with 3% to spare and no limit on the budget. Add a 65th rack that's exactly filled by a pinned item and its followers, each with one link of weight 1, so that none of their traffic crosses. With no followers, crossing ends at 3,270. With 50,000 it ends at 5,728, and with 200,000 at **16,730**. For `social_graph(50000)`, the same three are 311,348, 355,495 and 383,374.
+
+### Known gaps, for the owner to decide
+README.md or NOTES.md allows each of these, but they could hurt.
+- **`rebalance` migrates data onto a retired rack,** if there's too little room to drain it. Three items are on racks 1, 0, 0, item 2 has a link of weight 1 to item 0, capacities are 0, 1, and the budget is 3. The call gives 0, 1, 0, so item 0 now has to leave again. On the social graph at 50,000 items, with a tenth misplaced, 0.5% to spare and an ample budget, 73 items moved onto the retired rack. The rules only limit a rack's load.
+- **A rack that's reported as drained can still hold items of size 0.** Sizes are 0, 0, 1, all on rack 0, items 0 and 1 are linked, capacities are 0, 5, and the budget is 5. `rebalance` gives 0, 0, 1 with an excess of 0. A planner that takes this to mean an empty rack would switch it off with two items on it.
+- **One item that can't move makes a tight budget buy less.** On the social graph at 50,000 items, with a tenth misplaced, 3% to spare and a budget of 2%, `improve` saves 159,394. Add an item as large as the budget, on a rack of its own, with a link of weight 200,000 to a pinned item that fills another. It can't go there, and doesn't, but the saving falls to 128,560. Three extra cycles don't help, and pinning the item does.
+- **With unlike sizes, `rebalance` now and then makes a move that does nothing, or leaves a single move that would save traffic.** I saw each in about 1 of 5,000 small random jobs. One has sizes 3, 3, 6 on racks 3, 1, 3, links 1 to 0 of weight 4 and 2 to 0 of weight 5, capacities 3, 9, 4, 14, 6, floors 3, 6, 0, 0, 0 and a budget of 12. It gives 0, 3, 1 and moves 12, where 0, 1, 1 is as good and moves 9.
+
+### What else I tried, and found nothing in
+All of it was through the C++ header, on a release build.
+- 577,500 random jobs of up to 4,000 items of size 1, with pins, floors and tight budgets. Each reached the least excess and then the least shortfall, by a formula of my own, both with no least gain and with the largest. On a fifth of them I compared empty floors with floors of 0, and they agreed.
+- About 380,000 small random jobs for `improve`, with weights up to 10^12. None ended where a single move would have saved traffic.
+- 192 jobs of 64,000 items that were built around a crossing weight of 0, from stars, rows, trees and communities, some with pins or with just the budget needed. Each lost at least 95% of its crossing weight.
+- One change at a time to the social graph and the grid: weights or sizes a billion times larger, a few huge links, a boundless rack, more room, more budget, and idle items of size 0. None made the result as much as 1% worse.
+- Rebalancing 400,000 items with sizes up to 2^40, on as many as 40,000 racks, most with floors equal to their capacities. None took over 10 s.
+- Thread stacks from 16 KiB up, fibers, too little address space and then a retry, a profiler's signals, odd thread limits, calls from `atexit` and from a thread's destructor, and 40 threads at once. Each gave the usual placement, or threw and left mine alone.
