@@ -427,3 +427,32 @@ test "if no gain is enough, items of size 1 get the best balance, and only move 
     expect to == from or loads[from] > job.capacities[from] or loads[to] < job.floors[to]
   }
 }
+
+test "a shortfall of 1 is cured by one move, whatever the least gain" {
+  options = Options { least_gain: each(1, Int.max_value()) }
+  edges = List.filled_by(99_999, item => (item, item + 1, 1))
+  var row = Job.new(edges, List.filled(100_000, u32(0)), [100_000, 100_000])
+  (row.pinned[0], row.floors, row.move_budget) = (1, [0, 1], 100_000)
+  filled = rebalanced(row, options)
+  expect row.moved(filled) == 1
+  expect filled[99_999] == 1 and row.standing(filled) == (0, 0, 1)
+
+  unlinked = Job { ..Job.new([], row.placement, row.capacities), floors: [0, 1] }
+  expect unlinked.moved(rebalanced(unlinked, options)) == 1
+}
+
+test "a partner only goes along with a needed move if that earns the least gain" {
+  job = Job { ..Job.new([(0, 1, 5), (2, 3, 5)], [0, 0, 0, 0], [4, 4]), floors: [0, 1] }
+  (least_gain, moved, crossing) = each((6, 1, 5), (5, 2, 0))
+  placement = rebalanced(job, Options { least_gain })
+  expect job.moved(placement) == moved and job.standing(placement) == (0, 0, crossing)
+}
+
+test "small items stay on an overfull rack if a large one's leaving cures it" {
+  (small_count, large_size, room) = each((1, 3, 6), (1_000, 1_001, 5_000))
+  var job = Job.new([], List.filled(small_count, u32(0)), [small_count, room])
+  job.add_item(large_size, 0, [])
+  placement = rebalanced(job, Options { least_gain: 1 })
+  expect job.moved(placement) == large_size and placement[small_count] == 1
+  expect job.imbalance(placement) == (0, 0)
+}
