@@ -62,12 +62,32 @@ pub spec fn Rules.leave_no_helpful_move(self, racks: [u32]) -> Bool {
   }
 }
 
-// A migration gains at least the least gain, or else it's relief that a helpful move called for.
+// The item has moved, but is allowed to go back, and that would leave the balance as good.
+pub spec fn Rules.is_needless_move(self, racks: [u32], item: Int) -> Bool {
+  0 <= item < racks.size == @start.size
+    and racks[item] != @start[item]
+    and @allow(racks.with_item_at(item, @start[item]))
+    and not @is_more_balanced(racks, racks.with_item_at(item, @start[item]))
+}
+
+// It makes every move that relief needs, and no other.
+pub spec fn Rules.is_bare_relief(self, racks: [u32]) -> Bool {
+  @allow(racks)
+    and @leave_no_helpful_move(racks)
+    and every item in 0..racks.size { not @is_needless_move(racks, item) }
+}
+
+// A migration gains at least the least gain, or else a helpful move called for it. Then it's bare
+// relief, or gains that much compared with bare relief.
 pub spec fn Rules.is_worthwhile(self, graph: Graph, racks: [u32], least_gain: Int) -> Bool {
   racks == @start
     or least_gain == 0
     or gain(graph, @start, racks) >= least_gain
-    or (not @leave_no_helpful_move(@start) and @is_more_balanced(racks, @start))
+    or (not @leave_no_helpful_move(@start)
+      and @is_more_balanced(racks, @start)
+      and any bare: List<u32> {
+        @is_bare_relief(bare) and (racks == bare or gain(graph, bare, racks) >= least_gain)
+      })
 }
 
 pub fn Rules.are_kept_by(self, racks: [u32]) -> Bool {

@@ -254,3 +254,17 @@ pub fn Job.missed_move(self, placement: [u32]) -> (Int, Int)? {
 
   none
 }
+
+// Returns an item that has moved, if it may go back and that leaves the imbalance no greater.
+pub fn Job.needless_move(self, placement: [u32]) -> Int? {
+  imbalance = @imbalance(placement)
+  var tried = copy placement
+  for item, home in @placement {
+    if placement[item] == home { continue }
+    tried[item] = home
+    if @imbalance(tried) <= imbalance and @allows(tried) { return item }
+    tried[item] = placement[item]
+  }
+
+  none
+}

@@ -456,3 +456,28 @@ test "small items stay on an overfull rack if a large one's leaving cures it" {
   expect job.moved(placement) == large_size and placement[small_count] == 1
   expect job.imbalance(placement) == (0, 0)
 }
+
+// No gain is enough for the largest least gain, unless the weights add up to just that.
+test "relief alone moves no item that could have stayed, and other moves have to earn their place" (
+  seed: Int,
+  item_count: u8,
+  search_seed: u64,
+) {
+  never_enough = Options { seed: search_seed, least_gain: Int.max_value() }
+  for job in [lopsided_job(seed, item_count, 9), wild_job(seed, item_count).with_floors(seed)] {
+    bare = rebalanced(job, never_enough)
+    (before, after) = (job.crossing(job.placement), job.crossing(bare))
+    if after == 0 and job.weights.sum() == Int.max_value() { continue }
+    expect job.needless_move(bare) is none
+
+    found = rebalanced(job, Options { seed: search_seed })
+    gained = max(before, after) - job.crossing(found)
+    if gained < Int.max_value() {
+      expect rebalanced(job, Options { ..never_enough, least_gain: max(gained + 1, 1) }) == bare
+    }
+
+    if gained > 0 and job.imbalance(found) <= job.imbalance(bare) {
+      expect rebalanced(job, Options { ..never_enough, least_gain: gained }) == found
+    }
+  }
+}
