@@ -102,7 +102,7 @@ To choose a value, take the least saving in traffic that would repay scheduling 
 
 Racks that are over capacity or under a floor are treated differently:
 - **`improve`** throws `OverCapacity` if a rack is overfull and the cure gains too little.
-- **`rebalance` still relieves racks, whatever the gain,** if moving any single item would lower the excess, or the shortfall at equal excess. If the call gains too little, it makes just the moves for relief, and adds those for traffic only if they save `least_gain` compared with that. With unlike sizes, the moves that it skips might have made room for more relief.
+- **`rebalance` still relieves racks, whatever the gain,** if moving any single item would lower the excess, or the shortfall at equal excess. If the call gains too little, it makes just the moves that relief needs: no moved item could go back and leave the balance as good. Any other moves, even those that keep linked items together, are only made if they save `least_gain` compared with that. With unlike sizes, the moves that it skips might have made room for more relief.
 
 On the million-item social graph, with a least gain of 1% of all the weight, `improve` moves nothing where it would have moved 5% of the data to go from 19.68% to 19.61%. If a rack is also 10% over capacity, `rebalance` cures it by moving 0.14% of the data, and not 5%.
 
@@ -110,7 +110,7 @@ On the million-item social graph, with a least gain of 1% of all the weight, `im
 
 The search, in search/, makes two candidates by collapsing strongly linked pairs, improving the small graph and refining the boundaries as it expands. One pairs items within their racks, and puts a price on the budget so that it goes to the best moves. The other pairs across racks, which finds scattered communities, and then takes moves back until it's within the budget. The better one is polished. If a rack starts out overfull, there's a third candidate, whose items leave that rack before any budget goes on traffic. The best is proposed. The code in core/ checks the input, recounts the proposal and decides whether to write it.
 
-`rebalance` first drains the overfull racks, and then fills the short ones. Each step collapses the graph and moves the largest groups first, so that linked items go together, and ends by trying every single move. Then the search above spends the rest of the budget, within limits that give none of the relief back.
+`rebalance` first drains the overfull racks, and then fills the short ones. Each step collapses the graph and moves the largest groups first, so that linked items go together, and ends by trying every single move. Then the search above spends the rest of the budget, within limits that give none of the relief back. If all that gains too little, it goes back to the relief and sends home each item that isn't needed. It also tries relieving an item at a time, and takes that if it's as well balanced and adds less traffic.
 
 The result may not be the best there is. Leave the racks some room: the search can trade items between full racks, but finds little or nothing if they're exactly full and few items have the same size.
 
@@ -144,21 +144,20 @@ Of `rebalance` (its terms are defined in core/rules.stet):
 - No rack gets worse. This is checked on every call: the search drops any candidate that would break it. That it never has to is only tested.
 - The placement only changes to one that's strictly better.
 - With a least gain above 0, the placement only changes if it gains that much, or if relief was due and the racks end better balanced. Relief is due if a single move could have lowered the excess, or the shortfall at equal excess.
-- What the search found is kept if it gains enough, or if the least gain is 0. Otherwise you get your own placement, the one that relief found, or one that saves the least gain compared with one of those two (the claims are in search/rebalancing.stet).
+- If it changes for too small a gain, no moved item could go back within the rules and leave the balance as good, or else it saves the least gain compared with some placement of that kind that leaves no relief for a single move to make.
+- What the search found is kept if it gains enough, or if the least gain is 0 (the claim is in search/rebalancing.stet).
 - When it returns, no single move that the rules allow would lower the excess, or the shortfall at equal excess.
 
 **Where the proofs stop.** They don't say that the search lowers traffic: one that never moved an item for traffic's sake would meet them all. They put no limit on time, memory or the depth of recursion. They cover the Stet code and not the C++ header, and rely on the claims of Stet's own library, which are proved separately. They assume that parallel work gives a plain loop's result.
 
-Nor do they say that relief makes good use of the budget or the room. [REVIEWS.md](REVIEWS.md) has examples of both:
-- **Once relief is due, the budget is the only proved limit on how much data moves,** whatever the least gain. A call that gains too little should make just the moves for relief, but today it can move thousands of items to cure a shortfall of 1.
-- With unlike sizes, a rack may stay overfull though there was room and budget to cure it.
+Nor do they say that relief makes the best use of the budget or the room. With unlike sizes, other items might have cured a rack with less data moved, and a rack may stay overfull though there was room and budget to cure it.
 
 **Only tested:**
 - That it finds good placements, against every placement of small jobs and the planted ones of large graphs.
 - That `improve` relieves an overfull rack when a placement exists that fits and has less crossing weight. It can miss one if there's little room, budget or traffic to spare, and did for 3 of 218 such jobs with six items.
 - That `rebalance` reaches the least excess and shortfall if all items have size 1, gives relief the budget first, moves linked items together, and matches `improve` when there's nothing to relieve. Its time is only measured.
 - That the least gain doesn't steer the search, so a gain that's enough gives the placement that you'd get without it.
-- That if no gain is enough and all items have size 1, each item that `rebalance` moves leaves an overfull rack or joins one that was under its floor. Whether all of those moves were needed is only tested on a few tiny jobs.
+- That relief alone prefers the moves that add less traffic, and that it's the placement which other moves have to beat by the least gain.
 - That items with no links take less memory than linked ones.
 - That each extra cycle is run, and never makes what the search finds worse. With a least gain, `rebalance` may then hold back a placement that's better balanced and gains less.
 - That the same input and options give the same result on any number of cores.

@@ -1,5 +1,6 @@
-// Moves single items for as long as that lessens the excess or the shortfall. It pays no heed to
-// traffic, so it's for what the rest of the search has missed. But it misses nothing.
+// Moves single items for as long as that lessens the excess or the shortfall, and can send back
+// those that needn't have moved. It pays no heed to traffic, so it's for what the rest of the
+// search has missed. But it misses nothing.
 
 part proofs/finisher
 
@@ -21,6 +22,32 @@ pub fn finish(rules: Rules, take racks: List<u32>, goal: Goal) -> List<u32> {
   finisher.pursue(:less_excess)  // Excess has first claim on the room and the budget.
   if goal == :best_balance { finisher.pursue(:best_balance) }
   finisher.racks
+}
+
+// Finishes the relief, and sends back each item that it can do without.
+pub fn strip(rules: Rules, take racks: List<u32>) -> List<u32> {
+  spec given = old racks
+
+  proved require rules.are_well_formed() and rules.allow(racks)
+  claim rules.is_bare_relief(result) and not rules.is_more_balanced(given, result)
+
+  var finisher = Finisher.new(rules, finish(rules, racks, :best_balance))
+  loop {
+    invariant identical(finisher.rules, rules) and rules.leave_no_helpful_move(finisher.racks)
+    invariant not rules.is_more_balanced(given, finisher.racks)
+    decreases (
+      rules.excess_of(finisher.racks),
+      rules.shortfall_of(finisher.racks),
+      count_away(rules.start, finisher.racks),
+    )
+
+    prove rules.excess_of(finisher.racks) >= 0 and rules.shortfall_of(finisher.racks) >= 0
+    if not finisher.send_back_needless() { return finisher.racks }
+
+    // That may have freed the room or the budget for more relief.
+    finisher.pursue(:less_excess)
+    finisher.pursue(:best_balance)
+  }
 }
 
 pub fn has_helpful_move(rules: Rules, racks: [u32]) -> Bool {
@@ -119,6 +146,46 @@ fn Finisher.sweep(edit self, goal: Goal) -> Bool {
   has_moved
 }
 
+// Gives each item a chance to go back, and returns whether any did.
+fn Finisher.send_back_needless(edit self) -> Bool {
+  claim identical(@rules, old @rules) and not @rules.is_more_balanced(old @racks, @racks)
+  claim if result {
+    count_away(@rules.start, @racks) < count_away(@rules.start, old @racks)
+  } else {
+    @racks == old @racks
+      and every item in 0..@racks.size { not @rules.is_needless_move(@racks, item) }
+  }
+
+  var has_moved = false
+  for item in 0..@racks.size {
+    invariant not @rules.is_more_balanced(old @racks, @racks)
+    invariant if has_moved {
+      count_away(@rules.start, @racks) < count_away(@rules.start, old @racks)
+    } else {
+      @racks == old @racks and every tried in 0..item { not @rules.is_needless_move(@racks, tried) }
+    }
+
+    if not @can_go_back(item) { continue }
+    proof one_fewer_is_away(@rules.start, @racks, item)
+    @move(item, @rules.start[item])
+    has_moved = true
+  }
+
+  has_moved
+}
+
+fn Finisher.can_go_back(self, item: Size) -> Bool {
+  proved require item < @racks.size
+  claim result == @rules.is_needless_move(@racks, item)
+
+  (home, from) = (@rules.start[item], @racks[item])
+  if from == home { return false }
+  proof totals_after(self, item, home)
+  proof imbalance_after(@rules, @racks, @racks.with_item_at(item, home), from, home)
+  leaving = departure(@bounds[from], @loads[from], @rules.sizes[item])
+  @may_leave(item) and leaving.is_harmless_at(vacancy(@bounds[home], @loads[home]))
+}
+
 fn Finisher.destination(self, item: Size) -> u32? {
   proved require item < @racks.size
   claim if result is some(rack) {
@@ -150,7 +217,8 @@ fn Finisher.may_leave(self, item: Int) -> Bool {
 }
 
 fn Finisher.move(edit self, item: Size, to: u32) {
-  proved require @rules.is_helpful_move(@racks, item, to)
+  proved require item < @racks.size and to != @racks[item]
+  proved require @rules.allow(@racks.with_item_at(item, to))
   claim identical(@rules, old @rules) and @racks == (old @racks).with_item_at(item, to)
 
   proof totals_after(self, item, to)

@@ -1,3 +1,4 @@
+import random
 import /tests/jobs { Job, lopsided_job, wild_job }
 
 fn finished(job: Job, goal: Goal = :best_balance) -> List<u32> {
@@ -37,4 +38,25 @@ test "a rack that was overfull may be again, by no more than it was, if that les
   // Item 0 leaves rack 0 with room for 4, and then item 2, of size 5, takes its place.
   job = Job { ..Job.new([], [0, 0, 1], [10, 0, 6]), sizes: [6, 6, 5], pinned: [0, 1, 0] }
   expect finished(job) == [2, 0, 0]
+}
+
+test "stripping leaves no needless move and no helpful one, whatever has moved" (seed: Int) {
+  var rng = random.new(seed)
+  for job in [lopsided_job(seed, 12, 9), wild_job(seed, 12).with_floors(seed)] {
+    var racks = copy job.placement
+    for _ in 0..50 {
+      var tried = copy racks
+      tried[rng.below(12)] = u32(rng.below(job.capacities.size))
+      if job.allows(tried) { racks = tried }
+    }
+
+    bare = strip(job.rules(), racks)
+    expect job.allows(bare) and job.imbalance(bare) <= job.imbalance(racks)
+    expect job.needless_move(bare) is none and job.missed_move(bare) is none
+  }
+}
+
+test "the budget that a needless move gives back goes on more relief" {
+  job = Job { ..Job.new([], [0, 1], [0, 1, 1]), move_budget: 1 }
+  expect strip(job.rules(), [0, 2]) == [2, 1]
 }

@@ -168,6 +168,25 @@ pub fn get_within_budget(edit layout: Layout) {
   proof layout.totals_are_bounded()
 }
 
+// Sends nodes home wherever there's room and no floor needs them, best for traffic first. It's for
+// the finest level too.
+pub fn take_back_spare_moves(edit layout: Layout) {
+  var candidates = Agenda.new(layout.level.is_pinned)
+  for node in 0..u32(layout.racks.size) { suggest_refund(layout, node, edit candidates) }
+
+  while candidates.next_node() is some(node) {
+    invariant candidates.looks_left.size == layout.racks.size
+    decreases candidates.looks_left.sum()
+
+    if not layout.can_spare(node) { continue }
+    offer = pricing.best_refund(edit layout, node) else continue
+    if not layout.has_room_for(offer.move) or not candidates.accept(node, offer.score) { continue }
+
+    layout.make(offer.move)
+    for link in layout.level.links.row(node) { suggest_refund(layout, link.to, edit candidates) }
+  }
+}
+
 // Each node before `end` that could give some of the budget back is waiting to be weighed.
 spec fn has_refunds_before(candidates: Agenda, layout: Layout, end: Int) -> Bool {
   every node, rack in layout.racks {

@@ -60,3 +60,17 @@ test "filling goes on to small items, if thousands of large ones come first and 
   job.add_item(5, 0, [(0, 9)])
   expect job.loads(relieved(job, :shortfall))[1] == 5
 }
+
+test "spare moves are taken back from the edge of a group, while there's room and no floor to meet" {
+  job = Job.new([(0, 1, 5), (1, 2, 5), (2, 3, 5)], [0, 0, 0, 0], [9, 9])
+  (limited, left): (Job, List<u32>) = each(
+    (job, [0, 0, 0, 0]),
+    (Job { ..job, floors: [0, 1] }, [0, 0, 0, 1]),
+    (Job { ..job, capacities: [2, 9] }, [0, 0, 1, 1]),
+  )
+
+  items = limited.finest()
+  var layout = Layout.new(items, limited.limits(), [0, 1, 1, 1], limited.floors)
+  take_back_spare_moves(edit layout)
+  expect layout.racks == left
+}

@@ -36,7 +36,6 @@ type Search {
   limits: Limits,
   floors: [Int],
   max_group_size: Int,
-  // A price too low to outweigh any gain, which keeps data from moving for nothing.
   token_price: F64,
   rng: Rng,
   // How much of the budget has gone on moves that had to be made.
@@ -55,9 +54,16 @@ fn Search.new(graph: Graph, limits: Limits, take rng: Rng, floors: [Int] = []) -
     limits,
     floors,
     max_group_size: (limits.capacities.max() else 0) / 2,
-    token_price: 0.5 / (F64(recount.count_total(graph.sizes)) + 1.0),
+    token_price: token_price_for(graph),
     rng,
   }
+}
+
+// A price too low to outweigh any gain, which keeps data from moving for nothing.
+fn token_price_for(graph: Graph) -> F64 {
+  proved require is_graph(graph)
+
+  0.5 / (F64(recount.count_total(graph.sizes)) + 1.0)
 }
 
 // Returns the best placement that it found within the limits, if any.

@@ -18,6 +18,13 @@ pub fn Departure.helps_at(self, vacancy: Vacancy) -> Bool {
     and (overflow < @relief or (overflow == @relief and min(@size, vacancy.need) > @loss))
 }
 
+// The item may move there, and that leaves the balance at least as good.
+pub fn Departure.is_harmless_at(self, vacancy: Vacancy) -> Bool {
+  overflow = max(@size - vacancy.room, 0)
+  @size <= vacancy.space
+    and (overflow < @relief or (overflow == @relief and min(@size, vacancy.need) >= @loss))
+}
+
 // A binary tree whose root is node 1, and whose leaves are the second half of `nodes`. Each other
 // node has the largest need, room and space under it, so a search can skip most of them.
 pub type Vacancies { nodes: List<Vacancy>, order: List<u32>, places: List<u32> }

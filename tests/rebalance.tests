@@ -420,7 +420,6 @@ test "if no gain is enough, items of size 1 get the best balance, and only move 
   placement = rebalanced(job, Options { least_gain: Int.max_value() })
   expect job.imbalance(placement) == least_imbalance(job)
 
-  // It needn't be the fewest moves, since linked items may fill a rack past its floor.
   loads = job.loads(job.placement)
   for item, to in placement {
     from = job.placement[item]
@@ -480,4 +479,16 @@ test "relief alone moves no item that could have stayed, and other moves have to
       expect rebalanced(job, Options { ..never_enough, least_gain: gained }) == found
     }
   }
+}
+
+test "if one move is all that's needed, it's the one that adds the least traffic" (seed: Int) {
+  var rng = random.new(seed), job = Job.new([], [], [200, 200])
+  for _ in 0..200 {
+    job.add_item(1, 0, List.filled_by(3, _ => (rng.below(200), 1 + rng.below(9))))
+  }
+
+  if each(true, false) { job.floors = [0, 1] } else { job.capacities[0] = 199 }
+
+  costs = List.filled_by(200, item => job.crossing(List.filled_by(200, at => u32(Int(at == item)))))
+  expect job.crossing(rebalanced(job, Options { least_gain: Int.max_value() })) == costs.min()
 }

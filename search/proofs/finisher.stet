@@ -124,3 +124,22 @@ proof fn two_racks_decide(finisher: Finisher, item: Int, to: u32) {
         and finisher.loads[to] + finisher.rules.sizes[item] <= finisher.bounds[to].most)
   }
 }
+
+spec fn count_away(start: [u32], racks: [u32]) -> Int {
+  claim result >= 0
+
+  range_list(0, start.size).sum(item => Int(start.get(item) != racks.get(item)))
+}
+
+proof fn one_fewer_is_away(start: [u32], racks: [u32], item: Int) {
+  require 0 <= item < start.size == racks.size, racks[item] != start[item]
+  claim count_away(start, racks.with_item_at(item, start[item])) == count_away(start, racks) - 1
+
+  after = racks.with_item_at(item, start[item])
+  sum_differs_at(
+    range_list(0, start.size),
+    item,
+    each => Int(start.get(each) != racks.get(each)),
+    each => Int(start.get(each) != after.get(each)),
+  )
+}
