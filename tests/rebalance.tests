@@ -492,3 +492,14 @@ test "if one move is all that's needed, it's the one that adds the least traffic
   costs = List.filled_by(200, item => job.crossing(List.filled_by(200, at => u32(Int(at == item)))))
   expect job.crossing(rebalanced(job, Options { least_gain: Int.max_value() })) == costs.min()
 }
+
+test "a drain doesn't give a large item's only room to small ones" {
+  options = Options { least_gain: each(0, Int.max_value()) }
+  pair = Job { ..Job.new([], [0, 0], [0, 2, 1]), sizes: [1, 2], move_budget: 3 }
+  expect rebalanced(pair, options) == [2, 1]
+
+  var crowd = Job { ..Job.new([], List.filled(100, u32(0)), [0, 100, 99, 99]), move_budget: 200 }
+  crowd.add_item(100, 0, [])
+  drained = rebalanced(crowd, options)
+  expect drained[100] == 1 and crowd.imbalance(drained) == (0, 0) and crowd.moved(drained) == 200
+}
