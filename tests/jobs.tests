@@ -160,6 +160,28 @@ pub fn lopsided_job(seed: Int, item_count: Size, max_size: Int) -> Job {
   job
 }
 
+// A job whose only overfull racks are retired, with nothing pinned on them and enough budget to
+// empty them. Each of their items has room set aside on some other rack, often with none to spare.
+pub fn retiring_job(seed: Int, item_count: Size) -> Job {
+  var job = random_job(seed, item_count), rng = random.stream(u64.wrap(seed), 4)
+  (retired_count, other_count) = (1 + rng.below(2), 1 + rng.below(12))
+  (size_bits, slack) = (1 + rng.below(1 << rng.below(6)), 1 + rng.below(2) * rng.below(9))
+  job.capacities =
+    List.filled(retired_count, 0) + List.filled_by(other_count, _ => rng.below(slack))
+  job.move_budget = rng.below(2) * rng.below(1 << size_bits)
+  for item in 0..item_count {
+    (size, rack) = (rng.below(2 << rng.below(size_bits)), retired_count + rng.below(other_count))
+    (job.sizes[item], job.placement[item]) = (size, u32(rack))
+    job.capacities[rack] += size
+    if rng.chance(0.6) {
+      (job.placement[item], job.pinned[item]) = (u32(rng.below(retired_count)), 0)
+      job.move_budget += size
+    }
+  }
+
+  job
+}
+
 // Returns amounts of very different sizes, which may add up to the largest Int.
 fn wild_amounts(count: Size, edit rng: Rng) -> List<Int> {
   most = [1, 9, 1 << 25, Int.max_value() / max(count, 1)][rng.below(4)]
@@ -267,4 +289,20 @@ pub fn Job.needless_move(self, placement: [u32]) -> Int? {
   }
 
   none
+}
+
+// Whether the items on retired racks fit if they're placed largest first, each on the rack with the
+// least room that holds it.
+pub fn Job.fits_largest_first(self) -> Bool {
+  var rooms = @rooms(@placement), sizes = List<Int>()
+  for item, rack in @placement {
+    if @capacities[rack] == 0 and @sizes[item] > 0 { sizes.push(@sizes[item]) }
+  }
+
+  for size in sizes.sorted().reversed() {
+    rooms.sort()
+    rooms[rooms.find_where(room => room >= size) else return false] -= size
+  }
+
+  true
 }

@@ -1,7 +1,7 @@
 import random
 import /racksplit
 import /search/search { Options }
-import ./jobs { Job, heavy_pair, lopsided_job, random_job, split_pairs, wild_job }
+import ./jobs { Job, heavy_pair, lopsided_job, random_job, retiring_job, split_pairs, wild_job }
 
 // Rebalances the job, checks every rule against the plain model, and returns the result.
 fn rebalanced(job: Job, options: Options = Options {}) -> List<u32> {
@@ -502,4 +502,33 @@ test "a drain doesn't give a large item's only room to small ones" {
   crowd.add_item(100, 0, [])
   drained = rebalanced(crowd, options)
   expect drained[100] == 1 and crowd.imbalance(drained) == (0, 0) and crowd.moved(drained) == 200
+}
+
+// Returns whether the job meets the bar.
+fn expect_drained_if_it_fits(job: Job, options: Options) -> Bool {
+  placement = rebalanced(job, options)
+  expect job.fits(placement) or not job.fits_largest_first()
+  job.fits_largest_first()
+}
+
+test "a drain that fits largest first is finished in one call, whatever the least gain" (
+  seed: Int,
+  item_count: u8,
+  search_seed: u64,
+) {
+  job = retiring_job(seed, item_count)
+  for least_gain in [0, 1, Int.max_value()] {
+    _ = expect_drained_if_it_fits(job, Options { seed: search_seed, least_gain })
+    _ = expect_drained_if_it_fits(job.with_floors(seed), Options { seed: search_seed, least_gain })
+  }
+}
+
+test "each of a thousand small drains that fit largest first is finished" {
+  options = Options { least_gain: each(0, Int.max_value()) }
+  var fitting = 0
+  for seed in 0..1_200 {
+    fitting += Int(expect_drained_if_it_fits(retiring_job(seed, 2 + seed % 16), options))
+  }
+
+  expect fitting >= 1_000
 }
