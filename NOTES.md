@@ -27,6 +27,7 @@ For `rebalance`, where excess is the load above the capacities and shortfall is 
 11. **Nothing left undone.** It never stops where moving one more item, within these rules, would lower the excess, or the shortfall at equal excess.
 12. **Fair refusal.** Malformed arrays or floors and a negative least gain are refused, and nothing else is.
 13. **Only what's needed.** When a call gains too little, and so makes only the moves for relief, no moved item could go back to its starting rack, within these rules, and leave the balance as good.
+14. **A drain that fits is finished.** Say that only retired racks, those of capacity 0, are over capacity, that none of their items is pinned, and that the budget covers them all. If those items would fit when placed largest first, each on the rack with the least room that holds it, one call leaves no excess, whatever the least gain.
 
 ## Other rules
 - An item counts against the budget once, if it ends on another rack, however often the search moved it. An item of size 0 moves for free, even with a budget of 0.
@@ -40,6 +41,7 @@ For `rebalance`, where excess is the load above the capacities and shortfall is 
 - A graph with no items is accepted, even with no racks. There may be up to 2^32 - 1 items, and as many racks.
 - `improve` relieves overfull racks before room or budget goes on traffic, if that's what it takes to fit. It can still miss a placement that needs nearly all of either.
 - `rebalance` spends the budget on excess first, then on shortfall, and then on traffic. If all items have size 1, it reaches the least excess possible, and then the least shortfall.
+- A drain under rule 14 needn't end in that very placement. It keeps linked items together where there's room.
 - An item that leaves an overfull rack goes first to a rack that's under its floor. Unless only relief is made, a rack may end well above its floor, or well under its capacity, if that keeps linked items together.
 - In rule 11, the one more item may be one that has moved already, which costs no more of the budget. The rules are judged against the placement that was passed in.
 - An empty array of floors means that all are 0. With floors of 0 and a placement that fits, `rebalance` gives the placement that `improve` does.

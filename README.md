@@ -74,6 +74,7 @@ It takes what `improve` does, and a floor for each rack: the least load that you
 - **No rack gets worse.** None ends above both its capacity and its starting load. None ends below both its floor and its starting load, unless it started over capacity.
 - **A well-formed job is never refused.** If budget, room or pins prevent a full cure, it does what it can, and you can call it again the next night. It never stops where moving one more item would lower the excess, or the shortfall at equal excess.
 - **If all items have size 1, it reaches the least excess possible, and then the least shortfall. With unlike sizes it may miss those,** as when a cure takes a trade of two items, or just the right items for a tight budget. It missed them for a quarter of the tests' cramped six-item jobs. Rarely, `improve` finds such a trade where `rebalance` doesn't.
+- **A drain that fits largest first is finished in one call,** whatever the least gain. That's if only retired racks, those of capacity 0, are over capacity, none of their items is pinned, the budget covers them all, and they'd fit when placed largest first, each on the rack with the least room that holds it. It may choose another placement, to keep linked items together.
 - With no floors and a placement that fits, it gives the placement that `improve` does.
 
 The report has `crossing_before` and `crossing_after`, the same for `excess` and `shortfall`, `moved_size`, and each rack's final load in `loads`.
@@ -110,7 +111,7 @@ On the million-item social graph, with a least gain of 1% of all the weight, `im
 
 The search, in search/, makes two candidates by collapsing strongly linked pairs, improving the small graph and refining the boundaries as it expands. One pairs items within their racks, and puts a price on the budget so that it goes to the best moves. The other pairs across racks, which finds scattered communities, and then takes moves back until it's within the budget. The better one is polished. If a rack starts out overfull, there's a third candidate, whose items leave that rack before any budget goes on traffic. The best is proposed. The code in core/ checks the input, recounts the proposal and decides whether to write it.
 
-`rebalance` first drains the overfull racks, and then fills the short ones. Each step collapses the graph and moves the largest groups first, so that linked items go together, and ends by trying every single move. Then the search above spends the rest of the budget, within limits that give none of the relief back. If all that gains too little, it goes back to the relief and sends home each item that isn't needed. It also tries relieving an item at a time, and takes that if it's as well balanced and adds less traffic.
+`rebalance` first drains the overfull racks, and then fills the short ones. Each step collapses the graph and moves the largest groups first, so that linked items go together, and ends by trying every single move. If that strands items on a retired rack, and packing by size wouldn't, it drains again with the large items first, and falls back on that packing. Then the search above spends the rest of the budget, within limits that give none of the relief back. If all that gains too little, it goes back to the relief and sends home each item that isn't needed. It also tries relieving an item at a time, and takes that if it's as well balanced and adds less traffic.
 
 The result may not be the best there is. Leave the racks some room: the search can trade items between full racks, but finds little or nothing if they're exactly full and few items have the same size.
 
@@ -156,6 +157,7 @@ Nor do they say that relief makes the best use of the budget or the room. With u
 - That it finds good placements, against every placement of small jobs and the planted ones of large graphs.
 - That `improve` relieves an overfull rack when a placement exists that fits and has less crossing weight. It can miss one if there's little room, budget or traffic to spare, and did for 3 of 218 such jobs with six items.
 - That `rebalance` reaches the least excess and shortfall if all items have size 1, gives relief the budget first, moves linked items together, and matches `improve` when there's nothing to relieve. Its time is only measured.
+- That a drain which fits largest first is finished in one call, against a plain model on thousands of cramped jobs, and that it still keeps linked items together.
 - That the least gain doesn't steer the search, so a gain that's enough gives the placement that you'd get without it.
 - That relief alone prefers the moves that add less traffic, and that it's the placement which other moves have to beat by the least gain.
 - That items with no links take less memory than linked ones.

@@ -3,6 +3,9 @@
 
 part of search
 
+// A drain that strands items is tried again at most this often, since each try takes as long.
+const max_redrains = 3
+
 pub fn propose_rebalanced(graph: Graph, rules: Rules, options: Options) -> List<u32> {
   proved require is_well_formed(graph, rules.limits, rules.start)
   proved require rules.are_well_formed() and rules.sizes == graph.sizes
@@ -11,7 +14,7 @@ pub fn propose_rebalanced(graph: Graph, rules: Rules, options: Options) -> List<
 
   items = level.finest(graph, rules.limits, rules.start)
   prove is_level_for(items, graph, rules)
-  drained = drain(graph, items, rules, random.stream(options.seed, 2))
+  drained = drain_fully(graph, items, rules, random.stream(options.seed, 2))
   relieved = fill(graph, items, rules, drained, random.stream(options.seed, 3))
   var best = rank(graph, rules, relieved)
 
@@ -143,22 +146,81 @@ fn finish_and_compare(graph: Graph, rules: Rules, take best: Candidate, racks: [
   better(best, finished)
 }
 
-// Takes as much off the overfull racks as it can.
-fn drain(graph: Graph, items: Level, rules: Rules, take rng: Rng) -> List<u32> {
+// A drain may give a large item's only room to small ones, and so strand it on a retired rack. If
+// packing by size would strand nothing, this looks for a way to do as well that keeps linked items
+// together.
+fn drain_fully(graph: Graph, items: Level, rules: Rules, rng: Rng) -> List<u32> {
   proved require is_level_for(items, graph, rules)
   claim is_relief(rules, result, rules.start)
 
-  excess = recount.count_excess(rules.sizes, rules.limits.capacities, rules.start)
   proof rules_carry_over(items, graph, rules, rules.start)
-  if excess == 0 { return copy rules.start }
+  var drained = drain(graph, items, rules, rules.start, rng)
+  if packing.stranded(rules, drained).is_empty() { return drained }
+  packed = packing.pack(rules, rules.start) else return drained
+
+  var best = better_drain(graph, rules, drained, packed)
+  for _ in 0..max_redrains {
+    invariant rules.allow(drained) and is_relief(rules, best, rules.start)
+
+    (smallest, _) = packing.stranded(rules, drained).min() else break
+
+    // Where room is tight, it's best to keep the drain's choices for all but its smallest items.
+    if packing.pack(rules, drained) is some(squeezed) {
+      best = better_drain(graph, rules, best, squeezed)
+    }
+
+    // Where it isn't, it's best to start again, and let the large items choose first.
+    drained = drain(graph, items, rules, drain_large(graph, rules, smallest, rng), rng)
+    best = better_drain(graph, rules, best, drained)
+  }
+
+  best
+}
+
+// Drains the items of at least that size, while the rest stay where they are.
+fn drain_large(graph: Graph, rules: Rules, least_size: Int, rng: Rng) -> List<u32> {
+  proved require is_graph(graph) and rules.sizes == graph.sizes and rules.are_well_formed()
+  claim rules.allow(result)
+
+  pinned = List.filled_by(rules.sizes.size, item => {
+    if rules.sizes[item] < least_size { 1 } else { rules.limits.pinned[item] }
+  })
+
+  held = Rules { ..rules, limits: Limits { ..rules.limits, pinned } }
+  items = level.finest(graph, held.limits, held.start)
+  proof rules_carry_over(items, graph, held, held.start)
+  drained = drain(graph, items, held, held.start, rng)
+  packing.pack(held, drained) else packing.pack(held, held.start) else drained
+}
+
+// Shortfall isn't compared, since filling comes later.
+fn better_drain(graph: Graph, rules: Rules, best: [u32], other: [u32]) -> List<u32> {
+  proved require is_graph(graph) and rules.sizes == graph.sizes and rules.are_well_formed()
+  proved require is_relief(rules, best, rules.start) and rules.allow(other)
+  claim is_relief(rules, result, rules.start)
+
+  (a, b) = (rank(graph, rules, best), rank(graph, rules, checked(rules, other, rules.start)))
+  if (b.excess, b.crossing) < (a.excess, a.crossing) { b.racks } else { a.racks }
+}
+
+// Takes as much off the overfull racks as it can.
+fn drain(graph: Graph, items: Level, rules: Rules, racks: [u32], take rng: Rng) -> List<u32> {
+  proved require is_level_for(items, graph, rules) and rules.allow(racks)
+  claim is_relief(rules, result, racks)
+
+  excess = recount.count_excess(rules.sizes, rules.limits.capacities, racks)
+  proof rules_carry_over(items, graph, rules, racks)
+  if excess == 0 { return copy racks }
 
   // With no more budget than the excess, a group can only leave if it's all excess. So it can't
   // take the room or the budget that another rack's items need.
-  frugal = Limits { ..rules.limits, move_budget: min(rules.limits.move_budget, excess) }
+  spent = recount.count_moved(rules.sizes, rules.start, racks)
+  move_budget = spent + min(rules.limits.move_budget - spent, excess)
+  frugal = Limits { ..rules.limits, move_budget }
   var drainer = Search.new(graph, frugal, rng, rules.floors)
-  in_groups = drainer.mend_level(items, rules.start, :excess)
+  in_groups = drainer.mend_level(items, racks, :excess)
   drained = Search.new(graph, rules.limits, drainer.rng, rules.floors).relieve(items, in_groups)
-  finisher.finish(rules, checked(rules, drained, rules.start), :less_excess)
+  finisher.finish(rules, checked(rules, drained, racks), :less_excess)
 }
 
 // Brings the racks as close to their floors as it can.

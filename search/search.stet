@@ -14,6 +14,7 @@ import ./coarsen { expands_well }
 import ./finisher { Goal }
 import ./layout { Layout }
 import ./level { Home, Level }
+import ./packing
 import ./pricing
 import ./refine
 import ./repair { Fault }

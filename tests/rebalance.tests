@@ -532,3 +532,31 @@ test "each of a thousand small drains that fit largest first is finished" {
 
   expect fitting >= 1_000
 }
+
+// Pairs of items of size 10 fill two racks exactly. Pairs of size 1 could take that room, but have
+// racks of their own. Partners aren't numbered together.
+test "a drain that makes room for large items still keeps linked items together" (seed: u64) {
+  pair_count = each(2, 20)
+  var job = Job.new([], [], [0, 10 * pair_count, 10 * pair_count] + List.filled(3 * pair_count, 8))
+  for (size, count) in [(1, 10 * pair_count), (10, pair_count)] {
+    first = job.sizes.size
+    for _ in 0..count { job.add_item(size, 0, []) }
+    for at in 0..count { job.add_item(size, 0, [(first + at, size * size)]) }
+  }
+
+  expect job.standing(rebalanced(job, Options { seed, least_gain: Int.max_value() })) == (0, 0, 0)
+}
+
+// Packing by size alone would cut two thirds of them.
+test "a drain with no room to spare cuts at most a tenth of a row's links" {
+  var rng = random.new(each(0..4))
+  edges = List.filled_by(2_999, at => (at * 7 % 3_000, (at + 1) * 7 % 3_000, 1))
+  var job = Job.new(edges, List.filled(3_000, u32(0)), List.filled(9, 0))
+  for item in 0..3_000 {
+    job.sizes[item] = 1 + rng.below(1 << rng.below(6))
+    job.capacities[1 + item % 8] += job.sizes[item]
+  }
+
+  drained = rebalanced(job, Options { least_gain: Int.max_value() })
+  expect job.fits(drained) and job.crossing(drained) <= 300
+}
