@@ -1,5 +1,6 @@
 import random
-import ./tests/jobs { Edge, Job, heavy_pair, overfull_job, random_job, split_pairs, wild_job }
+import ./tests/jobs { Edge, Job, followed_hub, heavy_pair, overfull_job, random_job, split_pairs }
+import ./tests/jobs { wild_job }
 
 // Improves the job's placement, checks every rule against the plain model, and returns the result.
 fn improved(job: Job, options: Options = Options {}) -> List<u32> {
@@ -439,4 +440,47 @@ test "a refusal's message names the rack, or the array and the entry" {
 
   expect describe(:malformed(flaw)).starts_with(start)
   expect describe(:over_capacity(7)).starts_with("rack 7 is over its capacity")
+}
+
+test "followers of a pinned item don't stop groups from joining it" {
+  (job, crossing, moved) =
+    each((followed_hub(1, 2, 7), 2, 2), (followed_hub(1_000, 10, 20_000), 10_000, 10_000))
+  placement = improved(job)
+  expect job.crossing(job.placement) == crossing and job.moved(placement) == moved
+  expect placement.all(rack => rack == 0)
+}
+
+// Each item is linked to the one on its right and the one below. They're dealt out to the racks.
+fn dealt_grid(side: Int, rack_count: Int, capacity: Int) -> Job {
+  var job = Job.new([], [], List.filled(rack_count, capacity))
+  for item in 0..side * side {
+    var links = List<(Int, Int)>()
+    if item % side + 1 < side { links.push((item + 1, 1)) }
+    if item / side + 1 < side { links.push((item + side, 1)) }
+    job.add_item(1, u32(item % rack_count), links)
+  }
+
+  job
+}
+
+// Adds a rack that a pinned item fills, and returns that item.
+fn Job.add_hub(edit self, size: Int) -> Int {
+  @add_item(size, u32(@capacities.size), [])
+  @capacities.push(size)
+  @pinned[@sizes.size - 1] = 1
+  @sizes.size - 1
+}
+
+// Adds items of size 1 to a hub's rack, and just enough capacity for them.
+fn Job.add_followers(edit self, count: Int, hub: Int, links: [(Int, Int)]) {
+  rack = @placement[hub]
+  for _ in 0..count { @add_item(1, rack, links) }
+  @capacities[rack] += count
+}
+
+test "followers on a rack of their own don't spoil a grid's placement" {
+  var job = dealt_grid(216, 64, 750)
+  hub = job.add_hub(1)
+  job.add_followers(200_000, hub, [(hub, 1)])
+  expect job.crossing(job.placement) == 92_880 and job.crossing(improved(job)) <= 4_000
 }

@@ -76,6 +76,23 @@ pub fn heavy_pair() -> Job {
   Job { ..Job.new([(0, 1, (1 << 62) + 1)], [0, 1], [2, 2]), pinned: [1, 0], move_budget: 1 }
 }
 
+// Item 0 is pinned on rack 0, and every other item has a light link to it. The groups are tightly
+// linked and on rack 1, and the followers are on rack 0. There's room and budget for everything.
+pub fn followed_hub(group_count: Int, group_size: Int, follower_count: Int) -> Job {
+  item_count = 1 + group_count * group_size + follower_count
+  var job = Job { ..Job.new([], [0], [item_count, item_count]), pinned: [1] }
+  job.move_budget = item_count
+  for _ in 0..group_count {
+    first = job.sizes.size
+    for at in 0..group_size {
+      job.add_item(1, 1, [(0, 1)] + List.filled_by(at, other => (first + other, 5)))
+    }
+  }
+
+  for _ in 0..follower_count { job.add_item(1, 0, [(0, 1)]) }
+  job
+}
+
 // A job with uneven sizes and weights, repeated links and some pins. Its placement fits, though
 // often with no room to spare, and its budget may be anything up to the total size.
 pub fn random_job(seed: Int, item_count: Size) -> Job {

@@ -1,7 +1,8 @@
 import random
 import /racksplit
 import /search/search { Options }
-import ./jobs { Job, heavy_pair, lopsided_job, random_job, retiring_job, split_pairs, wild_job }
+import ./jobs { Job, followed_hub, heavy_pair, lopsided_job, random_job, retiring_job, split_pairs }
+import ./jobs { wild_job }
 
 // Rebalances the job, checks every rule against the plain model, and returns the result.
 fn rebalanced(job: Job, options: Options = Options {}) -> List<u32> {
@@ -559,4 +560,12 @@ test "a drain with no room to spare cuts at most a tenth of a row's links" {
 
   drained = rebalanced(job, Options { least_gain: Int.max_value() })
   expect job.fits(drained) and job.crossing(drained) <= 300
+}
+
+test "followers of a pinned item don't stop groups from joining it" {
+  (job, crossing, moved) =
+    each((followed_hub(1, 2, 7), 2, 2), (followed_hub(1_000, 10, 20_000), 10_000, 10_000))
+  placement = rebalanced(job)
+  expect job.crossing(job.placement) == crossing and job.moved(placement) == moved
+  expect placement.all(rack => rack == 0)
 }
