@@ -484,3 +484,39 @@ test "followers on a rack of their own don't spoil a grid's placement" {
   job.add_followers(200_000, hub, [(hub, 1)])
   expect job.crossing(job.placement) == 92_880 and job.crossing(improved(job)) <= 4_000
 }
+
+// Adds followers on full racks of their own, none of which can gain by moving. They may be with
+// their hub, be torn between two, or be kept from it by the hub's own size or its other followers.
+fn Job.with_followers(take self, seed: Int) -> Job {
+  var job = self, rng = random.new(seed)
+  for _ in 0..1 + rng.below(3) {
+    (count, weight) = (1 + rng.below(8_000), 1 + rng.below(99))
+    (near, far) = (job.add_hub(1), job.add_hub(1 + rng.below(2) * count))
+    links: List<(Int, Int)> = match rng.below(3) {
+      0 => [(near, weight)]
+      1 => [(near, weight), (far, weight)]
+      else => [(far, weight)]
+    }
+
+    job.add_followers(count, near, links)
+    job.add_followers(rng.below(2) * count, far, [(far, weight)])
+  }
+
+  job
+}
+
+test "followers that can't gain leave groups the whole of a tight budget" {
+  seed = each(0..30)
+  groups = Job { ..followed_hub(40, 2 + seed % 9, 0), move_budget: 20 * (2 + seed % 9) }
+  job = groups.with_followers(seed)
+  expect job.crossing(job.placement) - job.crossing(improved(job)) == job.move_budget
+}
+
+// The followers change the order in which nodes pair, so the result may be another one.
+test "followers that can't gain leave a grid's placement about as good" {
+  grid = dealt_grid(64, 16, 264)
+  job = grid.with_followers(each(0..30))
+  placement = improved(job)
+  expect placement[4_096..] == job.placement[4_096..]
+  expect 10 * grid.crossing(placement[..4_096]) <= 13 * grid.crossing(improved(grid))
+}
