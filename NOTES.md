@@ -36,6 +36,7 @@ For `rebalance`, where excess is the load above the capacities and shortfall is 
 - When `rebalance` has to relieve racks though the call gains too little, it makes only the moves for relief, and prefers those that add less traffic. It needn't be the least data that would do. I get what the search found instead if that saves the least gain compared with relief alone, and is as well balanced.
 - Rule 13 holds for items of size 0 too, so relief alone never moves one.
 - Balance means the capacities and the floors, and nothing more. A rack with no floor may be emptied.
+- Followers, which are items that are linked only to pinned ones, don't spoil the result for other items whose room and budget they don't take.
 - Racks that are exactly full needn't yield a gain.
 - Repeated links add up. A link from an item to itself, or of weight 0, is accepted and has no effect.
 - A graph with no items is accepted, even with no racks. There may be up to 2^32 - 1 items, and as many racks.

@@ -109,7 +109,7 @@ On the million-item social graph, with a least gain of 1% of all the weight, `im
 
 ## How it works
 
-The search, in search/, makes two candidates by collapsing strongly linked pairs, improving the small graph and refining the boundaries as it expands. One pairs items within their racks, and puts a price on the budget so that it goes to the best moves. The other pairs across racks, which finds scattered communities, and then takes moves back until it's within the budget. The better one is polished. If a rack starts out overfull, there's a third candidate, whose items leave that rack before any budget goes on traffic. The best is proposed. The code in core/ checks the input, recounts the proposal and decides whether to write it.
+The search, in search/, makes two candidates by collapsing strongly linked pairs, improving the small graph and refining the boundaries as it expands. One pairs items within their racks, and puts a price on the budget so that it goes to the best moves. The other pairs across racks, which finds scattered communities, and then takes moves back until it's within the budget. The better one is polished. Followers, which are linked only to pinned items, pair with each other, and only compete for a full rack if they'd gain more than what they push out would lose. If a rack starts out overfull, there's a third candidate, whose items leave that rack before any budget goes on traffic. The best is proposed. The code in core/ checks the input, recounts the proposal and decides whether to write it.
 
 `rebalance` first drains the overfull racks, and then fills the short ones. Each step collapses the graph and moves the largest groups first, so that linked items go together, and ends by trying every single move. If that strands items on a retired rack, and packing by size wouldn't, it drains again with the large items first, and falls back on that packing. Then the search above spends the rest of the budget, within limits that give none of the relief back. If all that gains too little, it goes back to the relief and sends home each item that isn't needed. It also tries relieving an item at a time, and takes that if it's as well balanced and adds less traffic.
 
@@ -160,6 +160,7 @@ Nor do they say that relief makes the best use of the budget or the room. With u
 - That a drain which fits largest first is finished in one call, against a plain model on thousands of cramped jobs, and that it still keeps linked items together.
 - That the least gain doesn't steer the search, so a gain that's enough gives the placement that you'd get without it.
 - That relief alone prefers the moves that add less traffic, and that it's the placement which other moves have to beat by the least gain.
+- That followers of pinned items don't spoil the result for items whose room and budget they don't take.
 - That items with no links take less memory than linked ones.
 - That each extra cycle is run, and never makes what the search finds worse. With a least gain, `rebalance` may then hold back a placement that's better balanced and gains less.
 - That the same input and options give the same result on any number of cores.

@@ -19,6 +19,8 @@ pub data Terms {
   // A rack that has an amount here goes on taking nodes until it's over capacity by more than that,
   // and on giving them until it's under its floor by more than that.
   leeways: [F64?] = [],
+  // The layout's, from when the leeways were given.
+  leaving_rates: [F64] = [],
 }
 
 pub fn Terms.profit(self, gain: F64, cost: Int) -> F64 { gain - @price * F64(cost) }
@@ -97,6 +99,7 @@ fn Terms.allow_overfill(self, layout: Layout, move: Move) -> Bool {
   leeway is some(amount)
     and F64(-layout.rooms[move.to]) <= amount
     and layout.level.sizes[move.node] <= layout.capacities[move.to]
+    and not layout.is_shut_out(move, @leaving_rates)
 }
 
 // Moves each node at most once, and keeps only moves that together make a profit.

@@ -15,7 +15,8 @@ import ./tally { Tally }
 const wanted_link_share = 0.7
 const max_rounds_per_level = 3
 
-// Coarsening stops when a round would remove fewer nodes than this share of those that have links.
+// Coarsening stops when a round would remove fewer nodes than this share of those that might pair
+// by a link. Pinned nodes and loners never do, so they mustn't stop the rest.
 const least_shrinkage = 0.1
 
 pub data Coarser {
@@ -95,7 +96,10 @@ fn collapse_pairs(fine: Level, zones: [u32], max_size: Int, edit rng: Rng) -> Co
   grouping = pairing.pair_up(fine, zones, max_size, edit rng)
   members = grouping.members
   var linked = 0
-  for node in 0..fine.node_count() { linked += Int(not fine.links.row(node).is_empty()) }
+  for node in 0..fine.node_count() {
+    linked += Int(not (fine.is_pinned[node] or fine.is_loner(node)))
+  }
+
   if F64(fine.node_count() - members.count()) <= least_shrinkage * F64(linked) { return none }
 
   spec groups = grouping

@@ -242,6 +242,28 @@ pub fn Layout.has_room_for(self, move: Move) -> Bool {
   @level.sizes[move.node] <= @rooms[move.to]
 }
 
+// Returns, for each rack, the most that any node could gain by leaving it, for each unit of size.
+pub fn Layout.leaving_rates(self) -> List<F64> {
+  var rates = List.filled(@rooms.size, -F64.infinity())
+  for node, rack in @racks {
+    if @level.is_pinned[node] or @level.sizes[node] == 0 { continue }
+    rates[rack] = max(rates[rack], @outlooks[node].most_gain / F64(@level.sizes[node]))
+  }
+
+  rates
+}
+
+// A loner brings no neighbor after it. So if a rack has no room for it, it's no use trying to get
+// in unless it gains more than what it pushed out would lose.
+pub fn Layout.is_shut_out(self, move: Move, leaving_rates: [F64]) -> Bool {
+  proved require @can_make(move)
+
+  rate = leaving_rates.get(move.to) else return false
+  move.gain + rate * F64(@level.sizes[move.node]) <= 0.0
+    and not @has_room_for(move)
+    and @level.is_loner(move.node)
+}
+
 // The node's rack would be no further below its floor without it.
 pub fn Layout.can_spare(self, node: u32) -> Bool {
   proved require node < @racks.size

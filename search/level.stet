@@ -77,6 +77,13 @@ pub proof fn size_on_is_listed(homes: [Home], rack: Int) {
 
 pub fn Level.node_count(self) -> Size { @sizes.size }
 
+// The node has no link to a node that's free to move. So it follows pinned ones, or has no links.
+pub fn Level.is_loner(self, node: Int) -> Bool {
+  proved require @has_shape() and 0 <= node < @node_count()
+
+  @links.row(node).all(link => @is_pinned[link.to])
+}
+
 pub spec fn Level.homes_of(self, node: Int) -> [Home] {
   if 0 <= node < @homes.count() { @homes.row(node) } else { [] }
 }

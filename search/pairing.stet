@@ -8,9 +8,9 @@ import ./level { Level }
 // pair hides good moves from every coarser level.
 const least_strength_share: F32 = 0.5
 
-// Nodes with no links pair too, or every level would hold them all. They only do while they're
-// small, so that they can still make room for others a little at a time.
-const idle_size_divisor = 16
+// Loners pair too, or every level would hold them all. They only do while they're small, so that
+// they can still make room for others a little at a time.
+const loner_size_divisor = 16
 
 // Nodes are shuffled within blocks of this many, so that their links are read from the cache.
 const shuffle_block = 1024
@@ -18,6 +18,10 @@ const shuffle_block = 1024
 // What a neighbor needs to know about a node, kept together so that it takes one cache miss. Until
 // it's paired, it's its own partner.
 data Suitor { zone: u32, partner: u32, volume: F32, size: F32 }
+
+// The node that a loner follows most, and how strongly for its size, to within a factor of two. A
+// keen follower that paired with a lukewarm one would lose its place in the queue for the budget.
+data Attachment { followed: u32, grade: u32 }
 
 // Two nodes only pair if they have the same zone, and their sizes add up to about `max_size` at
 // most. Pinned nodes don't pair, as they'd hold their partners down. Instead, all those on a rack
@@ -38,9 +42,9 @@ pub fn pair_up(level: Level, zones: [u32], max_size: Int, edit rng: Rng) -> Grou
   // A hub can only take one partner, so the others that wanted it pair with each other.
   var waiting_for = List.filled(suitors.size, nobody)
 
-  // A node with no links waits for another that has the same zone and main rack.
-  var waiting_at = Map<(u32, u32), u32>()
-  max_idle_size = max_size / idle_size_divisor
+  // A loner waits for another that has the same zone and main rack, and is attached alike.
+  var waiting_at = Map<(u32, u32, Attachment), u32>()
+  max_loner_size = max_size / loner_size_divisor
   for node in visiting_order(suitors.size, edit rng) {
     // Pairs stay within a zone, since a node only waits for partners of its own zone.
     invariant are_paired(suitors, level, zones) and waiting_for.size == suitors.size
@@ -57,8 +61,9 @@ pub fn pair_up(level: Level, zones: [u32], max_size: Int, edit rng: Rng) -> Grou
       best_free
     } else if favorite != nobody {
       replace(edit waiting_for[favorite], node)
-    } else if level.links.row(node).is_empty() and level.sizes[node] <= max_idle_size {
-      replace(edit waiting_at.get_or_insert((zones[node], level.main_rack(node)), nobody), node)
+    } else if level.sizes[node] <= max_loner_size and level.is_loner(node) {
+      place = (zones[node], level.main_rack(node), attachment_of(level, node))
+      replace(edit waiting_at.get_or_insert(place, nobody), node)
     } else {
       nobody
     }
@@ -93,6 +98,16 @@ spec fn are_paired(suitors: [Suitor], level: Level, zones: [u32]) -> Bool {
       and suitors[suitor.partner].partner == node
       and suitors[suitor.partner].zone == suitor.zone
   }
+}
+
+fn attachment_of(level: Level, node: u32) -> Attachment {
+  proved require level.has_shape() and node < level.node_count()
+
+  link = level.links.row(node).max_by(each => each.weight)
+    else return Attachment { followed: nobody, grade: 0 }
+
+  exponent = (link.weight / F32(level.sizes[node])).bits() >> 23
+  Attachment { followed: link.to, grade: exponent }
 }
 
 fn visiting_order(node_count: Size, edit rng: Rng) -> List<u32> {

@@ -36,3 +36,9 @@ test "nodes with no links pair within their rack, while they're small" (seed: In
   var rng = random.new(seed)
   expect pair_up(job.finest(), [0, 0, 0, 0, 0], 99, edit rng).group_of == [0, 1, 0, 1, 2]
 }
+
+test "followers pair if they follow the same pinned node, about as strongly" (seed: Int) {
+  edges = [(2, 0, 4), (3, 1, 4), (4, 0, 5), (4, 1, 1), (5, 1, 4), (6, 0, 40)]
+  job = Job { ..Job.new(edges, [0, 1, 0, 0, 0, 0, 0], [99, 99]), pinned: [1, 1, 0, 0, 0, 0, 0] }
+  expect groups_of(job, seed) == [[2, 4], [3, 5], [6], [0], [1]]
+}

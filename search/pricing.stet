@@ -12,6 +12,7 @@ data Bid { rate: F64, amount: Int, has_moved: Bool }
 pub fn going_rate(edit layout: Layout, budget: Int, relief_size: Int = 0) -> F64 {
   proved require layout.unspent >= 0 and relief_size >= 0
 
+  leaving_rates = layout.leaving_rates()
   var bids = List<Bid>(), supply = layout.unspent
   for node in 0..u32(layout.racks.size) {
     invariant 0
@@ -25,7 +26,7 @@ pub fn going_rate(edit layout: Layout, budget: Int, relief_size: Int = 0) -> F64
       bids.push(Bid { rate: -refund.score, amount: -refund.move.cost, has_moved: true })
       supply -= refund.move.cost
     } else if outlook.most_gain > 0.0
-        and best_purchase(edit layout, node, budget) is some(purchase) {
+        and best_purchase(edit layout, node, budget, leaving_rates) is some(purchase) {
       bids.push(Bid { rate: purchase.score, amount: purchase.move.cost, has_moved: false })
     }
   }
@@ -69,16 +70,13 @@ pub fn best_refund(edit layout: Layout, node: u32) -> Offer? {
   layout.best_offer(node, none, gain_per_unit, (_, move) => move.cost < 0)
 }
 
-fn best_purchase(edit layout: Layout, node: u32, budget: Int) -> Offer? {
+fn best_purchase(edit layout: Layout, node: u32, budget: Int, leaving_rates: [F64]) -> Offer? {
   proved require node < layout.racks.size
   claim if result is some(offer) { offer.move.cost > 0 }
 
-  layout.best_offer(
-    node,
-    none,
-    gain_per_unit,
-    (_, move) => move.gain > 0.0 and 0 < move.cost <= budget,
-  )
+  layout.best_offer(node, none, gain_per_unit, (now, move) => {
+    move.gain > 0.0 and 0 < move.cost <= budget and not now.is_shut_out(move, leaving_rates)
+  })
 }
 
 fn gain_per_unit(move: Move) -> F64 { move.gain / F64(move.cost).abs() }

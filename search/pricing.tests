@@ -21,3 +21,12 @@ test "the budget that has gone on relief isn't for sale" {
   expect rate(4, [0, 1, 1, 0]) == 1.0
   expect rate(4, [0, 1, 1, 0], relief_size: 2) == 3.0
 }
+
+test "a follower only bids for a full rack if it would gain more than another loses by leaving" {
+  (weight, rate) = each((8, 0.0), (9, 0.0), (10, 10.0))
+  star = Job.new([(1, 0, 9), (2, 0, weight), (3, 0, weight)], [0, 0, 1, 1], [2, 9])
+  job = Job { ..star, pinned: [1, 0, 0, 0], move_budget: 1 }
+  items = job.finest()
+  var layout = Layout.new(items, job.limits(), job.placement)
+  expect going_rate(edit layout, job.move_budget) == rate
+}

@@ -20,7 +20,8 @@ pub fn refine(edit layout: Layout, price: F64, edit rng: Rng) {
   for share in overfill_shares {
     start = layout.move_count()
     faults_before = (layout.excess, layout.shortfall)
-    terms = Terms { price, leeways: open_racks(layout.capacities, open_chance, share, edit rng) }
+    leeways = open_racks(layout.capacities, open_chance, share, edit rng)
+    terms = Terms { price, leeways, leaving_rates: layout.leaving_rates() }
     climb.climb(edit layout, terms)
     if layout.move_count() == start and open_chance == 1.0 { return }
 
