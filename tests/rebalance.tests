@@ -569,3 +569,8 @@ test "followers of a pinned item don't stop groups from joining it" {
   expect job.crossing(job.placement) == crossing and job.moved(placement) == moved
   expect placement.all(rack => rack == 0)
 }
+
+test "no data goes to a retired rack, though a trade with it would save traffic" {
+  job = Job { ..Job.new([(2, 0, 1)], [1, 0, 0], [0, 1]), move_budget: 3 }
+  expect rebalanced(job) == [1, 0, 0] and job.standing(job.placement) == (2, 0, 1)
+}
