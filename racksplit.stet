@@ -4,7 +4,7 @@ must only panic explicitly
 
 import ./core/input { Graph, Limits, are_floors, is_well_formed }
 import ./core/recount { crossing_weight, fits, gain, load, moved_size }
-import ./core/review { BalanceReport, Refusal, Report, keeps_pins }
+import ./core/review { BalanceReport, Refusal, Report, keeps_pins, spares_retired_racks }
 import ./core/rules { Rules }
 import ./search/search { Options }
 
@@ -95,6 +95,9 @@ export fn rebalance(
   claim if succeeds {
     moved_size(graph.sizes, old placement, placement) <= limits.move_budget
   }
+
+  // **Retired racks.**
+  claim spares_retired_racks(graph.sizes, limits.capacities, old placement, placement)
 
   // **Exact report.**
   claim if succeeds { result.is_exact(graph, rules, placement) }

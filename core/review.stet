@@ -63,6 +63,18 @@ pub spec fn keeps_pins(pinned: [u8], before: [u32], after: [u32]) -> Bool {
   every item in 0..pinned.size { pinned[item] == 0 or after.get(item) == before.get(item) }
 }
 
+// No data ends on a rack of capacity 0, unless it started there.
+pub spec fn spares_retired_racks(
+  sizes: [Int],
+  capacities: [Int],
+  before: [u32],
+  after: [u32],
+) -> Bool {
+  every item, rack in after {
+    capacities.get(rack) != 0 or before.get(item) == rack or sizes.get(item) == 0
+  }
+}
+
 pub spec fn is_within_limits(sizes: [Int], limits: Limits, before: [u32], after: [u32]) -> Bool {
   is_placement(after, before.size, limits.capacities.size)
     and keeps_pins(limits.pinned, before, after)

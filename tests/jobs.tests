@@ -273,6 +273,10 @@ pub fn Job.allows(self, placement: [u32]) -> Bool {
     if pin != 0 and placement[item] != @placement[item] { return false }
   }
 
+  for item, rack in placement {
+    if @sizes[item] > 0 and @capacities[rack] == 0 and rack != @placement[item] { return false }
+  }
+
   @moved(placement) <= @move_budget
 }
 

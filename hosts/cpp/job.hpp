@@ -76,6 +76,7 @@ struct Job {
     for (size_t item = 0; item < sizes.size(); item++) {
       if (placement[item] == current[item]) continue;
       CHECK(!pinned[item]);
+      CHECK(sizes[item] == 0 || capacities[placement[item]] > 0);
       moved += sizes[item];
     }
 
