@@ -28,6 +28,7 @@ For `rebalance`, where excess is the load above the capacities and shortfall is 
 12. **Fair refusal.** Malformed arrays or floors and a negative least gain are refused, and nothing else is.
 13. **Only what's needed.** When a call gains too little, and so makes only the moves for relief, no moved item could go back to its starting rack, within these rules, and leave the balance as good.
 14. **A drain that fits is finished.** Say that only retired racks, those of capacity 0, are over capacity, that none of their items is pinned, and that the budget covers them all. If those items would fit when placed largest first, each on the rack with the least room that holds it, one call leaves no excess, whatever the least gain.
+15. **No data goes to a retired rack.** An item of size above 0 never ends on a rack of capacity 0, unless it started there, even if that would lower the traffic or the excess.
 
 ## Other rules
 - An item counts against the budget once, if it ends on another rack, however often the search moved it. An item of size 0 moves for free, even with a budget of 0.

@@ -72,9 +72,11 @@ It takes what `improve` does, and a floor for each rack: the least load that you
 *Excess* is the load above the capacities, and *shortfall* is the load missing below the floors, each summed over the racks.
 - **Less excess wins, then less shortfall, and then less crossing weight.** So traffic may rise, and only gets the budget that relief leaves. The placement is only overwritten by one that's strictly better in that order. Among equals, it prefers to move less.
 - **No rack gets worse.** None ends above both its capacity and its starting load. None ends below both its floor and its starting load, unless it started over capacity.
+- **No data is migrated onto a retired rack,** which is one of capacity 0, even if that would lower the traffic or the excess.
+- **An excess of 0 doesn't mean that a retired rack has no items.** In both calls, items of size 0 may stay on it, or move to it. Look at the placement before you switch a rack off.
 - **A well-formed job is never refused.** If budget, room or pins prevent a full cure, it does what it can, and you can call it again the next night. It never stops where moving one more item would lower the excess, or the shortfall at equal excess.
 - **If all items have size 1, it reaches the least excess possible, and then the least shortfall. With unlike sizes it may miss those,** as when a cure takes a trade of two items, or just the right items for a tight budget. It missed them for a quarter of the tests' cramped six-item jobs. Rarely, `improve` finds such a trade where `rebalance` doesn't.
-- **A drain that fits largest first is finished in one call,** whatever the least gain. That's if only retired racks, those of capacity 0, are over capacity, none of their items is pinned, the budget covers them all, and they'd fit when placed largest first, each on the rack with the least room that holds it. It may choose another placement, to keep linked items together.
+- **A drain that fits largest first is finished in one call,** whatever the least gain. That's if only retired racks are over capacity, none of their items is pinned, the budget covers them all, and they'd fit when placed largest first, each on the rack with the least room that holds it. It may choose another placement, to keep linked items together.
 - With no floors and a placement that fits, it gives the placement that `improve` does.
 
 The report has `crossing_before` and `crossing_after`, the same for `excess` and `shortfall`, `moved_size`, and each rack's final load in `loads`.
@@ -142,7 +144,7 @@ Of `improve`:
 
 Of `rebalance` (its terms are defined in core/rules.stet):
 - Bad floors are always refused, and a well-formed job never is.
-- No rack gets worse. This is checked on every call: the search drops any candidate that would break it. That it never has to is only tested.
+- No rack gets worse, and no item of size above 0 ends on a retired rack unless it started there. Both are checked on every call: the search drops any candidate that would break them. That this doesn't cost it its good candidates is only tested.
 - The placement only changes to one that's strictly better.
 - With a least gain above 0, the placement only changes if it gains that much, or if relief was due and the racks end better balanced. Relief is due if a single move could have lowered the excess, or the shortfall at equal excess.
 - If it changes for too small a gain, no moved item could go back within the rules and leave the balance as good, or else it saves the least gain compared with some placement of that kind that leaves no relief for a single move to make.

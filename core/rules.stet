@@ -2,7 +2,7 @@
 
 import ./input { Graph, Limits, are_floors, are_limits, can_be_totaled, floor_of, is_placement }
 import ./recount { crossing_weight, excess, gain, load, moved_size, shortfall }
-import ./review { keeps_pins }
+import ./review { keeps_pins, spares_retired_racks }
 
 // `start` is the planner's placement.
 pub data Rules { sizes: [Int], limits: Limits, floors: [Int], start: [u32] }
@@ -20,6 +20,7 @@ pub spec fn Rules.allow(self, racks: [u32]) -> Bool {
     and keeps_pins(@limits.pinned, @start, racks)
     and moved_size(@sizes, @start, racks) <= @limits.move_budget
     and @spare_every_rack(racks)
+    and spares_retired_racks(@sizes, @limits.capacities, @start, racks)
 }
 
 // No rack ends above both its capacity and its starting load. None ends below both its floor and
@@ -98,6 +99,10 @@ pub fn Rules.are_kept_by(self, racks: [u32]) -> Bool {
   if racks.size != @start.size or racks.any(rack => rack >= rack_count) { return false }
   for item, pin in @limits.pinned {
     if pin != 0 and racks[item] != @start[item] { return false }
+  }
+
+  for item, rack in racks {
+    if @limits.capacities[rack] == 0 and rack != @start[item] and @sizes[item] > 0 { return false }
   }
 
   loads = recount.count_loads(@sizes, racks, rack_count)

@@ -19,3 +19,9 @@ test "the check agrees with the plain model" (seed: Int) {
     expect job.rules().are_kept_by(racks) == job.allows(racks)
   }
 }
+
+test "a retired rack may only hold the data that it started with" {
+  job = Job { ..Job.new([], [0, 1, 1], [0, 9]), sizes: [2, 1, 0] }
+  expect job.rules().are_kept_by([0, 1, 0])
+  expect not job.rules().are_kept_by([1, 0, 1])
+}

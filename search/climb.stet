@@ -70,6 +70,9 @@ inline fn Terms.allow_leaving(self, layout: Layout, node: u32) -> Bool {
 
   if layout.outlooks[node].least_cost > F32(max(layout.unspent, 0)) { return false }
   rack = layout.racks[node]
+
+  // Overfilled racks need the room that's left behind, and most nodes couldn't use a closed rack's.
+  if not @leeways.is_empty() and layout.is_closed(rack) { return false }
   layout.floors.is_empty()
     or is_surplus(layout, node)
     or (@leeways.get(rack) is some(some(amount)) and F64(layout.surpluses[rack]) >= -amount)
@@ -88,6 +91,7 @@ inline fn Terms.allow(self, layout: Layout, move: Move) -> Bool {
   claim if result { layout.can_pay_for(move) }
 
   (layout.has_room_for(move) or @allow_overfill(layout, move))
+    and layout.is_open_to(move)
     and (layout.floors.is_empty() or move.gain > 0.0 or is_surplus(layout, move.node))
     and layout.can_afford(move)
 }

@@ -37,6 +37,8 @@ pub type Layout {
   pub readonly capacities: [Int],
   pub readonly floors: [Int],
   pub readonly budget: Int,
+  // Whether each rack only takes back its own data, or empty if none is so.
+  closed: [Bool],
   pub readonly racks: List<u32>,
   // Each rack's capacity less its load.
   pub readonly rooms: List<Int>,
@@ -132,6 +134,7 @@ pub fn Layout.new(
   limits: Limits,
   take racks: List<u32>,
   floors: [Int] = [],
+  closed: [Bool] = [],
 ) -> Layout {
   spec given = old racks
 
@@ -172,6 +175,7 @@ pub fn Layout.new(
     capacities: limits.capacities,
     floors,
     budget: limits.move_budget,
+    closed,
     excess: count_overflow(rooms),
     shortfall: count_overflow(surpluses),
     unspent,
@@ -240,6 +244,14 @@ pub fn Layout.has_room_for(self, move: Move) -> Bool {
   proved require @can_make(move)
 
   @level.sizes[move.node] <= @rooms[move.to]
+}
+
+pub fn Layout.is_closed(self, rack: u32) -> Bool { @closed.get(rack) == true }
+
+pub fn Layout.is_open_to(self, move: Move) -> Bool {
+  proved require @can_make(move)
+
+  not @is_closed(move.to) or @level.is_all_at_home(move.node, move.to)
 }
 
 // Returns, for each rack, the most that any node could gain by leaving it, for each unit of size.

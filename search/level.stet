@@ -122,6 +122,12 @@ pub fn Level.size_at_home(self, node: u32, rack: u32) -> Int {
   if at < homes.size and homes[at].rack == rack { homes[at].size } else { 0 }
 }
 
+pub fn Level.is_all_at_home(self, node: u32, rack: u32) -> Bool {
+  proved require @is_valid() and node < @node_count()
+
+  @size_at_home(node, rack) == @sizes[node]
+}
+
 // Returns the rack that has the most of a node's data.
 pub fn Level.main_rack(self, node: Int) -> u32 {
   proved require @homes_of(node).size > 0

@@ -23,6 +23,12 @@ pub fn propose_rebalanced(graph: Graph, rules: Rules, options: Options) -> List<
   limits = Limits { ..rules.limits, capacities }
   var adjuster = Search.new(graph, limits, random.stream(options.seed, 0), floors)
   var rebuilder = Search.new(graph, limits, random.stream(options.seed, 1), floors)
+  closed = List.filled_by(capacities.size, rack => {
+    rules.limits.capacities[rack] == 0 and capacities[rack] > 0
+  })
+
+  (adjuster.closed, rebuilder.closed) = (closed, closed)
+  prove 0 <= moved_size(rules.sizes, rules.start, relieved) <= limits.move_budget
   adjuster.relief_size = limits.move_budget - best.unspent
   proof rules_carry_over(items, graph, rules, relieved)
   var leader = Candidate { ..best, excess: 0, shortfall: 0 }

@@ -41,6 +41,8 @@ type Search {
   rng: Rng,
   // How much of the budget has gone on moves that had to be made.
   relief_size: Int = 0,
+  // The retired racks whose capacities have been eased, since they couldn't be drained.
+  closed: [Bool] = [],
 }
   claim are_limits(@limits.capacities, @limits.move_budget)
     and are_floors(@floors, @limits.capacities)
@@ -119,7 +121,7 @@ fn cycle(
   can_rebuild = adjuster.has_budget_to_rebuild()
   (adjusted, rebuilt) = parallel.both_complete(
     () => judge(graph, adjuster.adjust(items, best.racks)),
-    () => if can_rebuild { judge(graph, rebuilder.rebuild(items)) } else { best },
+    () => if can_rebuild { judge(graph, rebuilder.rebuild(items, best.racks)) } else { best },
   )
 
   leader = better(best, better(adjusted, rebuilt))
@@ -171,7 +173,7 @@ fn Search.adjust(edit self, items: Level, racks: [u32]) -> Layout {
   proved require @can_work_on(items) and @allows(items, racks)
   claim is_solvent_on(result, items, @limits)
 
-  var start = Layout.new(items, @limits, racks, @floors)
+  var start = Layout.new(items, @limits, racks, @floors, @closed)
   price = @going_price(edit start)
   var adjusted = @adjust_level(items, racks, price)
   if price > @token_price { refine.refine(edit adjusted, @token_price, edit @rng) }
@@ -211,7 +213,7 @@ fn Search.adjust_level(edit self, fine: Level, racks: [u32], price: F64) -> Layo
     copy racks
   }
 
-  var refined = Layout.new(fine, @limits, expanded, @floors)
+  var refined = Layout.new(fine, @limits, expanded, @floors, @closed)
   refine.refine(edit refined, price, edit @rng)
   refined
 }
@@ -224,16 +226,31 @@ fn Search.has_budget_to_rebuild(self) -> Bool {
 // Finds the graph's communities wherever their items are now, which adjusting can't do if they're
 // scattered. It places them as if there were no budget, and then takes back the moves that matter
 // least.
-fn Search.rebuild(edit self, items: Level) -> Layout {
-  proved require @can_work_on(items)
+fn Search.rebuild(edit self, items: Level, leader: [u32]) -> Layout {
+  proved require @can_work_on(items) and items.admits(leader)
   proved require every item in 0..items.node_count() { items.homes_of(item).size == 1 }
   claim is_solvent_on(result, items, @limits)
 
-  var rebuilt = Layout.new(items, @limits, @rebuild_level(items), @floors)
+  placed = @rebuild_level(items)
+  racks = @restock_closed(items, placed, leader)
+  var rebuilt = Layout.new(items, @limits, racks, @floors, @closed)
   repair.get_within_budget(edit rebuilt)
   rebuilt.forget_moves()  // Rolling those back would overspend again.
   refine.refine(edit rebuilt, @token_price, edit @rng)
   rebuilt
+}
+
+// A closed rack has to hold some of its own items, and no others. Groups from all over the graph
+// can't give it those, so the coarse levels take it for open. Then it gets the leader's items back.
+fn Search.restock_closed(self, items: Level, racks: [u32], leader: [u32]) -> List<u32> {
+  proved require @can_work_on(items) and items.admits(racks) and items.admits(leader)
+  claim items.admits(result)
+
+  List.filled_by(racks.size, item => {
+    (rack, led) = (racks[item], leader[item])
+    is_barred = @closed.get(rack) == true and not items.is_all_at_home(u32(item), rack)
+    if is_barred or @closed.get(led) == true { led } else { rack }
+  })
 }
 
 // Returns a placement that's been refined on each coarser level, but not yet on this one.

@@ -40,7 +40,7 @@ test "a proposal is never worse than the seed's two candidates, and polishing ma
     var rebuilder = Search.new(job.graph(), job.limits(), random.stream(seed, 1))
     unpolished = better(
       judge(job.graph(), adjuster.adjust(items, job.placement)),
-      judge(job.graph(), rebuilder.rebuild(items)),
+      judge(job.graph(), rebuilder.rebuild(items, job.placement)),
     )
 
     proposal = propose(job.graph(), job.limits(), job.placement, Options { seed })

@@ -574,3 +574,21 @@ test "no data goes to a retired rack, though a trade with it would save traffic"
   job = Job { ..Job.new([(2, 0, 1)], [1, 0, 0], [0, 1]), move_budget: 3 }
   expect rebalanced(job) == [1, 0, 0] and job.standing(job.placement) == (2, 0, 1)
 }
+
+test "a retired rack may keep items of size 0, or be given them" {
+  job = Job { ..Job.new([(0, 1, 1)], [0, 1, 0], [0, 5]), sizes: [0, 0, 1], pinned: [1, 0, 0] }
+  expect rebalanced(job) == [0, 0, 1] and job.standing([0, 0, 1]) == (0, 0, 0)
+}
+
+// Sixteen cliques of 20 are dealt out to racks that they fill exactly.
+test "a retired rack that can't be drained doesn't stop the others from trading" (seed: Int) {
+  var rng = random.new(seed), job = Job.new([], [], [0] + List.filled(15, 20))
+  for item in 0..320 {
+    job.add_item(1, u32(item % 16), List.filled_by(item % 20, at => (item - 1 - at, 1)))
+  }
+
+  rng.shuffle(edit job.placement)
+
+  // The 20 that are stuck can cut 19 links each, and so can as many that have to fill in for them.
+  expect job.crossing(job.placement) > 2_600 and job.crossing(rebalanced(job)) <= 2 * 20 * 19
+}

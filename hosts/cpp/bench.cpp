@@ -162,6 +162,7 @@ static const Upheaval upheavals[] = {
     {{"social, retired rack", social_graph, 0, 0.03, 0.02, 0, 0.203}, retire_a_rack},
     {{"social, retired, small budget", social_graph, 0, 0.03, 0.008, 0, 0.2}, retire_a_rack},
     {{"social, retired, drifted, pins", social_graph, 0.1, 0.03, 0.15, 0.02, 0.205}, retire_a_rack},
+    {{"social, retired, cramped", social_graph, 1, 0.005, 1, 0.02, 0.25}, retire_a_rack},
     {{"social, new rack", social_graph, 0, 0.03, 0.02, 0, 0.198}, add_a_rack},
     {{"social, new rack, drifted", social_graph, 0.1, 0.03, 0.035, 0, 0.27}, add_a_rack},
     {{"social, new rack, hashed", social_graph, 1, 0.03, 1, 0, 0.21}, add_a_rack},

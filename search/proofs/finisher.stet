@@ -121,7 +121,10 @@ proof fn two_racks_decide(finisher: Finisher, item: Int, to: u32) {
     imbalance_after(finisher.rules, finisher.racks, after, from, to)
     prove finisher.rules.allow(after)
       == (finisher.may_leave(item)
-        and finisher.loads[to] + finisher.rules.sizes[item] <= finisher.bounds[to].most)
+        and finisher.loads[to] + finisher.rules.sizes[item] <= finisher.bounds[to].most
+        and (finisher.bounds[to].capacity > 0
+          or to == finisher.rules.start[item]
+          or finisher.rules.sizes[item] == 0))
   }
 }
 
