@@ -1,10 +1,7 @@
 # Notes
 
 ## Open questions
-The ticket for the least gain says that a call which gains too little leaves the placement alone, and reports on it. It doesn't mention racks that are over capacity or under a floor, where that can break a rule below. Those rules were kept.
-- **Should a least gain hold up relief?** A drain often adds traffic, so any least gain would stop it for good, against rule 11. For now, if a single move would lessen the excess or the shortfall, `rebalance` relieves the racks whatever the gain.
-- **Should it hold up relief that takes several moves at once,** such as a trade of two items? No rule demands that relief, so for now it does, as the ticket says. It also holds up any further relief that the skipped moves for traffic would have made room for. Both can only happen with unlike sizes.
-- **Should `improve` cure an overfull rack for too small a gain?** A report on the old placement would break rule 6, so for now it refuses the job as over capacity, and moves nothing.
+None.
 
 ## Rules that always hold
 For both calls:
@@ -33,7 +30,10 @@ For `rebalance`, where excess is the load above the capacities and shortfall is 
 ## Other rules
 - An item counts against the budget once, if it ends on another rack, however often the search moved it. An item of size 0 moves for free, even with a budget of 0.
 - Within the budget, the search prefers a better placement, however small the gain and however much more data it moves. Only ties go to the placement that moves less. The budget and the least gain are the only brakes on migration.
-- A call's gain is the crossing weight before it, less that of the placement that it found after all its cycles. If that's at least the least gain, the placement is the one that I'd get without the option. If not, mine is left alone and the report describes it, except as the open questions say.
+- A call's gain is the crossing weight before it, less that of the placement that it found after all its cycles. If that's at least the least gain, the placement is the one that I'd get without the option. If not, mine is left alone and the report describes it, except as the next three lines say.
+- A least gain doesn't hold up relief that a single move can begin. If one would lessen the excess or the shortfall, `rebalance` relieves the racks whatever the gain.
+- It may hold up relief that takes several moves at once, such as a trade of two items, or that the skipped moves for traffic would have made room for, except as rule 14 says.
+- `improve` refuses an overfull job whose cure gains too little, as over capacity, and moves nothing.
 - When `rebalance` has to relieve racks though the call gains too little, it makes only the moves for relief, and prefers those that add less traffic. It needn't be the least data that would do. I get what the search found instead if that saves the least gain compared with relief alone, and is as well balanced.
 - Rule 13 holds for items of size 0 too, so relief alone never moves one.
 - Balance means the capacities and the floors, and nothing more. A rack with no floor may be emptied.
