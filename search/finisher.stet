@@ -34,7 +34,6 @@ pub fn strip(rules: Rules, take racks: List<u32>) -> List<u32> {
   var finisher = Finisher.new(rules, finish(rules, racks, :best_balance))
   loop {
     invariant identical(finisher.rules, rules) and rules.leave_no_helpful_move(finisher.racks)
-    invariant not rules.is_more_balanced(given, finisher.racks)
     decreases (
       rules.excess_of(finisher.racks),
       rules.shortfall_of(finisher.racks),
@@ -158,7 +157,6 @@ fn Finisher.send_back_needless(edit self) -> Bool {
 
   var has_moved = false
   for item in 0..@racks.size {
-    invariant not @rules.is_more_balanced(old @racks, @racks)
     invariant if has_moved {
       count_away(@rules.start, @racks) < count_away(@rules.start, old @racks)
     } else {

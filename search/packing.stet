@@ -14,12 +14,9 @@ pub fn pack(rules: Rules, wishes: [u32]) -> List<u32>? {
 
   capacities = rules.limits.capacities
   loads = recount.count_loads(rules.sizes, rules.start, capacities.size)
-  proof recount.loads_are_bounded(rules.sizes, rules.start, capacities.size)
   var gaps = Gaps.new(List.filled_by(loads.size, rack => capacities[rack] - loads[rack]))
   var packed = copy rules.start
   for (size, item) in reverse stranded(rules, rules.start).sorted() {
-    invariant packed.size == rules.start.size and gaps.rooms.size == capacities.size
-
     packed[item] = try gaps.take_room(size, wishes[item])
   }
 

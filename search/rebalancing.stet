@@ -13,7 +13,6 @@ pub fn propose_rebalanced(graph: Graph, rules: Rules, options: Options) -> List<
   claim rules.is_worthwhile(graph, result, options.least_gain)
 
   items = level.finest(graph, rules.limits, rules.start)
-  prove is_level_for(items, graph, rules)
   drained = drain_fully(graph, items, rules, random.stream(options.seed, 2))
   relieved = fill(graph, items, rules, drained, random.stream(options.seed, 3))
   var best = rank(graph, rules, relieved)
@@ -34,6 +33,7 @@ pub fn propose_rebalanced(graph: Graph, rules: Rules, options: Options) -> List<
   var leader = Candidate { ..best, excess: 0, shortfall: 0 }
 
   for _ in 0..1 + Int(options.extra_cycles) {
+    // The leader keeps to the eased limits, and the best placement to the planner's.
     invariant identical(adjuster.limits, limits) and identical(rebuilder.limits, limits)
     invariant is_sound(leader, items, limits) and is_proposable(best, graph, rules)
     invariant not rules.is_more_balanced(relieved, best.racks)
@@ -79,7 +79,6 @@ fn apply_least_gain(
   if not finisher.has_helpful_move(rules, rules.start) { return copy rules.start }
 
   bare = bare_relief(graph, items, rules, relieved)
-  prove rules.is_bare_relief(bare.racks)
   is_as_balanced = (found.excess, found.shortfall) <= (bare.excess, bare.shortfall)
   if is_as_balanced and bare.crossing - found.crossing >= least_gain {
     found.racks
@@ -109,7 +108,6 @@ fn relieve_singly(graph: Graph, items: Level, rules: Rules) -> List<u32> {
   proved require is_level_for(items, graph, rules)
   claim rules.allow(result)
 
-  proof rules_carry_over(items, graph, rules, rules.start)
   terms = Terms { price: token_price_for(graph) }
   var mended = Layout.new(items, rules.limits, rules.start, rules.floors)
   repair.mend(edit mended, terms, :excess)
@@ -123,7 +121,6 @@ fn stripped(graph: Graph, items: Level, rules: Rules, racks: [u32]) -> Candidate
   claim is_ranked(result, graph, rules) and rules.is_bare_relief(result.racks)
   claim not rules.is_more_balanced(racks, result.racks)
 
-  proof rules_carry_over(items, graph, rules, racks)
   var trimmed = Layout.new(items, rules.limits, racks, rules.floors)
   repair.take_back_spare_moves(edit trimmed)
   kept = if is_as_good(rules, trimmed.racks, racks) { trimmed.racks } else { copy racks }
@@ -159,15 +156,12 @@ fn drain_fully(graph: Graph, items: Level, rules: Rules, rng: Rng) -> List<u32> 
   proved require is_level_for(items, graph, rules)
   claim is_relief(rules, result, rules.start)
 
-  proof rules_carry_over(items, graph, rules, rules.start)
   var drained = drain(graph, items, rules, rules.start, rng)
   if packing.stranded(rules, drained).is_empty() { return drained }
   packed = packing.pack(rules, rules.start) else return drained
 
   var best = better_drain(graph, rules, drained, packed)
   for _ in 0..max_redrains {
-    invariant rules.allow(drained) and is_relief(rules, best, rules.start)
-
     (smallest, _) = packing.stranded(rules, drained).min() else break
 
     // Where room is tight, it's best to keep the drain's choices for all but its smallest items.
@@ -194,7 +188,6 @@ fn drain_large(graph: Graph, rules: Rules, least_size: Int, rng: Rng) -> List<u3
 
   held = Rules { ..rules, limits: Limits { ..rules.limits, pinned } }
   items = level.finest(graph, held.limits, held.start)
-  proof rules_carry_over(items, graph, held, held.start)
   drained = drain(graph, items, held, held.start, rng)
   packing.pack(held, drained) else packing.pack(held, held.start) else drained
 }

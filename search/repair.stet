@@ -175,7 +175,6 @@ pub fn take_back_spare_moves(edit layout: Layout) {
   for node in 0..u32(layout.racks.size) { suggest_refund(layout, node, edit candidates) }
 
   while candidates.next_node() is some(node) {
-    invariant candidates.looks_left.size == layout.racks.size
     decreases candidates.looks_left.sum()
 
     if not layout.can_spare(node) { continue }

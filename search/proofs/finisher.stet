@@ -119,6 +119,8 @@ proof fn two_racks_decide(finisher: Finisher, item: Int, to: u32) {
   } else if to < finisher.loads.size {
     totals_after(finisher, item, to)
     imbalance_after(finisher.rules, finisher.racks, after, from, to)
+
+    // The finisher needn't test for a retired rack, since no move to one is ever helpful.
     prove finisher.rules.allow(after)
       == (finisher.may_leave(item)
         and finisher.loads[to] + finisher.rules.sizes[item] <= finisher.bounds[to].most
