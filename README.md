@@ -75,7 +75,7 @@ It takes what `improve` does, and a floor for each rack: the least load that you
 - **No data is migrated onto a retired rack,** which is one of capacity 0, even if that would lower the traffic or the excess.
 - **An excess of 0 doesn't mean that a retired rack has no items.** In both calls, items of size 0 may stay on it, or move to it. Look at the placement before you switch a rack off.
 - **A well-formed job is never refused.** If budget, room or pins prevent a full cure, it does what it can, and you can call it again the next night. It never stops where moving one more item would lower the excess, or the shortfall at equal excess.
-- **If all items have size 1, it reaches the least excess possible, and then the least shortfall. With unlike sizes it may miss those,** as when a cure takes a trade of two items, or just the right items for a tight budget. It missed them for a quarter of the tests' cramped six-item jobs. Rarely, `improve` finds such a trade where `rebalance` doesn't.
+- **If all items have size 1, it reaches the least excess possible, and then the least shortfall. With unlike sizes it may miss those,** as when a cure takes a trade of two items, or just the right items for a tight budget. It missed them for 102 of the tests' 452 cramped six-item jobs. Rarely, `improve` finds such a trade where `rebalance` doesn't.
 - **A drain that fits largest first is finished in one call,** whatever the least gain. That's if only retired racks are over capacity, none of their items is pinned, the budget covers them all, and they'd fit when placed largest first, each on the rack with the least room that holds it. It may choose another placement, to keep linked items together.
 - With no floors and a placement that fits, it gives the placement that `improve` does.
 
@@ -91,7 +91,7 @@ Here is part of `out/bench 1000000 rebalance`, on the social graph that's descri
 | A rack is added | 2% | 1.49% to 0 | 19.68% to 19.66% | 2.00% | 22 s | 20 s |
 | The same, with a tenth of the items misplaced | 3.5% | 1.49% to 0 | 34.52% to 24.97% | 3.50% | 25 s | 21 s |
 
-It takes up to about twice as long as `improve`. The worst that's been measured is three times, for filling 15,000 new racks with items that have no links, where `improve` has nothing to do.
+It takes up to about twice as long as `improve`. The worst that's been measured is three times, for filling 15,000 new racks with items that have no links, where `improve` has nothing to do. A drain that has to make room for stranded items is tried up to three more times, which has about doubled a call's time.
 
 ## Skip a small gain
 
@@ -134,7 +134,7 @@ The result may not be the best there is. Leave the racks some room: the search c
 - Malformed arrays and a negative least gain are always refused, and a call that's refused leaves the placement alone.
 - No pinned item moves, and the moved size is within the budget.
 - Every figure in a report equals an exact recount.
-- When the search compares two candidates, it keeps the one with less excess, then less shortfall, then less crossing weight, and then the one that moves less (the claims are in search/search.stet). That it compares all of its candidates is only tested.
+- When the search for less traffic compares two candidates, it keeps the one with less excess, then less shortfall, then less crossing weight, and then the one that moves less (the claims are in search/search.stet). That it compares all of its candidates is only tested.
 
 Of `improve`:
 - A well-formed job whose placement fits always gets a report. If a job is refused as over capacity, the rack that's named really is.
@@ -147,13 +147,13 @@ Of `rebalance` (its terms are defined in core/rules.stet):
 - No rack gets worse, and no item of size above 0 ends on a retired rack unless it started there. Both are checked on every call: the search drops any candidate that would break them. That this doesn't cost it its good candidates is only tested.
 - The placement only changes to one that's strictly better.
 - With a least gain above 0, the placement only changes if it gains that much, or if relief was due and the racks end better balanced. Relief is due if a single move could have lowered the excess, or the shortfall at equal excess.
-- If it changes for too small a gain, no moved item could go back within the rules and leave the balance as good, or else it saves the least gain compared with some placement of that kind that leaves no relief for a single move to make.
+- If it changes for too small a gain, the result is bare relief, or saves the least gain compared with some bare relief. Relief is bare if no moved item could go back within the rules and leave the balance as good, and no single move would improve it.
 - What the search found is kept if it gains enough, or if the least gain is 0 (the claim is in search/rebalancing.stet).
 - When it returns, no single move that the rules allow would lower the excess, or the shortfall at equal excess.
 
 **Where the proofs stop.** They don't say that the search lowers traffic: one that never moved an item for traffic's sake would meet them all. They put no limit on time, memory or the depth of recursion. They cover the Stet code and not the C++ header, and rely on the claims of Stet's own library, which are proved separately. They assume that parallel work gives a plain loop's result.
 
-Nor do they say that relief makes the best use of the budget or the room. With unlike sizes, other items might have cured a rack with less data moved, and a rack may stay overfull though there was room and budget to cure it.
+Nor do they say that relief makes the best use of the budget or the room. With unlike sizes, other items might have cured a rack with less data moved, and a rack may stay overfull though there was room and budget to cure it. [REVIEWS.md](REVIEWS.md) has some gaps that are still open, beside the faults that have since been mended.
 
 **Only tested:**
 - That it finds good placements, against every placement of small jobs and the planted ones of large graphs.
@@ -161,7 +161,7 @@ Nor do they say that relief makes the best use of the budget or the room. With u
 - That `rebalance` reaches the least excess and shortfall if all items have size 1, gives relief the budget first, moves linked items together, and matches `improve` when there's nothing to relieve. Its time is only measured.
 - That a drain which fits largest first is finished in one call, against a plain model on thousands of cramped jobs, and that it still keeps linked items together.
 - That the least gain doesn't steer the search, so a gain that's enough gives the placement that you'd get without it.
-- That relief alone prefers the moves that add less traffic, and that it's the placement which other moves have to beat by the least gain.
+- That bare relief prefers the moves that add less traffic, and that other moves are measured against the very relief that you'd get without them.
 - That followers of pinned items don't spoil the result for items whose room and budget they don't take.
 - That items with no links take less memory than linked ones.
 - That each extra cycle is run, and never makes what the search finds worse. With a least gain, `rebalance` may then hold back a placement that's better balanced and gains less.
