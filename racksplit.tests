@@ -1,6 +1,6 @@
 import random
-import ./tests/jobs { Edge, Job, followed_hub, heavy_pair, overfull_job, random_job, split_pairs }
-import ./tests/jobs { wild_job }
+import ./tests/jobs { followed_hub, heavy_pair, overfull_job, random_job, split_pairs, wild_job }
+import ./tests/model { Edge, Job }
 
 // Improves the job's placement, checks every rule against the plain model, and returns the result.
 fn improved(job: Job, options: Options = Options {}) -> List<u32> {
@@ -274,32 +274,11 @@ test "less crossing weight wins, however much more data it moves" {
   expect improved(job) == [0, 1, 0]
 }
 
-// Tries every placement. If none that keeps the limits is better, it returns the job's own weight.
-fn least_crossing(job: Job) -> Int {
-  rack_count = job.capacities.size
-  var least = job.crossing(job.placement)
-  for code in 0..rack_count.pow(job.sizes.size) {
-    racks = List.filled_by(job.sizes.size, item => {
-      if job.pinned[item] != 0 {
-        job.placement[item]
-      } else {
-        u32(code / rack_count.pow(item) % rack_count)
-      }
-    })
-
-    if job.moved(racks) <= job.move_budget and job.fits(racks) {
-      least = min(least, job.crossing(racks))
-    }
-  }
-
-  least
-}
-
 test "nine in ten of the small jobs that can be improved get the best placement there is" {
   var improvable = 0, solved = 0
   for seed in 0..400 {
     job = random_job(seed, 6)
-    least = least_crossing(job)
+    least = job.least_crossing()
     if least == job.crossing(job.placement) { continue }
     improvable += 1
     solved += Int(job.crossing(improved(job)) == least)
@@ -314,7 +293,7 @@ test "19 in 20 of the small overfull jobs that can be relieved are, and the rest
     job = overfull_job(seed, 6)
     if job.fits(job.placement) { continue }
 
-    least = least_crossing(job)
+    least = job.least_crossing()
     relievable += Int(least < job.crossing(job.placement))
     placement = improved(job) catch refusal {
       expect refusal is :over_capacity(rack) and job.rooms(job.placement)[rack] < 0

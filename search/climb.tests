@@ -1,4 +1,5 @@
-import /tests/jobs { Job, random_job }
+import /tests/jobs { random_job }
+import /tests/model { Job }
 
 fn climbed(job: Job, terms: Terms = Terms { price: 0.0 }) -> List<u32> {
   items = job.finest()

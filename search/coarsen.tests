@@ -1,4 +1,5 @@
-import /tests/jobs { Job, random_job }
+import /tests/jobs { random_job }
+import /tests/model { Job }
 import ./layout { Layout }
 
 test "a placement of a coarse level measures the same when it's expanded" (seed: Int) {

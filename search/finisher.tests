@@ -1,5 +1,6 @@
 import random
-import /tests/jobs { Job, lopsided_job, wild_job }
+import /tests/jobs { lopsided_job, wild_job, with_floors }
+import /tests/model { Job }
 
 fn finished(job: Job, goal: Goal = :best_balance) -> List<u32> {
   racks = finish(job.rules(), job.placement, goal)
@@ -9,13 +10,13 @@ fn finished(job: Job, goal: Goal = :best_balance) -> List<u32> {
 }
 
 test "no helpful move is left" (seed: Int) {
-  for job in [lopsided_job(seed, 12, 9), wild_job(seed, 12).with_floors(seed)] {
+  for job in [lopsided_job(seed, 12, 9), with_floors(wild_job(seed, 12), seed)] {
     expect job.missed_move(finished(job)) is none
   }
 }
 
 test "a helpful move is noticed exactly if trying each move finds any" (seed: Int) {
-  for job in [lopsided_job(seed, 12, 9), wild_job(seed, 12).with_floors(seed)] {
+  for job in [lopsided_job(seed, 12, 9), with_floors(wild_job(seed, 12), seed)] {
     for racks in [job.placement, finished(job)] {
       expect has_helpful_move(job.rules(), racks) == (job.missed_move(racks) is not none)
     }
@@ -42,7 +43,7 @@ test "a rack that was overfull may be again, by no more than it was, if that les
 
 test "stripping leaves no needless move and no helpful one, whatever has moved" (seed: Int) {
   var rng = random.new(seed)
-  for job in [lopsided_job(seed, 12, 9), wild_job(seed, 12).with_floors(seed)] {
+  for job in [lopsided_job(seed, 12, 9), with_floors(wild_job(seed, 12), seed)] {
     var racks = copy job.placement
     for _ in 0..50 {
       var tried = copy racks

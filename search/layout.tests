@@ -1,4 +1,5 @@
-import /tests/jobs { Job, random_job }
+import /tests/jobs { random_job, with_floors }
+import /tests/model { Job }
 
 fn Layout.expect_to_match(self, job: Job) {
   expect @rooms == job.rooms(@racks)
@@ -10,7 +11,7 @@ fn Layout.expect_to_match(self, job: Job) {
 }
 
 test "the running totals and bounds hold through any moves" (seed: Int, moves: List<(u8, u8)>) {
-  job = random_job(seed, 12).with_floors(seed)
+  job = with_floors(random_job(seed, 12), seed)
   items = job.finest()
   var layout = Layout.new(items, job.limits(), job.placement, job.floors)
   for (node_choice, rack_choice) in moves {

@@ -1,4 +1,4 @@
-import /tests/jobs { Job }
+import /tests/model { Job }
 
 type Item = Int where 0 <= it < 5
 

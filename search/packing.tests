@@ -1,4 +1,5 @@
-import /tests/jobs { Job, retiring_job }
+import /tests/jobs { retiring_job }
+import /tests/model { Job }
 
 test "with no wishes, it packs exactly the jobs that the plain model does" (
   seed: Int,

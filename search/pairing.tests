@@ -1,4 +1,4 @@
-import /tests/jobs { Job }
+import /tests/model { Job }
 
 fn groups_of(job: Job, seed: Int, max_size: Int = 99) -> List<List<u32>> {
   var rng = random.new(seed)

@@ -1,4 +1,4 @@
-import /tests/jobs { Job }
+import /tests/model { Job }
 
 // Items 1 to 3 have size 2, and would gain 8, 6 and 2 by joining item 0.
 fn rate(move_budget: Int, racks: [u32], relief_size: Int = 0) -> F64 {

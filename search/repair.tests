@@ -1,4 +1,4 @@
-import /tests/jobs { Job }
+import /tests/model { Job }
 
 fn relieved(job: Job, fault: Fault = :excess) -> List<u32> {
   items = job.finest()

@@ -1,4 +1,5 @@
-import /tests/jobs { Job, lopsided_job, random_job, wild_job }
+import /tests/jobs { lopsided_job, random_job, wild_job, with_floors }
+import /tests/model { Job }
 
 test "fitting the racks outranks filling them, then traffic, and then the budget" {
   plain = Candidate { racks: [], excess: 1, shortfall: 1, crossing: 5, unspent: 5 }
@@ -54,7 +55,7 @@ test "a proposal is never worse than the seed's two candidates, and polishing ma
 
 test "mending makes no rack worse, so its work is never thrown away" (seed: Int, item_count: u8) {
   fault: Fault = each(:excess, :shortfall)
-  for job in [lopsided_job(seed, item_count, 9), wild_job(seed, item_count).with_floors(seed)] {
+  for job in [lopsided_job(seed, item_count, 9), with_floors(wild_job(seed, item_count), seed)] {
     var mender = Search.new(job.graph(), job.limits(), random.new(seed), job.floors)
     expect job.allows(mender.mend_level(job.finest(), job.placement, fault))
   }

@@ -1,8 +1,9 @@
 import random
 import /racksplit
 import /search/search { Options }
-import ./jobs { Job, followed_hub, heavy_pair, lopsided_job, random_job, retiring_job, split_pairs }
-import ./jobs { wild_job }
+import ./jobs { followed_hub, heavy_pair, lopsided_job, random_job, retiring_job, split_pairs }
+import ./jobs { wild_job, with_floors }
+import ./model { Job }
 
 // Rebalances the job, checks every rule against the plain model, and returns the result.
 fn rebalanced(job: Job, options: Options = Options {}) -> List<u32> {
@@ -20,25 +21,19 @@ fn rebalanced(job: Job, options: Options = Options {}) -> List<u32> {
   placement
 }
 
-// Less is better.
-fn Job.standing(self, placement: [u32]) -> (Int, Int, Int) {
-  (excess, shortfall) = @imbalance(placement)
-  (excess, shortfall, @crossing(placement))
-}
-
 test "the rules hold for any job" (seed: Int, item_count: u8, search_seed: u64, again: Bool) {
   options = Options { seed: search_seed, extra_cycles: u32(Int(again)) }
   _ = rebalanced(lopsided_job(seed, item_count, 9), options)
-  _ = rebalanced(wild_job(seed, item_count).with_floors(seed), options)
+  _ = rebalanced(with_floors(wild_job(seed, item_count), seed), options)
 }
 
 test "the rules hold for thousands of small jobs, and some that are split into batches" {
   for seed in 0..1_500 {
     _ = rebalanced(lopsided_job(seed, seed % 12, 9))
-    _ = rebalanced(wild_job(seed, seed % 12).with_floors(seed))
+    _ = rebalanced(with_floors(wild_job(seed, seed % 12), seed))
   }
 
-  for seed in 0..6 { _ = rebalanced(wild_job(seed, 1_500).with_floors(seed)) }
+  for seed in 0..6 { _ = rebalanced(with_floors(wild_job(seed, 1_500), seed)) }
 }
 
 test "there may be no items or no racks" {
@@ -198,28 +193,13 @@ test "linked items of unlike sizes move together too, when the budget runs out" 
   expect job.crossing(moved) <= 40 and job.moved(moved) > job.move_budget - 2_000
 }
 
-// Tries every placement, and returns the best standing of those that are allowed.
-fn best_standing(job: Job) -> (Int, Int, Int) {
-  rack_count = job.capacities.size
-  var best = job.standing(job.placement), racks = copy job.placement
-  for code in 0..rack_count.pow(racks.size) {
-    for item in 0..racks.size { racks[item] = u32(code / rack_count.pow(item) % rack_count) }
-    if job.moved(racks) <= job.move_budget and job.allows(racks) {
-      standing = job.standing(racks)
-      if standing < best { best = standing }
-    }
-  }
-
-  best
-}
-
 // Of the small jobs that can be bettered, returns how many there are, how many get the least excess
 // and shortfall, and how many also get the least crossing weight.
 fn score_on_small_jobs(max_size: Int) -> (Int, Int, Int) {
   var total = 0, balanced = 0, solved = 0
   for seed in 0..600 {
     job = lopsided_job(seed, 6, max_size)
-    best = best_standing(job)
+    best = job.best_standing()
     if best == job.standing(job.placement) { continue }
     found = job.standing(rebalanced(job))
     total += 1
@@ -240,30 +220,10 @@ test "three in four small jobs with unlike sizes get the best balance" {
   expect total > 300 and balanced * 4 >= total * 3 and solved * 3 >= total * 2
 }
 
-// If every item has size 1, each move can cure 1 of the excess and 1 of the shortfall, for as long
-// as there's budget, an item that's free to leave, and a rack to take it.
-fn least_imbalance(job: Job) -> (Int, Int) {
-  var free = List.filled(job.capacities.size, 0)
-  for item, rack in job.placement { free[rack] += Int(job.pinned[item] == 0) }
-
-  var over_capacity = 0, over_floor = 0, room = 0
-  for rack, load in job.loads(job.placement) {
-    over_capacity += (load - job.capacities[rack]).clamp(0, free[rack])
-    over_floor += (load - job.floors[rack]).clamp(0, free[rack])
-    room += max(job.capacities[rack] - load, 0)
-  }
-
-  (excess, shortfall) = job.imbalance(job.placement)
-  (
-    excess - min(min(over_capacity, room), job.move_budget),
-    shortfall - min(min(over_floor, shortfall), job.move_budget),
-  )
-}
-
 test "the least imbalance is what trying every placement finds" (seed: Int) {
   job = lopsided_job(seed, 5, 1)
-  (excess, shortfall, _) = best_standing(job)
-  expect least_imbalance(job) == (excess, shortfall)
+  (excess, shortfall, _) = job.best_standing()
+  expect job.least_imbalance() == (excess, shortfall)
 }
 
 test "larger jobs with items of size 1 get the least excess, and then the least shortfall" (
@@ -277,8 +237,8 @@ test "larger jobs with items of size 1 get the least excess, and then the least 
   many_racks.capacities = many_racks.capacities.map(_ => rng.below(item_count / 4 + 2))
   many_racks.move_budget = rng.below(item_count + 1)
 
-  for job in [lopsided_job(seed, item_count, 1), many_racks.with_floors(seed)] {
-    expect job.imbalance(rebalanced(job, Options { seed: search_seed })) == least_imbalance(job)
+  for job in [lopsided_job(seed, item_count, 1), with_floors(many_racks, seed)] {
+    expect job.imbalance(rebalanced(job, Options { seed: search_seed })) == job.least_imbalance()
   }
 }
 
@@ -410,7 +370,7 @@ test "the least gain takes or leaves what's found after all the cycles, unless r
   options = Options { seed: search_seed, extra_cycles: cycles % 3 }
   expect_least_gain_applied(random_job(seed, item_count % 41), options)
   expect_least_gain_applied(lopsided_job(seed, item_count % 41, 9), options)
-  expect_least_gain_applied(wild_job(seed, item_count % 41).with_floors(seed), options)
+  expect_least_gain_applied(with_floors(wild_job(seed, item_count % 41), seed), options)
 }
 
 test "if no gain is enough, items of size 1 get the best balance, and only move for relief" (
@@ -419,7 +379,7 @@ test "if no gain is enough, items of size 1 get the best balance, and only move 
 ) {
   job = lopsided_job(seed, item_count, 1)
   placement = rebalanced(job, Options { least_gain: Int.max_value() })
-  expect job.imbalance(placement) == least_imbalance(job)
+  expect job.imbalance(placement) == job.least_imbalance()
 
   loads = job.loads(job.placement)
   for item, to in placement {
@@ -464,7 +424,7 @@ test "relief alone moves no item that could have stayed, and other moves have to
   search_seed: u64,
 ) {
   never_enough = Options { seed: search_seed, least_gain: Int.max_value() }
-  for job in [lopsided_job(seed, item_count, 9), wild_job(seed, item_count).with_floors(seed)] {
+  for job in [lopsided_job(seed, item_count, 9), with_floors(wild_job(seed, item_count), seed)] {
     bare = rebalanced(job, never_enough)
     (before, after) = (job.crossing(job.placement), job.crossing(bare))
     if after == 0 and job.weights.sum() == Int.max_value() { continue }
@@ -520,7 +480,7 @@ test "a drain that fits largest first is finished in one call, whatever the leas
   job = retiring_job(seed, item_count)
   for least_gain in [0, 1, Int.max_value()] {
     _ = expect_drained_if_it_fits(job, Options { seed: search_seed, least_gain })
-    _ = expect_drained_if_it_fits(job.with_floors(seed), Options { seed: search_seed, least_gain })
+    _ = expect_drained_if_it_fits(with_floors(job, seed), Options { seed: search_seed, least_gain })
   }
 }
 
