@@ -1,6 +1,8 @@
 import random
-import ./tests/jobs { followed_hub, heavy_pair, overfull_job, random_job, split_pairs, wild_job }
+import ./tests/jobs { add_followers, add_hub, clique, dealt_grid, followed_hub, heavy_pair }
+import ./tests/jobs { split_pairs }
 import ./tests/model { Edge, Job }
+import ./tests/random_jobs { overfull_job, random_job, relievable_job, wild_job, with_followers }
 
 // Improves the job's placement, checks every rule against the plain model, and returns the result.
 fn improved(job: Job, options: Options = Options {}) -> List<u32> {
@@ -81,16 +83,6 @@ test "malformed arrays are refused before anything is written" {
   expect placement == [0, 1]
 }
 
-// Returns links between every two of the items in `first..end`.
-fn clique(first: Int, end: Int) -> List<Edge> {
-  var edges = List<Edge>()
-  for a in first..end {
-    for b in first..a { edges.push((a, b, 10)) }
-  }
-
-  edges
-}
-
 test "a tight group moves as one, though each of its items would lose by going first" {
   job = Job.new(clique(0, 8) + [(0, 8, 1)], [0, 0, 0, 0, 0, 0, 0, 0, 1], [8, 20])
   expect improved(job).all(rack => rack == 1)
@@ -154,42 +146,6 @@ test "an overfull rack gets the budget that it needs, before traffic does" {
   (job.sizes[0], job.sizes[1], job.sizes[2]) = (100, 100, 400)
   job.move_budget = 102
   expect job.crossing(improved(job)) == 1 + 3 * 5
-}
-
-// Some racks of large, linked items are over capacity. A spare rack and the budget can take each
-// one's excess and its largest item on top, whichever items leave, and a little more. Small strays
-// compete for both, and any one of them gains more than the relief could lose. So a placement
-// exists that fits and has less crossing weight.
-fn relievable_job(seed: Int, items_per_rack: Size) -> Job {
-  var rng = random.new(seed), job = Job.new([], [], []), ample = 0
-  for rack in 0..u32(1 + rng.below(4)) {
-    first = job.sizes.size
-    least_size = 1 + rng.below(30)
-    for at in 0..items_per_rack {
-      links = List.filled_by(3, _ => (first + rng.below(at + 1), 1 + rng.below(9)))
-      job.add_item(least_size + rng.below(least_size), rack, links)
-    }
-
-    sizes = job.sizes[first..]
-    excess = 1 + rng.below(max(sizes.sum() >> rng.below(8), 1))
-    job.capacities.push(max(sizes.sum() - excess, 0))
-    ample += excess + (sizes.max() else 0)
-  }
-
-  anchor = job.sizes.size
-  spare_rack = u32(job.capacities.size)
-  job.add_item(0, spare_rack, [])
-  job.pinned[anchor] = 1
-
-  stray_count = 1 + rng.below(200)
-  stray_weight = job.weights.sum() + 2
-  for at in 0..stray_count {
-    job.add_item(1, spare_rack + 1, [(anchor, stray_weight), (anchor + 1 + at / 2 * 2, 1)])
-  }
-
-  job.capacities += [ample + 1 + rng.below(1 << rng.below(8)), stray_count]
-  job.move_budget = ample + 1 + rng.below(1 << rng.below(8))
-  job
 }
 
 test "overfull racks are always relieved if there's ample room and budget, and traffic to save" (
@@ -429,72 +385,24 @@ test "followers of a pinned item don't stop groups from joining it" {
   expect placement.all(rack => rack == 0)
 }
 
-// Each item is linked to the one on its right and the one below. They're dealt out to the racks.
-fn dealt_grid(side: Int, rack_count: Int, capacity: Int) -> Job {
-  var job = Job.new([], [], List.filled(rack_count, capacity))
-  for item in 0..side * side {
-    var links = List<(Int, Int)>()
-    if item % side + 1 < side { links.push((item + 1, 1)) }
-    if item / side + 1 < side { links.push((item + side, 1)) }
-    job.add_item(1, u32(item % rack_count), links)
-  }
-
-  job
-}
-
-// Adds a rack that a pinned item fills, and returns that item.
-fn Job.add_hub(edit self, size: Int) -> Int {
-  @add_item(size, u32(@capacities.size), [])
-  @capacities.push(size)
-  @pinned[@sizes.size - 1] = 1
-  @sizes.size - 1
-}
-
-// Adds items of size 1 to a hub's rack, and just enough capacity for them.
-fn Job.add_followers(edit self, count: Int, hub: Int, links: [(Int, Int)]) {
-  rack = @placement[hub]
-  for _ in 0..count { @add_item(1, rack, links) }
-  @capacities[rack] += count
-}
-
 test "followers on a rack of their own don't spoil a grid's placement" {
   var job = dealt_grid(216, 64, 750)
-  hub = job.add_hub(1)
-  job.add_followers(200_000, hub, [(hub, 1)])
+  hub = add_hub(edit job, 1)
+  add_followers(edit job, 200_000, hub, [(hub, 1)])
   expect job.crossing(job.placement) == 92_880 and job.crossing(improved(job)) <= 4_000
-}
-
-// Adds followers on full racks of their own, none of which can gain by moving. They may be with
-// their hub, be torn between two, or be kept from it by the hub's own size or its other followers.
-fn Job.with_followers(take self, seed: Int) -> Job {
-  var job = self, rng = random.new(seed)
-  for _ in 0..1 + rng.below(3) {
-    (count, weight) = (1 + rng.below(8_000), 1 + rng.below(99))
-    (near, far) = (job.add_hub(1), job.add_hub(1 + rng.below(2) * count))
-    links: List<(Int, Int)> = match rng.below(3) {
-      0 => [(near, weight)]
-      1 => [(near, weight), (far, weight)]
-      else => [(far, weight)]
-    }
-
-    job.add_followers(count, near, links)
-    job.add_followers(rng.below(2) * count, far, [(far, weight)])
-  }
-
-  job
 }
 
 test "followers that can't gain leave groups the whole of a tight budget" {
   seed = each(0..30)
   groups = Job { ..followed_hub(40, 2 + seed % 9, 0), move_budget: 20 * (2 + seed % 9) }
-  job = groups.with_followers(seed)
+  job = with_followers(groups, seed)
   expect job.crossing(job.placement) - job.crossing(improved(job)) == job.move_budget
 }
 
 // The followers change the order in which nodes pair, so the result may be another one.
 test "followers that can't gain leave a grid's placement about as good" {
   grid = dealt_grid(64, 16, 264)
-  job = grid.with_followers(each(0..30))
+  job = with_followers(grid, each(0..30))
   placement = improved(job)
   expect placement[4_096..] == job.placement[4_096..]
   expect 10 * grid.crossing(placement[..4_096]) <= 13 * grid.crossing(improved(grid))

@@ -1,6 +1,6 @@
 import random
-import /tests/jobs { lopsided_job }
 import /tests/model { Job }
+import /tests/random_jobs { lopsided_job }
 
 test "only a rack that started over capacity may stay over it, or drop below its floor" {
   job = Job { ..Job.new([], [0, 0, 0, 1, 1], [2, 4, 1]), floors: [2, 2, 1] }

@@ -1,5 +1,5 @@
-import /tests/jobs { random_job }
 import /tests/model { Job }
+import /tests/random_jobs { random_job }
 
 fn climbed(job: Job, terms: Terms = Terms { price: 0.0 }) -> List<u32> {
   items = job.finest()

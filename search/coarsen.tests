@@ -1,5 +1,6 @@
-import /tests/jobs { random_job }
+import /tests/jobs { even_row }
 import /tests/model { Job }
+import /tests/random_jobs { partly_idle_job, random_job }
 import ./layout { Layout }
 
 test "a placement of a coarse level measures the same when it's expanded" (seed: Int) {
@@ -27,36 +28,10 @@ test "a placement of a coarse level measures the same when it's expanded" (seed:
 
 test "a path collapses to one node in each zone" {
   placement = List.filled_by(16, item => u32(item / 8))
-  job = Job.new(List.filled_by(15, item => (item, item + 1, 1)), placement, [8, 8])
+  job = Job.new(even_row(16), placement, [8, 8])
   var rng = random.new(0), coarsest = Coarser { level: job.finest(), parents: [], zones: placement }
   while coarsen(coarsest.level, coarsest.zones, 8, edit rng) is some(next) { coarsest = next }
   expect coarsest.level.sizes == [8, 8] and coarsest.zones == [0, 1]
-}
-
-// Some of 8,000 items are linked in a path or at random. The rest are a mix of items with no links,
-// with links that can't cross, in pairs of their own, or linked only to a pinned item.
-fn partly_idle_job(seed: Int) -> Job {
-  var rng = random.new(seed), job = Job.new([], [], List.filled(1 + rng.below(4), 24_000))
-  busy_count = 8_000 >> rng.below(8)
-  is_path = rng.chance(0.5)
-  idle_kinds = 1 + rng.below(4)
-  for item in 0..8_000 {
-    links: List<(Int, Int)> = if item < busy_count {
-      [(if is_path { max(item - 1, 0) } else { rng.below(busy_count) }, 1)]
-    } else {
-      match item / 2 % idle_kinds {
-        0 => []
-        1 => [(item, 1), (0, 0)]
-        2 => [(item ^ 1, 1)]
-        else => [(0, 1)]
-      }
-    }
-
-    job.add_item(rng.below(4), u32(item * job.capacities.size / 8_000), links)
-  }
-
-  job.pinned[0] = 1
-  job
 }
 
 // The search holds every level at once, and refines each of them.

@@ -1,6 +1,6 @@
 import random
-import /tests/jobs { lopsided_job, wild_job, with_floors }
 import /tests/model { Job }
+import /tests/random_jobs { lopsided_job, wild_job, with_floors }
 
 fn finished(job: Job, goal: Goal = :best_balance) -> List<u32> {
   racks = finish(job.rules(), job.placement, goal)

@@ -1,5 +1,5 @@
-import /tests/jobs { random_job, with_floors }
 import /tests/model { Job }
+import /tests/random_jobs { random_job, with_floors }
 
 fn Layout.expect_to_match(self, job: Job) {
   expect @rooms == job.rooms(@racks)

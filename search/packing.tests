@@ -1,5 +1,5 @@
-import /tests/jobs { retiring_job }
 import /tests/model { Job }
+import /tests/random_jobs { retiring_job }
 
 test "with no wishes, it packs exactly the jobs that the plain model does" (
   seed: Int,

@@ -1,3 +1,4 @@
+import /tests/jobs { row }
 import /tests/model { Job }
 
 fn relieved(job: Job, fault: Fault = :excess) -> List<u32> {
@@ -8,7 +9,7 @@ fn relieved(job: Job, fault: Fault = :excess) -> List<u32> {
 }
 
 // Three items in a row, on a rack that holds two. The last is the most loosely tied.
-fn crowded() -> Job { Job.new([(0, 1, 5), (1, 2, 3)], [0, 0, 0], [2, 0, 1]) }
+fn crowded() -> Job { Job.new(row([5, 3]), [0, 0, 0], [2, 0, 1]) }
 
 test "the most loosely tied item that's free to leave goes to a rack with room" {
   expect relieved(crowded()) == [0, 0, 2]
@@ -62,7 +63,7 @@ test "filling goes on to small items, if thousands of large ones come first and 
 }
 
 test "spare moves are taken back from the edge of a group, while there's room and no floor to meet" {
-  job = Job.new([(0, 1, 5), (1, 2, 5), (2, 3, 5)], [0, 0, 0, 0], [9, 9])
+  job = Job.new(row([5, 5, 5]), [0, 0, 0, 0], [9, 9])
   (limited, left): (Job, List<u32>) = each(
     (job, [0, 0, 0, 0]),
     (Job { ..job, floors: [0, 1] }, [0, 0, 0, 1]),

@@ -1,5 +1,5 @@
-import /tests/jobs { lopsided_job, random_job, wild_job, with_floors }
 import /tests/model { Job }
+import /tests/random_jobs { lopsided_job, random_job, wild_job, with_floors }
 
 test "fitting the racks outranks filling them, then traffic, and then the budget" {
   plain = Candidate { racks: [], excess: 1, shortfall: 1, crossing: 5, unspent: 5 }

@@ -1,9 +1,10 @@
 import random
 import /racksplit
 import /search/search { Options }
-import ./jobs { followed_hub, heavy_pair, lopsided_job, random_job, retiring_job, split_pairs }
-import ./jobs { wild_job, with_floors }
+import ./jobs { even_row, followed_hub, heavy_pair, row_and_new_rack, scattered_row, split_pairs }
+import ./jobs { splitting_drain }
 import ./model { Job }
+import ./random_jobs { lopsided_job, random_job, retiring_job, wild_job, with_floors }
 
 // Rebalances the job, checks every rule against the plain model, and returns the result.
 fn rebalanced(job: Job, options: Options = Options {}) -> List<u32> {
@@ -53,12 +54,6 @@ test "capacity outranks a floor, and no rack is sacrificed" {
   expect rebalanced(job) == [0, 1]
   expect job.standing([0, 0]) == (2, 0, 0) and job.standing([0, 1]) == (0, 2, 0)
   expect rebalanced(Job { ..job, capacities: [10, 5] }) == [0, 0]
-}
-
-// Six items in a row on rack 0, and an empty rack.
-fn row_and_new_rack() -> Job {
-  edges = [(0, 1, 5), (1, 2, 5), (2, 3, 5), (3, 4, 1), (4, 5, 5)]
-  Job { ..Job.new(edges, List.filled(6, u32(0)), [6, 6]), floors: [2, 2], move_budget: 2 }
 }
 
 test "bad floors are refused before anything is written, and so is any other flaw" {
@@ -135,14 +130,8 @@ test "extra cycles never make the result worse, and each makes it better for som
   expect runs.any(results => results[2].0 < results[1].0)
 }
 
-// Rack 0 is retired. Its two items are linked, but have to go to different racks.
-fn drain() -> Job {
-  job = Job.new([(0, 1, 10), (0, 2, 3), (1, 3, 1)], [0, 0, 1, 2], [0, 2, 2])
-  Job { ..job, pinned: [0, 0, 1, 1], move_budget: 2 }
-}
-
 test "a drain may add traffic, where improve refuses" {
-  job = drain()
+  job = splitting_drain()
   expect rebalanced(job) == [1, 2, 1, 2]
   expect job.standing(job.placement) == (2, 0, 4) and job.standing([1, 2, 1, 2]) == (0, 0, 10)
   expect job.moved([1, 2, 1, 2]) == 2 and job.loads([1, 2, 1, 2]) == [0, 2, 2]
@@ -152,7 +141,7 @@ test "a drain may add traffic, where improve refuses" {
 }
 
 test "a drain may take two nights" {
-  job = Job { ..drain(), move_budget: 1 }
+  job = Job { ..splitting_drain(), move_budget: 1 }
   expect rebalanced(job) == [1, 0, 1, 2] and job.standing([1, 0, 1, 2]) == (1, 0, 11)
   expect rebalanced(Job { ..job, placement: [1, 0, 1, 2] }) == [1, 2, 1, 2]
 }
@@ -166,10 +155,9 @@ test "a new rack is filled, and stays so" (seed: u64) {
 }
 
 test "linked items fill a rack together" {
-  edges = List.filled_by(89_999, item => (item, item + 1, 1))
   placement = List.filled_by(90_000, item => u32(item / 30_000))
   job = Job {
-    ..Job.new(edges, placement, List.filled(4, 30_000)),
+    ..Job.new(even_row(90_000), placement, List.filled(4, 30_000)),
     floors: List.filled(4, 22_000),
     move_budget: 22_000,
   }
@@ -184,8 +172,7 @@ test "linked items of unlike sizes move together too, when the budget runs out" 
   var rng = random.new(each(0..4))
 
   // A row of items, which aren't numbered in order, has to leave one rack or fill the other.
-  edges = List.filled_by(2_999, at => (at * 7 % 3_000, (at + 1) * 7 % 3_000, 1))
-  var job = Job.new(edges, List.filled(3_000, u32(0)), [each(0, 1 << 40), 1 << 40])
+  var job = Job.new(scattered_row(3_000), List.filled(3_000, u32(0)), [each(0, 1 << 40), 1 << 40])
   job.sizes = job.sizes.map(_ => 1_000 + rng.below(1_000))
   if job.capacities[0] > 0 { job.floors = [0, job.sizes.sum()] }
   job.move_budget = job.sizes.sum() / 3
@@ -307,7 +294,7 @@ test "a negative least gain is malformed" {
 
 test "no least gain stops a drain or the filling of a new rack" {
   options = Options { least_gain: each(0, 1, Int.max_value()) }
-  expect rebalanced(drain(), options) == [1, 2, 1, 2]
+  expect rebalanced(splitting_drain(), options) == [1, 2, 1, 2]
   expect rebalanced(row_and_new_rack(), options) == [0, 0, 0, 0, 1, 1]
 }
 
@@ -390,8 +377,7 @@ test "if no gain is enough, items of size 1 get the best balance, and only move 
 
 test "a shortfall of 1 is cured by one move, whatever the least gain" {
   options = Options { least_gain: each(1, Int.max_value()) }
-  edges = List.filled_by(99_999, item => (item, item + 1, 1))
-  var row = Job.new(edges, List.filled(100_000, u32(0)), [100_000, 100_000])
+  var row = Job.new(even_row(100_000), List.filled(100_000, u32(0)), [100_000, 100_000])
   (row.pinned[0], row.floors, row.move_budget) = (1, [0, 1], 100_000)
   filled = rebalanced(row, options)
   expect row.moved(filled) == 1
@@ -511,8 +497,7 @@ test "a drain that makes room for large items still keeps linked items together"
 // Packing by size alone would cut two thirds of them.
 test "a drain with no room to spare cuts at most a tenth of a row's links" {
   var rng = random.new(each(0..4))
-  edges = List.filled_by(2_999, at => (at * 7 % 3_000, (at + 1) * 7 % 3_000, 1))
-  var job = Job.new(edges, List.filled(3_000, u32(0)), List.filled(9, 0))
+  var job = Job.new(scattered_row(3_000), List.filled(3_000, u32(0)), List.filled(9, 0))
   for item in 0..3_000 {
     job.sizes[item] = 1 + rng.below(1 << rng.below(6))
     job.capacities[1 + item % 8] += job.sizes[item]
