@@ -1,24 +1,9 @@
 import random
+import ./tests/calls { Call, improved }
 import ./tests/jobs { add_followers, add_hub, clique, dealt_grid, followed_hub, heavy_pair }
 import ./tests/jobs { split_pairs }
 import ./tests/model { Edge, Job }
 import ./tests/random_jobs { overfull_job, random_job, relievable_job, wild_job, with_followers }
-
-// Improves the job's placement, checks every rule against the plain model, and returns the result.
-fn improved(job: Job, options: Options = Options {}) -> List<u32> {
-  var placement = job.placement
-  report = improve(job.graph(), job.limits(), edit placement, options)
-
-  expect job.fits(placement)
-  for item, pin in job.pinned { expect pin == 0 or placement[item] == job.placement[item] }
-  expect report.moved_size == job.moved(placement) and report.moved_size <= job.move_budget
-  expect report.crossing_before == job.crossing(job.placement)
-  expect report.crossing_after == job.crossing(placement)
-  expect placement == job.placement or report.crossing_after < report.crossing_before
-  expect placement == job.placement
-    or report.crossing_before - report.crossing_after >= options.least_gain
-  placement
-}
 
 test "the rules hold for any job whose placement fits" (seed: Int, item_count: u8) {
   _ = improved(random_job(seed, item_count))
@@ -78,9 +63,7 @@ test "the whole budget can be used, and an item of size 0 needs none" {
 
 test "malformed arrays are refused before anything is written" {
   job = Job.new([(0, 1, 1), (1, 2, 1)], [0, 1], [2, 2])
-  var placement = copy job.placement
-  expect improve(job.graph(), job.limits(), edit placement) fails :malformed(:unknown_neighbor(1))
-  expect placement == [0, 1]
+  expect Call.improve.refusal_of(job) == :malformed(:unknown_neighbor(1))
 }
 
 test "a tight group moves as one, though each of its items would lose by going first" {
@@ -291,46 +274,42 @@ test "data that has nothing to gain stays where it is, whatever the budget" {
 }
 
 test "a gain below the least gain moves nothing, and small moves may add up to enough" {
-  job = split_pairs()
-  expect improved(job, Options { least_gain: 11 }) == [0, 1, 0, 1]
-  expect improved(job, Options { least_gain: each(10, 8, 0) }) == [0, 0, 0, 0]
-  expect improved(job) == [0, 0, 0, 0]
+  (call, job) = (each(Call.all), split_pairs())
+  expect call.result_for(job, Options { least_gain: 11 }) == [0, 1, 0, 1]
+  expect call.result_for(job, Options { least_gain: each(10, 8, 0) }) == [0, 0, 0, 0]
+  expect call.result_for(job) == [0, 0, 0, 0]
   expect job.crossing(job.placement) == 10 and job.moved([0, 0, 0, 0]) == 2
 }
 
-test "only the gain that the budget buys counts" {
-  job = Job { ..split_pairs(), move_budget: 1 }
-  expect improved(job, Options { least_gain: 8 }) == [0, 1, 0, 1]
-  expect improved(job, Options { least_gain: 7 }) == [0, 0, 0, 1]
-  expect job.crossing([0, 0, 0, 1]) == 3
+test "only the gain that the budget buys, or the floors allow, counts" {
+  (call, job): (Call, Job) = each(
+    (:improve, Job { ..split_pairs(), move_budget: 1 }),
+    (:rebalance, Job { ..split_pairs(), move_budget: 1 }),
+    (:rebalance, Job { ..split_pairs(), floors: [1, 1] }),
+  )
+
+  expect call.result_for(job, Options { least_gain: 8 }) == [0, 1, 0, 1]
+  expect job.standing([0, 1, 0, 1]) == (0, 0, 10) and job.loads([0, 1, 0, 1]) == [2, 2]
+  expect call.result_for(job, Options { least_gain: 7 }) == [0, 0, 0, 1]
+  expect job.standing([0, 0, 0, 1]) == (0, 0, 3) and job.loads([0, 0, 0, 1]) == [3, 1]
 }
 
 test "the comparison with the least gain is exact" {
-  expect improved(heavy_pair(), Options { least_gain: (1 << 62) + 1 }) == [0, 0]
+  call = each(Call.all)
+  expect call.result_for(heavy_pair(), Options { least_gain: (1 << 62) + 1 }) == [0, 0]
   least_gain = each((1 << 62) + 2, Int.max_value())
-  expect improved(heavy_pair(), Options { least_gain }) == [0, 1]
+  expect call.result_for(heavy_pair(), Options { least_gain }) == [0, 1]
 }
 
 test "a negative least gain is malformed" {
-  job = split_pairs()
-  var placement = copy job.placement
   options = Options { least_gain: each(-1, Int.min_value()) }
-  expect improve(job.graph(), job.limits(), edit placement, options) fails :malformed(
-    :negative_least_gain
-  )
-  expect placement == [0, 1, 0, 1]
+  expect each(Call.all).refusal_of(split_pairs(), options) == :malformed(:negative_least_gain)
 }
 
 test "an overfull job that gains too little is refused, and not reported as fitting" {
   job = Job.new([(0, 2, 5)], [0, 0, 1], [1, 2])
   expect improved(job, Options { least_gain: 5 }) == [1, 0, 1]
-
-  var placement = copy job.placement
-  expect improve(job.graph(), job.limits(), edit placement, Options {
-    least_gain: 6,
-  }) fails :over_capacity(0)
-
-  expect placement == [0, 0, 1]
+  expect Call.improve.refusal_of(job, Options { least_gain: 6 }) == :over_capacity(0)
 }
 
 test "the least gain takes or leaves the placement that's found after all the cycles" (
@@ -380,7 +359,7 @@ test "a refusal's message names the rack, or the array and the entry" {
 test "followers of a pinned item don't stop groups from joining it" {
   (job, crossing, moved) =
     each((followed_hub(1, 2, 7), 2, 2), (followed_hub(1_000, 10, 20_000), 10_000, 10_000))
-  placement = improved(job)
+  placement = each(Call.all).result_for(job)
   expect job.crossing(job.placement) == crossing and job.moved(placement) == moved
   expect placement.all(rack => rack == 0)
 }

@@ -1,26 +1,10 @@
 import random
 import /racksplit
 import /search/search { Options }
-import ./jobs { even_row, followed_hub, heavy_pair, row_and_new_rack, scattered_row, split_pairs }
-import ./jobs { splitting_drain }
+import ./calls { Call, improved, rebalanced }
+import ./jobs { even_row, row_and_new_rack, scattered_row, split_pairs, splitting_drain }
 import ./model { Job }
 import ./random_jobs { lopsided_job, random_job, retiring_job, wild_job, with_floors }
-
-// Rebalances the job, checks every rule against the plain model, and returns the result.
-fn rebalanced(job: Job, options: Options = Options {}) -> List<u32> {
-  var placement = job.placement
-  report = racksplit.rebalance(job.graph(), job.limits(), job.floors, edit placement, options)
-
-  expect job.allows(placement)
-  expect placement == job.placement or job.standing(placement) < job.standing(job.placement)
-  expect (report.excess_before, report.shortfall_before, report.crossing_before)
-    == job.standing(job.placement)
-  expect (report.excess_after, report.shortfall_after, report.crossing_after)
-    == job.standing(placement)
-  expect report.moved_size == job.moved(placement) and report.loads == job.loads(placement)
-  if placement.size <= 40 { expect job.missed_move(placement) is none }
-  placement
-}
 
 test "the rules hold for any job" (seed: Int, item_count: u8, search_seed: u64, again: Bool) {
   options = Options { seed: search_seed, extra_cycles: u32(Int(again)) }
@@ -70,14 +54,8 @@ test "bad floors are refused before anything is written, and so is any other fla
     (Job { ..job, move_budget: -1 }, "move_budget is negative"),
   )
 
-  var placement = copy bad.placement
-  _ = racksplit.rebalance(bad.graph(), bad.limits(), bad.floors, edit placement) catch refusal {
-    expect refusal is :malformed(_) and racksplit.describe(refusal) == message
-    expect placement == bad.placement
-    return
-  }
-
-  panic("it should have been refused")
+  refusal = Call.rebalance.refusal_of(bad)
+  expect refusal is :malformed(_) and racksplit.describe(refusal) == message
 }
 
 test "floors may add up to more than all the data" {
@@ -109,10 +87,9 @@ test "with no floors and a placement that fits, it's the placement that improve 
   options = Options { seed: search_seed, extra_cycles: cycles % 3 }
   for job in [random_job(seed, item_count), wild_job(seed, item_count)] {
     if not job.fits(job.placement) { continue }
-    var improved = copy job.placement
-    _ = racksplit.improve(job.graph(), job.limits(), edit improved, options)
-    expect rebalanced(job, options) == improved
-    expect rebalanced(Job { ..job, floors: job.capacities.map(_ => 0) }, options) == improved
+    expected = improved(job, options)
+    expect rebalanced(job, options) == expected
+    expect rebalanced(Job { ..job, floors: job.capacities.map(_ => 0) }, options) == expected
   }
 }
 
@@ -135,9 +112,7 @@ test "a drain may add traffic, where improve refuses" {
   expect rebalanced(job) == [1, 2, 1, 2]
   expect job.standing(job.placement) == (2, 0, 4) and job.standing([1, 2, 1, 2]) == (0, 0, 10)
   expect job.moved([1, 2, 1, 2]) == 2 and job.loads([1, 2, 1, 2]) == [0, 2, 2]
-
-  var placement = copy job.placement
-  expect racksplit.improve(job.graph(), job.limits(), edit placement) fails :over_capacity(0)
+  expect Call.improve.refusal_of(job) == :over_capacity(0)
 }
 
 test "a drain may take two nights" {
@@ -255,41 +230,6 @@ test "a stuck rack doesn't make the others spend more of the budget than they ne
   }
 
   expect rebalanced(job) == [0, 1, 3, 2, 3]
-}
-
-test "a gain below the least gain moves nothing, and small moves may add up to enough" {
-  job = split_pairs()
-  expect rebalanced(job, Options { least_gain: 11 }) == [0, 1, 0, 1]
-  expect rebalanced(job, Options { least_gain: each(10, 8, 0) }) == [0, 0, 0, 0]
-  expect rebalanced(job) == [0, 0, 0, 0]
-}
-
-test "only the gain that the budget buys, or the floors allow, counts" {
-  job = each(Job { ..split_pairs(), move_budget: 1 }, Job { ..split_pairs(), floors: [1, 1] })
-  expect rebalanced(job, Options { least_gain: 8 }) == [0, 1, 0, 1]
-  expect job.standing([0, 1, 0, 1]) == (0, 0, 10) and job.loads([0, 1, 0, 1]) == [2, 2]
-  expect rebalanced(job, Options { least_gain: 7 }) == [0, 0, 0, 1]
-  expect job.standing([0, 0, 0, 1]) == (0, 0, 3) and job.loads([0, 0, 0, 1]) == [3, 1]
-}
-
-test "the comparison with the least gain is exact" {
-  expect rebalanced(heavy_pair(), Options { least_gain: (1 << 62) + 1 }) == [0, 0]
-  least_gain = each((1 << 62) + 2, Int.max_value())
-  expect rebalanced(heavy_pair(), Options { least_gain }) == [0, 1]
-}
-
-test "a negative least gain is malformed" {
-  job = split_pairs()
-  var placement = copy job.placement
-  options = Options { least_gain: each(-1, Int.min_value()) }
-  expect racksplit.rebalance(
-    job.graph(),
-    job.limits(),
-    [],
-    edit placement,
-    options,
-  ) fails :malformed(:negative_least_gain)
-  expect placement == [0, 1, 0, 1]
 }
 
 test "no least gain stops a drain or the filling of a new rack" {
@@ -451,7 +391,7 @@ test "a drain doesn't give a large item's only room to small ones" {
   expect drained[100] == 1 and crowd.imbalance(drained) == (0, 0) and crowd.moved(drained) == 200
 }
 
-// Returns whether the job meets the bar.
+// Returns whether the job fits largest first, and so had to be drained in full.
 fn expect_drained_if_it_fits(job: Job, options: Options) -> Bool {
   placement = rebalanced(job, options)
   expect job.fits(placement) or not job.fits_largest_first()
@@ -505,14 +445,6 @@ test "a drain with no room to spare cuts at most a tenth of a row's links" {
 
   drained = rebalanced(job, Options { least_gain: Int.max_value() })
   expect job.fits(drained) and job.crossing(drained) <= 300
-}
-
-test "followers of a pinned item don't stop groups from joining it" {
-  (job, crossing, moved) =
-    each((followed_hub(1, 2, 7), 2, 2), (followed_hub(1_000, 10, 20_000), 10_000, 10_000))
-  placement = rebalanced(job)
-  expect job.crossing(job.placement) == crossing and job.moved(placement) == moved
-  expect placement.all(rack => rack == 0)
 }
 
 test "no data goes to a retired rack, though a trade with it would save traffic" {
