@@ -2,7 +2,7 @@
 
 import random
 import /search/search { Options }
-import ./calls { rebalanced }
+import ./calls { Call, rebalanced }
 import ./jobs { even_row, row_and_new_rack, scattered_row }
 import ./model { Job }
 import ./random_jobs { lopsided_job, wild_job, with_floors }
@@ -69,6 +69,14 @@ test "a stuck rack doesn't make the others spend more of the budget than they ne
   }
 
   expect rebalanced(job) == [0, 1, 3, 2, 3]
+}
+
+test "with no budget, a rack stays overfull, but an item of size 0 still moves for a gain" {
+  job = Job { ..Job.new([(1, 2, 4)], [0, 0, 1], [1, 5]), sizes: [2, 0, 1], move_budget: 0 }
+  expect rebalanced(job) == [0, 1, 1] and job.moved([0, 1, 1]) == 0
+  expect job.standing(job.placement) == (1, 0, 4) and job.standing([0, 1, 1]) == (1, 0, 0)
+  expect rebalanced(job, Options { least_gain: 5 }) == job.placement
+  expect Call.improve.refusal_of(job) == :over_capacity(0)
 }
 
 test "of two placements that are as good, it takes the one that moves less" (seed: u64) {

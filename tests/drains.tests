@@ -28,6 +28,19 @@ test "a drain may take two nights" {
   expect rebalanced(Job { ..job, placement: [1, 0, 1, 2] }) == [1, 2, 1, 2]
 }
 
+test "two retired racks are drained and a new one is filled, in one call" {
+  job = Job {
+    ..Job.new([], [0, 1], [0, 0, 3, 9]),
+    sizes: [3, 2],
+    floors: [0, 0, 3, 0],
+    move_budget: 5,
+  }
+
+  expect rebalanced(job, Options { least_gain: each(0, Int.max_value()) }) == [2, 3]
+  expect job.imbalance(job.placement) == (5, 3) and job.imbalance([2, 3]) == (0, 0)
+  expect job.moved([2, 3]) == 5 and job.loads([2, 3]) == [0, 0, 3, 2]
+}
+
 test "a drain doesn't give a large item's only room to small ones" {
   options = Options { least_gain: each(0, Int.max_value()) }
   pair = Job { ..Job.new([], [0, 0], [0, 2, 1]), sizes: [1, 2], move_budget: 3 }
@@ -109,4 +122,12 @@ test "a retired rack that can't be drained doesn't stop the others from trading"
 
   // The 20 that are stuck can cut 19 links each, and so can as many that have to fill in for them.
   expect job.crossing(job.placement) > 2_600 and job.crossing(rebalanced(job)) <= 2 * 20 * 19
+}
+
+test "a pinned item holds nobody on a retired rack" {
+  star = Job.new([(1, 0, 9), (2, 0, 9)], [0, 0, 1], [0, 1, 1])
+  job = Job { ..star, pinned: [1, 0, 0], move_budget: 3 }
+  expect rebalanced(job, Options { least_gain: each(0, Int.max_value()) }) == [0, 2, 1]
+  expect job.standing(job.placement) == (2, 0, 9) and job.standing([0, 2, 1]) == (1, 0, 18)
+  expect job.moved([0, 2, 1]) == 1 and job.loads([0, 2, 1]) == [1, 1, 1]
 }

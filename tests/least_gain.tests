@@ -206,3 +206,11 @@ test "relief alone moves no item that could have stayed, and other moves have to
     }
   }
 }
+
+test "an item of size 0 has to earn its move too" {
+  job = Job { ..Job.new([(0, 1, 5)], [0, 0], [0, 5]), sizes: [1, 0], move_budget: 1 }
+  expect job.standing(job.placement) == (1, 0, 0)
+  expect rebalanced(job, Options { least_gain: 6 }) == [1, 0] and job.standing([1, 0]) == (0, 0, 5)
+  expect rebalanced(job, Options { least_gain: 5 }) == [1, 1] and job.standing([1, 1]) == (0, 0, 0)
+  expect job.moved([1, 0]) == 1 and job.moved([1, 1]) == 1
+}

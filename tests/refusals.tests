@@ -3,7 +3,7 @@
 import /core/input { Flaw }
 import /racksplit { describe }
 import /search/search { Options }
-import ./calls { Call }
+import ./calls { Call, rebalanced }
 import ./jobs { row_and_new_rack, split_pairs }
 import ./model { Job }
 
@@ -59,4 +59,21 @@ test "a refusal's message names the rack, or the array and the entry" {
 
   expect describe(:malformed(flaw)).starts_with(start)
   expect describe(:over_capacity(7)).starts_with("rack 7 is over its capacity")
+}
+
+test "of several flaws, the arrays' is named first, and then the floors'" {
+  job = Job { ..Job.new([], [0, 2], [1, 1]), floors: [2, 0], move_budget: 2 }
+  (bad, message): (Job, Str) = each(
+    (job, "placement[1] isn't a rack"),
+    (Job { ..job, placement: [0, 1] }, "floors[0] is more than its rack's capacity"),
+    (Job { ..job, placement: [0, 1], floors: [1, 0] }, "least_gain is negative"),
+  )
+
+  expect describe(Call.rebalance.refusal_of(bad, Options { least_gain: -1 })) == message
+}
+
+test "of several overfull racks, the first is named" {
+  job = Job { ..Job.new([], [0, 1, 2], [1, 2, 2]), sizes: [1, 3, 9], move_budget: 13 }
+  expect Call.improve.refusal_of(job) == :over_capacity(1)
+  expect rebalanced(job) == job.placement and job.imbalance(job.placement) == (8, 0)
 }

@@ -88,3 +88,15 @@ test "data that has nothing to gain stays where it is, whatever the budget" {
   job = Job.new(clique(0, 4) + clique(4, 8), [0, 0, 0, 1, 1, 1, 1, 1, 2], [99, 99, 99])
   expect improved(job) == [0, 0, 0, 0, 1, 1, 1, 1, 2]
 }
+
+test "an item of size 0 may go to a retired rack" {
+  job = Job {
+    ..Job.new([(0, 1, 1)], [0, 1], [0, 5]),
+    sizes: [0, 0],
+    pinned: [1, 0],
+    move_budget: 0,
+  }
+
+  expect improved(job) == [0, 0]
+  expect job.crossing(job.placement) == 1 and job.crossing([0, 0]) == 0 and job.moved([0, 0]) == 0
+}
