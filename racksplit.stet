@@ -4,8 +4,8 @@ must only panic explicitly
 
 import ./core/input { Graph, Limits, are_floors, is_well_formed }
 import ./core/recount { crossing_weight, fits, gain, load, moved_size }
-import ./core/review { BalanceReport, Refusal, Report, keeps_pins, spares_retired_racks }
-import ./core/rules { Rules }
+import ./core/review { BalanceReport, Refusal, Report }
+import ./core/rules { Rules, keeps_pins, spares_retired_racks }
 import ./search/search { Options }
 
 // Looks for a placement with less crossing weight, and overwrites `placement` if it finds one that

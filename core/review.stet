@@ -1,10 +1,9 @@
 // Decides whether a proposed placement replaces the planner's. This is the only code that writes to
 // the planner's array, and it trusts nothing that the search says.
 
-import ./input { Graph, Limits, Flaw, are_floors, can_be_totaled, is_graph, is_placement }
-import ./input { is_well_formed }
-import ./recount { crossing_weight, fits, gain, load, moved_size }
-import ./rules { Rules }
+import ./input { Graph, Limits, Flaw, are_floors, is_graph, is_well_formed }
+import ./recount { crossing_weight, gain, load, moved_size }
+import ./rules { Rules, keeps_limits }
 
 pub data Report {
   // The total weight of the links between racks, for the placement that was passed in.
@@ -59,29 +58,6 @@ pub Refusal is Shown {
   }
 }
 
-pub spec fn keeps_pins(pinned: [u8], before: [u32], after: [u32]) -> Bool {
-  every item in 0..pinned.size { pinned[item] == 0 or after.get(item) == before.get(item) }
-}
-
-// No data ends on a rack of capacity 0, unless it started there.
-pub spec fn spares_retired_racks(
-  sizes: [Int],
-  capacities: [Int],
-  before: [u32],
-  after: [u32],
-) -> Bool {
-  every item, rack in after {
-    capacities.get(rack) != 0 or before.get(item) == rack or sizes.get(item) == 0
-  }
-}
-
-pub spec fn is_within_limits(sizes: [Int], limits: Limits, before: [u32], after: [u32]) -> Bool {
-  is_placement(after, before.size, limits.capacities.size)
-    and keeps_pins(limits.pinned, before, after)
-    and fits(sizes, limits.capacities, after)
-    and moved_size(sizes, before, after) <= limits.move_budget
-}
-
 // The search may find nothing, or nothing better. It's proved not to break a limit, but that's
 // checked again here, so that the planner's safety doesn't rest on so long a proof.
 pub fn adopt_if_better(
@@ -119,19 +95,6 @@ pub fn adopt_if_better(
   }
 
   Report { crossing_before, crossing_after: crossing_before, moved_size: 0 }
-}
-
-fn keeps_limits(sizes: [Int], limits: Limits, before: [u32], after: [u32]) -> Bool {
-  proved require can_be_totaled(sizes) and before.size == sizes.size == limits.pinned.size
-  claim result == is_within_limits(sizes, limits, before, after)
-
-  if after.size != before.size or after.any(rack => rack >= limits.capacities.size) { return false }
-  for item, pin in limits.pinned {
-    if pin != 0 and after[item] != before[item] { return false }
-  }
-
-  recount.find_overfull_rack(sizes, limits.capacities, after) is none
-    and recount.count_moved(sizes, before, after) <= limits.move_budget
 }
 
 // The search is proved to propose the same placement or a better one that the rules allow, but

@@ -24,13 +24,3 @@ test "an overfull rack is refused if relieving it would add traffic" {
   expect adopt_if_better(row, roomy, edit placement, [1, 1, 0]) fails :over_capacity(1)
   expect placement == [1, 1, 1]
 }
-
-test "the check catches each broken limit" {
-  before: List<u32> = [0, 1, 1]
-  expect keeps_limits(row.sizes, Limits { ..roomy, move_budget: 2 }, before, [0, 0, 1])
-  expect not keeps_limits(row.sizes, Limits { ..roomy, move_budget: 1 }, before, [0, 0, 1])
-  expect not keeps_limits(row.sizes, Limits { ..roomy, pinned: [0, 9, 0] }, before, [0, 0, 1])
-  expect not keeps_limits(row.sizes, roomy, before, [1, 1, 1])
-  expect not keeps_limits(row.sizes, roomy, before, [0, 0, 2])
-  expect not keeps_limits(row.sizes, roomy, before, [0, 0])
-}

@@ -1,10 +1,46 @@
-// The rules of rebalancing: where it may end, and which of two placements is the better.
+// The rules of both calls: where each may end, and which of two placements is the better. A spec
+// function states a rule for the claims, and the checks that run are proved to agree with it.
 
 import ./input { Graph, Limits, are_floors, are_limits, can_be_totaled, floor_of, is_placement }
-import ./recount { crossing_weight, excess, gain, load, moved_size, shortfall }
-import ./review { keeps_pins, spares_retired_racks }
+import ./recount { crossing_weight, excess, fits, gain, load, moved_size, shortfall }
 
-// `start` is the planner's placement.
+pub spec fn keeps_pins(pinned: [u8], before: [u32], after: [u32]) -> Bool {
+  every item in 0..pinned.size { pinned[item] == 0 or after.get(item) == before.get(item) }
+}
+
+// What both calls promise: each item is on a real rack, and the moves keep the pins and the budget.
+spec fn is_reachable(sizes: [Int], limits: Limits, before: [u32], after: [u32]) -> Bool {
+  is_placement(after, sizes.size, limits.capacities.size)
+    and keeps_pins(limits.pinned, before, after)
+    and moved_size(sizes, before, after) <= limits.move_budget
+}
+
+fn can_reach(sizes: [Int], limits: Limits, before: [u32], after: [u32]) -> Bool {
+  proved require can_be_totaled(sizes) and before.size == sizes.size == limits.pinned.size
+  claim result == is_reachable(sizes, limits, before, after)
+
+  if after.size != before.size or after.any(rack => rack >= limits.capacities.size) { return false }
+  for item, pin in limits.pinned {
+    if pin != 0 and after[item] != before[item] { return false }
+  }
+
+  recount.count_moved(sizes, before, after) <= limits.move_budget
+}
+
+// Where `improve` may end.
+pub spec fn is_within_limits(sizes: [Int], limits: Limits, before: [u32], after: [u32]) -> Bool {
+  is_reachable(sizes, limits, before, after) and fits(sizes, limits.capacities, after)
+}
+
+pub fn keeps_limits(sizes: [Int], limits: Limits, before: [u32], after: [u32]) -> Bool {
+  proved require can_be_totaled(sizes) and before.size == sizes.size == limits.pinned.size
+  claim result == is_within_limits(sizes, limits, before, after)
+
+  can_reach(sizes, limits, before, after)
+    and recount.find_overfull_rack(sizes, limits.capacities, after) is none
+}
+
+// The rules of `rebalance` for one job. `start` is the planner's placement.
 pub data Rules { sizes: [Int], limits: Limits, floors: [Int], start: [u32] }
 
 pub spec fn Rules.are_well_formed(self) -> Bool {
@@ -15,10 +51,9 @@ pub spec fn Rules.are_well_formed(self) -> Bool {
     and are_floors(@floors, @limits.capacities)
 }
 
+// Where `rebalance` may end.
 pub spec fn Rules.allow(self, racks: [u32]) -> Bool {
-  is_placement(racks, @sizes.size, @limits.capacities.size)
-    and keeps_pins(@limits.pinned, @start, racks)
-    and moved_size(@sizes, @start, racks) <= @limits.move_budget
+  is_reachable(@sizes, @limits, @start, racks)
     and @spare_every_rack(racks)
     and spares_retired_racks(@sizes, @limits.capacities, @start, racks)
 }
@@ -31,6 +66,18 @@ pub spec fn Rules.spare_every_rack(self, racks: [u32]) -> Bool {
     after = load(@sizes, racks, rack)
     (after <= capacity or after <= before)
       and (after >= floor_of(@floors, rack) or after >= before or before > capacity)
+  }
+}
+
+// No data ends on a rack of capacity 0, unless it started there.
+pub spec fn spares_retired_racks(
+  sizes: [Int],
+  capacities: [Int],
+  before: [u32],
+  after: [u32],
+) -> Bool {
+  every item, rack in after {
+    capacities.get(rack) != 0 or before.get(item) == rack or sizes.get(item) == 0
   }
 }
 
@@ -95,22 +142,17 @@ pub fn Rules.are_kept_by(self, racks: [u32]) -> Bool {
   proved require @are_well_formed()
   claim result == @allow(racks)
 
-  rack_count = @limits.capacities.size
-  if racks.size != @start.size or racks.any(rack => rack >= rack_count) { return false }
-  for item, pin in @limits.pinned {
-    if pin != 0 and racks[item] != @start[item] { return false }
-  }
-
+  if not can_reach(@sizes, @limits, @start, racks) { return false }
   for item, rack in racks {
     if @limits.capacities[rack] == 0 and rack != @start[item] and @sizes[item] > 0 { return false }
   }
 
-  loads = recount.count_loads(@sizes, racks, rack_count)
+  loads = recount.count_loads(@sizes, racks, @limits.capacities.size)
   for rack, bounds in @bounds() {
     if not bounds.least <= loads[rack] <= bounds.most { return false }
   }
 
-  recount.count_moved(@sizes, @start, racks) <= @limits.move_budget
+  true
 }
 
 // A rack may end with any load from `least` to `most`.

@@ -7,8 +7,7 @@ import parallel
 import random { Rng }
 import /core/input { Graph, Limits, are_floors, are_limits, is_graph, is_well_formed }
 import /core/recount { fits, gain, moved_size, size_if_moved }
-import /core/review { is_within_limits }
-import /core/rules { Rules }
+import /core/rules { Rules, is_within_limits }
 import ./climb { Terms }
 import ./coarsen { expands_well }
 import ./finisher { Goal }
