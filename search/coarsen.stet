@@ -16,7 +16,7 @@ const wanted_link_share = 0.7
 const max_rounds_per_level = 3
 
 // Coarsening stops when a round would remove fewer nodes than this share of those that might pair
-// by a link. Pinned nodes and loners never do, so they mustn't stop the rest.
+// by a link. Pinned nodes and followers never do, so they mustn't stop the rest.
 const least_shrinkage = 0.1
 
 pub data Coarser {
@@ -97,7 +97,7 @@ fn collapse_pairs(fine: Level, zones: [u32], max_size: Int, edit rng: Rng) -> Co
   members = grouping.members
   var linked = 0
   for node in 0..fine.node_count() {
-    linked += Int(not (fine.is_pinned[node] or fine.is_loner(node)))
+    linked += Int(not (fine.is_pinned[node] or fine.is_follower(node)))
   }
 
   if F64(fine.node_count() - members.count()) <= least_shrinkage * F64(linked) { return none }

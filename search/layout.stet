@@ -265,15 +265,15 @@ pub fn Layout.leaving_rates(self) -> List<F64> {
   rates
 }
 
-// A loner brings no neighbor after it. So if a rack has no room for it, it's no use trying to get
-// in unless it gains more than what it pushed out would lose.
+// A follower brings no neighbor after it. So if a rack has no room for it, it's no use trying to
+// get in unless it gains more than what it pushed out would lose.
 pub fn Layout.is_shut_out(self, move: Move, leaving_rates: [F64]) -> Bool {
   proved require @can_make(move)
 
   rate = leaving_rates.get(move.to) else return false
   move.gain + rate * F64(@level.sizes[move.node]) <= 0.0
     and not @has_room_for(move)
-    and @level.is_loner(move.node)
+    and @level.is_follower(move.node)
 }
 
 // The node's rack would be no further below its floor without it.

@@ -77,8 +77,9 @@ pub proof fn size_on_is_listed(homes: [Home], rack: Int) {
 
 pub fn Level.node_count(self) -> Size { @sizes.size }
 
-// The node has no link to a node that's free to move. So it follows pinned ones, or has no links.
-pub fn Level.is_loner(self, node: Int) -> Bool {
+// A follower is linked only to pinned nodes, so it has no neighbor to pair with, and none that its
+// move could bring along. A node with no links counts too, as one that follows nobody.
+pub fn Level.is_follower(self, node: Int) -> Bool {
   proved require @has_shape() and 0 <= node < @node_count()
 
   @links.row(node).all(link => @is_pinned[link.to])

@@ -8,9 +8,12 @@ import ./level { Level }
 // pair hides good moves from every coarser level.
 const least_strength_share: F32 = 0.5
 
-// Loners pair too, or every level would hold them all. They only do while they're small, so that
+// Followers pair too, or every level would hold them all. They only do while they're small, so that
 // they can still make room for others a little at a time.
-const loner_size_divisor = 16
+const follower_size_divisor = 16
+
+// An F32 has this many bits of fraction, below its exponent.
+const f32_fraction_bits = 23
 
 // Nodes are shuffled within blocks of this many, so that their links are read from the cache.
 const shuffle_block = 1024
@@ -19,8 +22,8 @@ const shuffle_block = 1024
 // it's paired, it's its own partner.
 data Suitor { zone: u32, partner: u32, volume: F32, size: F32 }
 
-// The node that a loner follows most, and how strongly for its size, to within a factor of two. A
-// keen follower that paired with a lukewarm one would lose its place in the queue for the budget.
+// The node that a follower is linked to most, and how strongly for its size, to within a factor of
+// two. A keen one that paired with a lukewarm one would lose its place in the queue for the budget.
 data Attachment { followed: u32, grade: u32 }
 
 // Two nodes only pair if they have the same zone, and their sizes add up to about `max_size` at
@@ -42,9 +45,9 @@ pub fn pair_up(level: Level, zones: [u32], max_size: Int, edit rng: Rng) -> Grou
   // A hub can only take one partner, so the others that wanted it pair with each other.
   var waiting_for = List.filled(suitors.size, nobody)
 
-  // A loner waits for another that has the same zone and main rack, and is attached alike.
+  // A follower waits for another that has the same zone and main rack, and is attached alike.
   var waiting_at = Map<(u32, u32, Attachment), u32>()
-  max_loner_size = max_size / loner_size_divisor
+  max_follower_size = max_size / follower_size_divisor
   for node in visiting_order(suitors.size, edit rng) {
     // Pairs stay within a zone, since a node only waits for partners of its own zone.
     invariant are_paired(suitors, level, zones) and waiting_for.size == suitors.size
@@ -61,7 +64,7 @@ pub fn pair_up(level: Level, zones: [u32], max_size: Int, edit rng: Rng) -> Grou
       best_free
     } else if favorite != nobody {
       replace(edit waiting_for[favorite], node)
-    } else if level.sizes[node] <= max_loner_size and level.is_loner(node) {
+    } else if level.sizes[node] <= max_follower_size and level.is_follower(node) {
       place = (zones[node], level.main_rack(node), attachment_of(level, node))
       replace(edit waiting_at.get_or_insert(place, nobody), node)
     } else {
@@ -106,9 +109,12 @@ fn attachment_of(level: Level, node: u32) -> Attachment {
   link = level.links.row(node).max_by(each => each.weight)
     else return Attachment { followed: nobody, grade: 0 }
 
-  exponent = (link.weight / F32(level.sizes[node])).bits() >> 23
-  Attachment { followed: link.to, grade: exponent }
+  Attachment { followed: link.to, grade: exponent_of(link.weight / F32(level.sizes[node])) }
 }
+
+// Positive numbers share an exponent if they're between the same powers of two. Infinity, which is
+// what a node of size 0 gives, has one of its own.
+fn exponent_of(number: F32) -> u32 { number.bits() >> f32_fraction_bits }
 
 fn visiting_order(node_count: Size, edit rng: Rng) -> List<u32> {
   proved require node_count < 1 << 32
