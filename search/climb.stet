@@ -72,7 +72,7 @@ inline fn Terms.allow_leaving(self, layout: Layout, node: u32) -> Bool {
   rack = layout.racks[node]
 
   // Overfilled racks need the room that's left behind, and most nodes couldn't use a closed rack's.
-  if not @leeways.is_empty() and layout.is_closed(rack) { return false }
+  if not @leeways.is_empty() and layout.closed.has(rack) { return false }
   layout.floors.is_empty()
     or is_surplus(layout, node)
     or (@leeways.get(rack) is some(some(amount)) and F64(layout.surpluses[rack]) >= -amount)
@@ -91,7 +91,7 @@ inline fn Terms.allow(self, layout: Layout, move: Move) -> Bool {
   claim if result { layout.can_pay_for(move) }
 
   (layout.has_room_for(move) or @allow_overfill(layout, move))
-    and layout.is_open_to(move)
+    and not layout.closed.bar(layout.level, move.node, move.to)
     and (layout.floors.is_empty() or move.gain > 0.0 or is_surplus(layout, move.node))
     and layout.can_afford(move)
 }

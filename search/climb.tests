@@ -3,7 +3,7 @@ import /tests/random_jobs { random_job }
 
 fn climbed(job: Job, terms: Terms = Terms { price: 0.0 }) -> List<u32> {
   items = job.finest()
-  var layout = Layout.new(items, job.limits(), job.placement, job.floors)
+  var layout = Layout.new(items, job.constraints(), job.placement)
   climb(edit layout, terms)
   layout.racks
 }

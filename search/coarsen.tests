@@ -11,7 +11,7 @@ test "a placement of a coarse level measures the same when it's expanded" (seed:
   racks = List.filled_by(groups.node_count(), _ => u32(rng.below(job.capacities.size)))
   expanded = coarser.parents.map(parent => racks[parent])
 
-  layout = Layout.new(groups, job.limits(), racks)
+  layout = Layout.new(groups, job.constraints(), racks)
   expect layout.rooms == job.rooms(expanded)
   expect layout.unspent == job.move_budget - job.moved(expanded)
   for item, parent in coarser.parents { expect groups.is_pinned[parent] == (job.pinned[item] != 0) }

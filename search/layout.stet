@@ -4,8 +4,9 @@
 part proofs/layout
 
 import parallel
-import /core/input { Limits, are_floors, are_limits, can_be_totaled, floor_of, is_placement }
+import /core/input { are_floors, are_limits, can_be_totaled, floor_of, is_placement }
 import /core/recount { load, load_after, loads_are_bounded, size_if_on }
+import ./constraints { ClosedRacks, Constraints }
 import ./level { Home, Level, is_in_rack_order, size_on, size_on_is_listed }
 import ./tally { Tally }
 
@@ -37,8 +38,7 @@ pub type Layout {
   pub readonly capacities: [Int],
   pub readonly floors: [Int],
   pub readonly budget: Int,
-  // Whether each rack only takes back its own data, or empty if none is so.
-  closed: [Bool],
+  pub readonly closed: ClosedRacks,
   pub readonly racks: List<u32>,
   // Each rack's capacity less its load.
   pub readonly rooms: List<Int>,
@@ -129,22 +129,17 @@ pub spec fn Layout.follows(self, earlier: Layout) -> Bool {
   @history.size >= earlier.history.size and (@is_solvent() or not earlier.is_solvent())
 }
 
-pub fn Layout.new(
-  level: Level,
-  limits: Limits,
-  take racks: List<u32>,
-  floors: [Int] = [],
-  closed: [Bool] = [],
-) -> Layout {
+pub fn Layout.new(level: Level, constraints: Constraints, take racks: List<u32>) -> Layout {
   spec given = old racks
+  spec budget = constraints.limits.move_budget
 
-  proved require level.is_valid() and level.rack_count == limits.capacities.size
-  proved require are_limits(limits.capacities, limits.move_budget)
-  proved require level.admits(racks) and are_floors(floors, limits.capacities)
+  proved require level.is_valid() and level.rack_count == constraints.limits.capacities.size
+  proved require constraints.are_well_formed() and level.admits(racks)
   claim identical(result.level, level) and result.racks == given
-  claim result.capacities == limits.capacities and result.budget == limits.move_budget
-  claim result.is_solvent() == (level.moved_size(given) <= limits.move_budget)
+  claim result.capacities == constraints.limits.capacities and result.budget == budget
+  claim result.is_solvent() == (level.moved_size(given) <= budget)
 
+  Constraints { limits, floors, closed } = constraints
   var rooms = copy limits.capacities, unspent = limits.move_budget
   for node, size in level.sizes {
     invariant every rack, room in rooms {
@@ -244,14 +239,6 @@ pub fn Layout.has_room_for(self, move: Move) -> Bool {
   proved require @can_make(move)
 
   @level.sizes[move.node] <= @rooms[move.to]
-}
-
-pub fn Layout.is_closed(self, rack: u32) -> Bool { @closed.get(rack) == true }
-
-pub fn Layout.is_open_to(self, move: Move) -> Bool {
-  proved require @can_make(move)
-
-  not @is_closed(move.to) or @level.is_all_at_home(move.node, move.to)
 }
 
 // Returns, for each rack, the most that any node could gain by leaving it, for each unit of size.

@@ -13,7 +13,7 @@ fn Layout.expect_to_match(self, job: Job) {
 test "the running totals and bounds hold through any moves" (seed: Int, moves: List<(u8, u8)>) {
   job = with_floors(random_job(seed, 12), seed)
   items = job.finest()
-  var layout = Layout.new(items, job.limits(), job.placement, job.floors)
+  var layout = Layout.new(items, job.constraints(), job.placement)
   for (node_choice, rack_choice) in moves {
     node = u32(node_choice % 12)
     rack = u32(rack_choice % job.capacities.size)
@@ -36,15 +36,15 @@ test "a move onto a full rack needs the budget to move something off it too" {
   move_budget = each(1, 2)
   job = Job { ..Job.new([], [0, 1], [1, 1]), move_budget }
   items = job.finest()
-  layout = Layout.new(items, job.limits(), job.placement)
+  layout = Layout.new(items, job.constraints(), job.placement)
   expect layout.can_afford(Move { node: 0, to: 1, gain: 0.0, cost: 1 }) == (move_budget == 2)
 }
 
 test "a move off a rack that's at its floor needs the budget to refill it too" {
   move_budget = each(1, 2)
-  job = Job { ..Job.new([], [0, 1], [9, 9]), move_budget }
+  job = Job { ..Job.new([], [0, 1], [9, 9]), floors: [1, 0], move_budget }
   items = job.finest()
-  layout = Layout.new(items, job.limits(), job.placement, [1, 0])
+  layout = Layout.new(items, job.constraints(), job.placement)
   expect not layout.can_spare(0) and layout.can_spare(1)
   expect layout.can_afford(Move { node: 0, to: 1, gain: 0.0, cost: 1 }) == (move_budget == 2)
 }

@@ -5,7 +5,7 @@ fn rate(move_budget: Int, racks: [u32], relief_size: Int = 0) -> F64 {
   star = Job.new([(1, 0, 8), (2, 0, 6), (3, 0, 2)], [0, 1, 1, 1], [9, 9])
   job = Job { ..star, sizes: [2, 2, 2, 2], pinned: [1, 0, 0, 0], move_budget }
   items = job.finest()
-  var layout = Layout.new(items, job.limits(), racks)
+  var layout = Layout.new(items, job.constraints(), racks)
   going_rate(edit layout, move_budget, relief_size)
 }
 
@@ -27,6 +27,6 @@ test "a follower only bids for a full rack if it would gain more than another lo
   star = Job.new([(1, 0, 9), (2, 0, weight), (3, 0, weight)], [0, 0, 1, 1], [2, 9])
   job = Job { ..star, pinned: [1, 0, 0, 0], move_budget: 1 }
   items = job.finest()
-  var layout = Layout.new(items, job.limits(), job.placement)
+  var layout = Layout.new(items, job.constraints(), job.placement)
   expect going_rate(edit layout, job.move_budget) == rate
 }

@@ -20,13 +20,13 @@ pub fn propose_rebalanced(graph: Graph, rules: Rules, options: Options) -> List<
   // These limits can be met, so a rack that can't be cured holds back none of the budget.
   (capacities, floors) = limits_around(rules, relieved)
   limits = Limits { ..rules.limits, capacities }
-  var adjuster = Search.new(graph, limits, random.stream(options.seed, 0), floors)
-  var rebuilder = Search.new(graph, limits, random.stream(options.seed, 1), floors)
-  closed = List.filled_by(capacities.size, rack => {
+  is_closed = List.filled_by(capacities.size, rack => {
     rules.limits.capacities[rack] == 0 and capacities[rack] > 0
   })
 
-  (adjuster.closed, rebuilder.closed) = (closed, closed)
+  constraints = Constraints { limits, floors, closed: ClosedRacks { flags: is_closed } }
+  var adjuster = Search.new(graph, constraints, random.stream(options.seed, 0))
+  var rebuilder = Search.new(graph, constraints, random.stream(options.seed, 1))
   prove 0 <= moved_size(rules.sizes, rules.start, relieved) <= limits.move_budget
   adjuster.relief_size = limits.move_budget - best.unspent
   proof rules_carry_over(items, graph, rules, relieved)
@@ -34,7 +34,8 @@ pub fn propose_rebalanced(graph: Graph, rules: Rules, options: Options) -> List<
 
   for _ in 0..1 + Int(options.extra_cycles) {
     // The leader keeps to the eased limits, and the best placement to the planner's.
-    invariant identical(adjuster.limits, limits) and identical(rebuilder.limits, limits)
+    invariant identical(adjuster.constraints.limits, limits)
+      and identical(rebuilder.constraints.limits, limits)
     invariant is_sound(leader, items, limits) and is_proposable(best, graph, rules)
     invariant not rules.is_more_balanced(relieved, best.racks)
 
@@ -109,7 +110,7 @@ fn relieve_singly(graph: Graph, items: Level, rules: Rules) -> List<u32> {
   claim rules.allow(result)
 
   terms = Terms { price: token_price_for(graph) }
-  var mended = Layout.new(items, rules.limits, rules.start, rules.floors)
+  var mended = Layout.new(items, planners_constraints(rules), rules.start)
   repair.mend(edit mended, terms, :excess)
   repair.mend(edit mended, terms, :shortfall)
   finisher.finish(rules, checked(rules, mended.racks, rules.start), :best_balance)
@@ -121,7 +122,7 @@ fn stripped(graph: Graph, items: Level, rules: Rules, racks: [u32]) -> Candidate
   claim is_ranked(result, graph, rules) and rules.is_bare_relief(result.racks)
   claim not rules.is_more_balanced(racks, result.racks)
 
-  var trimmed = Layout.new(items, rules.limits, racks, rules.floors)
+  var trimmed = Layout.new(items, planners_constraints(rules), racks)
   repair.take_back_spare_moves(edit trimmed)
   kept = if is_as_good(rules, trimmed.racks, racks) { trimmed.racks } else { copy racks }
   rank(graph, rules, finisher.strip(rules, kept))
@@ -216,9 +217,9 @@ fn drain(graph: Graph, items: Level, rules: Rules, racks: [u32], take rng: Rng) 
   spent = recount.count_moved(rules.sizes, rules.start, racks)
   move_budget = spent + min(rules.limits.move_budget - spent, excess)
   frugal = Limits { ..rules.limits, move_budget }
-  var drainer = Search.new(graph, frugal, rng, rules.floors)
+  var drainer = Search.new(graph, Constraints.all_open(frugal, rules.floors), rng)
   in_groups = drainer.mend_level(items, racks, :excess)
-  drained = Search.new(graph, rules.limits, drainer.rng, rules.floors).relieve(items, in_groups)
+  drained = Search.new(graph, planners_constraints(rules), drainer.rng).relieve(items, in_groups)
   finisher.finish(rules, checked(rules, drained, racks), :less_excess)
 }
 
@@ -233,7 +234,10 @@ fn fill(graph: Graph, items: Level, rules: Rules, drained: [u32], take rng: Rng)
 
   // What excess is left can't be cured, so it mustn't hold back any of the budget.
   (capacities, _) = limits_around(rules, drained)
-  var filler = Search.new(graph, Limits { ..rules.limits, capacities }, rng, rules.floors)
+
+  // A retired rack needn't be closed, since it has no floor and so is never filled.
+  eased = Constraints.all_open(Limits { ..rules.limits, capacities }, rules.floors)
+  var filler = Search.new(graph, eased, rng)
   proof rules_carry_over(items, graph, rules, drained)
   filled = filler.mend_level(items, drained, :shortfall)
   finisher.finish(rules, checked(rules, filled, drained), :best_balance)
@@ -261,7 +265,7 @@ fn imbalance(rules: Rules, racks: [u32]) -> (Int, Int) {
 // items move together.
 fn Search.mend_level(edit self, fine: Level, racks: [u32], fault: Fault) -> List<u32> {
   proved require @can_work_on(fine) and @allows(fine, racks)
-  claim @allows(fine, result) and identical(@limits, old @limits)
+  claim @allows(fine, result) and identical(@constraints, old @constraints)
   claim terminates
   decreases fine.node_count()
 
@@ -273,9 +277,14 @@ fn Search.mend_level(edit self, fine: Level, racks: [u32], fault: Fault) -> List
     copy racks
   }
 
-  var mended = Layout.new(fine, @limits, expanded, @floors)
+  var mended = Layout.new(fine, @constraints, expanded)
   repair.mend(edit mended, Terms { price: @token_price }, fault)
   mended.racks
+}
+
+// No rack needs to be closed, since a retired one has no room while its capacity is 0.
+fn planners_constraints(rules: Rules) -> Constraints {
+  Constraints.all_open(rules.limits, rules.floors)
 }
 
 // Returns the capacities and the floors, each eased just enough for this placement to meet it.

@@ -3,7 +3,7 @@ import /tests/model { Job }
 
 fn relieved(job: Job, fault: Fault = :excess) -> List<u32> {
   items = job.finest()
-  var layout = Layout.new(items, job.limits(), job.placement, job.floors)
+  var layout = Layout.new(items, job.constraints(), job.placement)
   mend(edit layout, Terms { price: 0.0 }, fault)
   layout.racks
 }
@@ -42,15 +42,20 @@ test "the moves that gained the least are taken back, until the budget covers th
   star = Job.new([(1, 0, 2), (2, 0, 8), (3, 0, 6)], [0, 1, 1, 1], [9, 9])
   job = Job { ..star, move_budget: 1 }
   items = job.finest()
-  var layout = Layout.new(items, job.limits(), [0, 0, 0, 0])
+  var layout = Layout.new(items, job.constraints(), [0, 0, 0, 0])
   get_within_budget(edit layout)
   expect layout.racks == [0, 1, 0, 1]
 }
 
 test "taking moves back leaves enough of the budget for the shortfall" {
-  job = Job { ..Job.new([(1, 0, 2), (2, 0, 8)], [0, 1, 1], [9, 9, 9]), move_budget: 2 }
+  job = Job {
+    ..Job.new([(1, 0, 2), (2, 0, 8)], [0, 1, 1], [9, 9, 9]),
+    floors: [0, 0, 1],
+    move_budget: 2,
+  }
+
   items = job.finest()
-  var layout = Layout.new(items, job.limits(), [0, 0, 0], [0, 0, 1])
+  var layout = Layout.new(items, job.constraints(), [0, 0, 0])
   get_within_budget(edit layout)
   expect layout.racks == [0, 1, 0]
 }
@@ -71,7 +76,7 @@ test "spare moves are taken back from the edge of a group, while there's room an
   )
 
   items = limited.finest()
-  var layout = Layout.new(items, limited.limits(), [0, 1, 1, 1], limited.floors)
+  var layout = Layout.new(items, limited.constraints(), [0, 1, 1, 1])
   take_back_spare_moves(edit layout)
   expect layout.racks == left
 }

@@ -10,6 +10,7 @@ import /core/recount { fits, gain, moved_size, size_if_moved }
 import /core/rules { Rules, is_within_limits }
 import ./climb { Terms }
 import ./coarsen { expands_well }
+import ./constraints { ClosedRacks, Constraints }
 import ./finisher { Goal }
 import ./layout { Layout }
 import ./level { Home, Level }
@@ -33,29 +34,23 @@ pub data Options {
 }
 
 type Search {
-  limits: Limits,
-  floors: [Int],
+  constraints: Constraints,
   max_group_size: Int,
   token_price: F64,
   rng: Rng,
   // How much of the budget has gone on moves that had to be made.
   relief_size: Int = 0,
-  // The retired racks whose capacities have been eased, since they couldn't be drained.
-  closed: [Bool] = [],
 }
-  claim are_limits(@limits.capacities, @limits.move_budget)
-    and are_floors(@floors, @limits.capacities)
-  claim 0 <= @relief_size <= @limits.move_budget
+  claim @constraints.are_well_formed()
+  claim 0 <= @relief_size <= @constraints.limits.move_budget
 
-fn Search.new(graph: Graph, limits: Limits, take rng: Rng, floors: [Int] = []) -> Search {
-  proved require is_graph(graph) and are_limits(limits.capacities, limits.move_budget)
-  proved require are_floors(floors, limits.capacities)
-  claim identical(result.limits, limits)
+fn Search.new(graph: Graph, constraints: Constraints, take rng: Rng) -> Search {
+  proved require is_graph(graph) and constraints.are_well_formed()
+  claim identical(result.constraints, constraints)
 
   Search {
-    limits,
-    floors,
-    max_group_size: (limits.capacities.max() else 0) / 2,
+    constraints,
+    max_group_size: (constraints.limits.capacities.max() else 0) / 2,
     token_price: token_price_for(graph),
     rng,
   }
@@ -75,13 +70,15 @@ pub fn propose(graph: Graph, limits: Limits, placement: [u32], options: Options)
 
   items = level.finest(graph, limits, placement)
   proof moves_match(items, placement, placement)
-  var adjuster = Search.new(graph, limits, random.stream(options.seed, 0))
-  var rebuilder = Search.new(graph, limits, random.stream(options.seed, 1))
-  var best = judge(graph, Layout.new(items, limits, placement))
+  constraints = Constraints.all_open(limits, floors: [])
+  var adjuster = Search.new(graph, constraints, random.stream(options.seed, 0))
+  var rebuilder = Search.new(graph, constraints, random.stream(options.seed, 1))
+  var best = judge(graph, Layout.new(items, constraints, placement))
   starts_overfull = best.excess > 0
 
   for _ in 0..1 + Int(options.extra_cycles) {
-    invariant identical(adjuster.limits, limits) and identical(rebuilder.limits, limits)
+    invariant identical(adjuster.constraints.limits, limits)
+      and identical(rebuilder.constraints.limits, limits)
     invariant is_sound(best, items, limits)
 
     best = cycle(graph, items, edit adjuster, edit rebuilder, best)
@@ -110,11 +107,12 @@ fn cycle(
   edit rebuilder: Search,
   take best: Candidate,
 ) -> Candidate {
-  spec limits = old adjuster.limits
+  spec limits = old adjuster.constraints.limits
 
   proved require is_graph(graph) and is_finest(items, graph) and adjuster.can_work_on(items)
-  proved require identical(rebuilder.limits, limits) and is_sound(best, items, limits)
-  claim identical(adjuster.limits, limits) and identical(rebuilder.limits, limits)
+  proved require identical(rebuilder.constraints.limits, limits) and is_sound(best, items, limits)
+  claim identical(adjuster.constraints.limits, limits)
+    and identical(rebuilder.constraints.limits, limits)
   claim is_sound(result, items, limits)
 
   can_rebuild = adjuster.has_budget_to_rebuild()
@@ -170,9 +168,9 @@ spec fn is_no_worse(a: Candidate, b: Candidate) -> Bool {
 // Improves a placement with the budget at its going rate, and then spends what's left.
 fn Search.adjust(edit self, items: Level, racks: [u32]) -> Layout {
   proved require @can_work_on(items) and @allows(items, racks)
-  claim is_solvent_on(result, items, @limits)
+  claim is_solvent_on(result, items, @constraints.limits)
 
-  var start = Layout.new(items, @limits, racks, @floors, @closed)
+  var start = Layout.new(items, @constraints, racks)
   price = @going_price(edit start)
   var adjusted = @adjust_level(items, racks, price)
   if price > @token_price { refine.refine(edit adjusted, @token_price, edit @rng) }
@@ -184,7 +182,7 @@ fn Search.relieve(self, items: Level, racks: [u32]) -> List<u32> {
   proved require @can_work_on(items) and @allows(items, racks)
   claim @allows(items, result)
 
-  var relieved = Layout.new(items, @limits, racks, @floors)
+  var relieved = Layout.new(items, @constraints, racks)
   price = @going_price(edit relieved)
   repair.mend(edit relieved, Terms { price }, :excess)
   relieved.racks
@@ -194,13 +192,17 @@ fn Search.going_price(self, edit layout: Layout) -> F64 {
   proved require layout.unspent >= 0
   claim layout.follows(old layout)
 
-  max(discount * pricing.going_rate(edit layout, @limits.move_budget, @relief_size), @token_price)
+  max(
+    discount * pricing.going_rate(edit layout, @constraints.limits.move_budget, @relief_size),
+    @token_price,
+  )
 }
 
 // Coarsens within each rack, improves the small graph, and refines each level on the way back.
 fn Search.adjust_level(edit self, fine: Level, racks: [u32], price: F64) -> Layout {
   proved require @can_work_on(fine) and @allows(fine, racks)
-  claim is_solvent_on(result, fine, @limits) and identical(@limits, old @limits)
+  claim is_solvent_on(result, fine, @constraints.limits)
+    and identical(@constraints, old @constraints)
   claim terminates
   decreases fine.node_count()
 
@@ -212,14 +214,14 @@ fn Search.adjust_level(edit self, fine: Level, racks: [u32], price: F64) -> Layo
     copy racks
   }
 
-  var refined = Layout.new(fine, @limits, expanded, @floors, @closed)
+  var refined = Layout.new(fine, @constraints, expanded)
   refine.refine(edit refined, price, edit @rng)
   refined
 }
 
 // If relief needs nearly all of the budget, nearly all of a rebuild would have to be taken back.
 fn Search.has_budget_to_rebuild(self) -> Bool {
-  @limits.move_budget - @relief_size >= @relief_size / 16
+  @constraints.limits.move_budget - @relief_size >= @relief_size / 16
 }
 
 // Finds the graph's communities wherever their items are now, which adjusting can't do if they're
@@ -228,41 +230,44 @@ fn Search.has_budget_to_rebuild(self) -> Bool {
 fn Search.rebuild(edit self, items: Level, leader: [u32]) -> Layout {
   proved require @can_work_on(items) and items.admits(leader)
   proved require every item in 0..items.node_count() { items.homes_of(item).size == 1 }
-  claim is_solvent_on(result, items, @limits)
+  claim is_solvent_on(result, items, @constraints.limits)
 
   placed = @rebuild_level(items)
   racks = @restock_closed(items, placed, leader)
-  var rebuilt = Layout.new(items, @limits, racks, @floors, @closed)
+  var rebuilt = Layout.new(items, @constraints, racks)
   repair.get_within_budget(edit rebuilt)
   rebuilt.forget_moves()  // Rolling those back would overspend again.
   refine.refine(edit rebuilt, @token_price, edit @rng)
   rebuilt
 }
 
-// A closed rack has to hold some of its own items, and no others. Groups from all over the graph
-// can't give it those, so the coarse levels take it for open. Then it gets the leader's items back.
+// The coarse levels of a rebuild take a closed rack for open. This gives it the items that it has
+// in the leader's placement, and turns out those that it bars.
 fn Search.restock_closed(self, items: Level, racks: [u32], leader: [u32]) -> List<u32> {
   proved require @can_work_on(items) and items.admits(racks) and items.admits(leader)
   claim items.admits(result)
 
+  closed = @constraints.closed
   List.filled_by(racks.size, item => {
     (rack, led) = (racks[item], leader[item])
-    is_barred = @closed.get(rack) == true and not items.is_all_at_home(u32(item), rack)
-    if is_barred or @closed.get(led) == true { led } else { rack }
+    if closed.bar(items, u32(item), rack) or closed.has(led) { led } else { rack }
   })
 }
 
 // Returns a placement that's been refined on each coarser level, but not yet on this one.
 fn Search.rebuild_level(edit self, fine: Level) -> List<u32> {
   proved require @can_work_on(fine)
-  claim fine.admits(result) and identical(@limits, old @limits)
+  claim fine.admits(result) and identical(@constraints, old @constraints)
   claim terminates
   decreases fine.node_count()
 
   one_zone = List.filled(fine.node_count(), u32(0))
   coarser = coarsen.coarsen(fine, one_zone, @max_group_size, edit @rng) else return main_racks(fine)
-  no_budget = Limits { ..@limits, move_budget: Int.max_value() }
-  var coarse = Layout.new(coarser.level, no_budget, @rebuild_level(coarser.level), @floors)
+
+  // Groups from all over the graph can't give a closed rack just its own items, so it's open here.
+  no_budget = Limits { ..@constraints.limits, move_budget: Int.max_value() }
+  relaxed = Constraints.all_open(no_budget, @constraints.floors)
+  var coarse = Layout.new(coarser.level, relaxed, @rebuild_level(coarser.level))
   refine.refine(edit coarse, @token_price, edit @rng)
   coarsen.expand(coarser.parents, coarse.racks)
 }

@@ -15,7 +15,7 @@ test "fitting the racks outranks filling them, then traffic, and then the budget
 
 fn adjusted(job: Job) -> List<u32> {
   items = job.finest()
-  var adjuster = Search.new(job.graph(), job.limits(), random.new(0))
+  var adjuster = Search.new(job.graph(), job.constraints(), random.new(0))
   adjuster.adjust(items, job.placement).racks
 }
 
@@ -37,8 +37,8 @@ test "a proposal is never worse than the seed's two candidates, and polishing ma
   for seed in 0..u64(200) {
     job = random_job(Int(seed), 40)
     items = job.finest()
-    var adjuster = Search.new(job.graph(), job.limits(), random.stream(seed, 0))
-    var rebuilder = Search.new(job.graph(), job.limits(), random.stream(seed, 1))
+    var adjuster = Search.new(job.graph(), job.constraints(), random.stream(seed, 0))
+    var rebuilder = Search.new(job.graph(), job.constraints(), random.stream(seed, 1))
     unpolished = better(
       judge(job.graph(), adjuster.adjust(items, job.placement)),
       judge(job.graph(), rebuilder.rebuild(items, job.placement)),
@@ -56,7 +56,7 @@ test "a proposal is never worse than the seed's two candidates, and polishing ma
 test "mending makes no rack worse, so its work is never thrown away" (seed: Int, item_count: u8) {
   fault: Fault = each(:excess, :shortfall)
   for job in [lopsided_job(seed, item_count, 9), with_floors(wild_job(seed, item_count), seed)] {
-    var mender = Search.new(job.graph(), job.limits(), random.new(seed), job.floors)
+    var mender = Search.new(job.graph(), job.constraints(), random.new(seed))
     expect job.allows(mender.mend_level(job.finest(), job.placement, fault))
   }
 }

@@ -2,6 +2,7 @@
 
 import /core/input { Graph, Limits }
 import /core/rules { Rules }
+import /search/constraints { Constraints }
 import /search/level { Level }
 
 // An item, its neighbor, and the weight of the link.
@@ -61,6 +62,8 @@ pub fn Job.limits(self) -> Limits {
 pub fn Job.rules(self) -> Rules {
   Rules { sizes: @sizes, limits: @limits(), floors: @floors, start: @placement }
 }
+
+pub fn Job.constraints(self) -> Constraints { Constraints.all_open(@limits(), @floors) }
 
 pub fn Job.finest(self) -> Level { level.finest(@graph(), @limits(), @placement) }
 

@@ -3,7 +3,7 @@
 part of search
 
 spec fn Search.can_work_on(self, level: Level) -> Bool {
-  level.is_valid() and level.rack_count == @limits.capacities.size
+  level.is_valid() and level.rack_count == @constraints.limits.capacities.size
 }
 
 // Each node is one of the graph's items.
@@ -14,7 +14,7 @@ spec fn is_finest(items: Level, graph: Graph) -> Bool {
 
 // The placement keeps the pins and the budget.
 spec fn Search.allows(self, level: Level, racks: [u32]) -> Bool {
-  level.admits(racks) and level.moved_size(racks) <= @limits.move_budget
+  level.admits(racks) and level.moved_size(racks) <= @constraints.limits.move_budget
 }
 
 spec fn is_solvent_on(layout: Layout, level: Level, limits: Limits) -> Bool {
