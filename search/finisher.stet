@@ -181,7 +181,7 @@ fn Finisher.can_go_back(self, item: Size) -> Bool {
   proof totals_after(self, item, home)
   proof imbalance_after(@rules, @racks, @racks.with_item_at(item, home), from, home)
   leaving = departure(@bounds[from], @loads[from], @rules.sizes[item])
-  @may_leave(item) and leaving.is_harmless_at(vacancy(@bounds[home], @loads[home]))
+  @may_leave(item) and not leaving.harms_at(vacancy(@bounds[home], @loads[home]))
 }
 
 fn Finisher.destination(self, item: Size) -> u32? {

@@ -10,19 +10,20 @@ pub const no_vacancy = Vacancy { need: 0, room: 0, space: 0 }
 // What an item's leaving does to its rack: `relief` less excess, and `loss` more shortfall.
 pub data Departure { size: Amount, relief: Amount, loss: Amount }
 
+// Returns how much less excess and how much less shortfall there'd be, if the item moved there.
+fn Departure.benefit_at(self, vacancy: Vacancy) -> (Int, Int) {
+  (@relief - max(@size - vacancy.room, 0), min(@size, vacancy.need) - @loss)
+}
+
 // The item may move there, and that lowers the excess, or the shortfall at equal excess. Whatever
 // helps at one vacancy also helps at a larger one.
 pub fn Departure.helps_at(self, vacancy: Vacancy) -> Bool {
-  overflow = max(@size - vacancy.room, 0)
-  @size <= vacancy.space
-    and (overflow < @relief or (overflow == @relief and min(@size, vacancy.need) > @loss))
+  @size <= vacancy.space and @benefit_at(vacancy) > (0, 0)
 }
 
-// The item may move there, and that leaves the balance at least as good.
-pub fn Departure.is_harmless_at(self, vacancy: Vacancy) -> Bool {
-  overflow = max(@size - vacancy.room, 0)
-  @size <= vacancy.space
-    and (overflow < @relief or (overflow == @relief and min(@size, vacancy.need) >= @loss))
+// The item may not move there, or that would leave the balance worse.
+pub fn Departure.harms_at(self, vacancy: Vacancy) -> Bool {
+  @size > vacancy.space or @benefit_at(vacancy) < (0, 0)
 }
 
 // A binary tree whose root is node 1, and whose leaves are the second half of `nodes`. Each other
