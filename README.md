@@ -134,7 +134,7 @@ The result may not be the best there is. Leave the racks some room: the search c
 - Malformed arrays and a negative least gain are always refused, and a call that's refused leaves the placement alone.
 - No pinned item moves, and the moved size is within the budget.
 - Every figure in a report equals an exact recount.
-- When the search for less traffic compares two candidates, it keeps the one with less excess, then less shortfall, then less crossing weight, and then the one that moves less (the claims are in search/search.stet). That it compares all of its candidates is only tested.
+- When the search for less traffic compares two candidates, it keeps the one with less excess, then less shortfall, then less crossing weight, and then the one that moves less (the claims are in search/candidate.stet). That it compares all of its candidates is only tested.
 
 Of `improve`:
 - A well-formed job whose placement fits always gets a report. If a job is refused as over capacity, the rack that's named really is.

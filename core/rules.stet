@@ -155,6 +155,15 @@ pub fn Rules.are_kept_by(self, racks: [u32]) -> Bool {
   true
 }
 
+// Returns the excess and the shortfall.
+pub fn Rules.count_imbalance(self, racks: [u32]) -> (Int, Int) {
+  proved require @are_well_formed() and @allow(racks)
+  claim result.0 == @excess_of(racks) and result.1 == @shortfall_of(racks)
+
+  excess = recount.count_excess(@sizes, @limits.capacities, racks)
+  (excess, recount.count_shortfall(@sizes, @floors, racks))
+}
+
 // A rack may end with any load from `least` to `most`.
 pub data Bounds { least: Int, floor: Int, capacity: Int, most: Int }
 

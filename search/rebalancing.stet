@@ -15,7 +15,7 @@ pub fn propose_rebalanced(graph: Graph, rules: Rules, options: Options) -> List<
   items = level.finest(graph, rules.limits, rules.start)
   drained = drain_fully(graph, items, rules, random.stream(options.seed, 2))
   relieved = fill(graph, items, rules, drained, random.stream(options.seed, 3))
-  var best = rank(graph, rules, relieved)
+  var best = by_planner_limits(graph, rules, relieved)
 
   // These limits can be met, so a rack that can't be cured holds back none of the budget.
   (capacities, floors) = limits_around(rules, relieved)
@@ -92,7 +92,7 @@ fn apply_least_gain(
 // stripped may be a poor choice for a small one, so this also tries moving an item at a time.
 fn bare_relief(graph: Graph, items: Level, rules: Rules, relieved: [u32]) -> Candidate {
   proved require is_level_for(items, graph, rules) and rules.allow(relieved)
-  claim is_ranked(result, graph, rules) and rules.is_bare_relief(result.racks)
+  claim is_measured_by(result, graph, rules) and rules.is_bare_relief(result.racks)
   claim not rules.is_more_balanced(relieved, result.racks)
 
   (grouped, single) = parallel.both_complete(
@@ -119,13 +119,13 @@ fn relieve_singly(graph: Graph, items: Level, rules: Rules) -> List<u32> {
 // Takes back every move that the balance doesn't need.
 fn stripped(graph: Graph, items: Level, rules: Rules, racks: [u32]) -> Candidate {
   proved require is_level_for(items, graph, rules) and rules.allow(racks)
-  claim is_ranked(result, graph, rules) and rules.is_bare_relief(result.racks)
+  claim is_measured_by(result, graph, rules) and rules.is_bare_relief(result.racks)
   claim not rules.is_more_balanced(racks, result.racks)
 
   var trimmed = Layout.new(items, planners_constraints(rules), racks)
   repair.take_back_spare_moves(edit trimmed)
   kept = if is_as_good(rules, trimmed.racks, racks) { trimmed.racks } else { copy racks }
-  rank(graph, rules, finisher.strip(rules, kept))
+  by_planner_limits(graph, rules, finisher.strip(rules, kept))
 }
 
 // The layout's moves aren't proved to keep the rules or the balance.
@@ -133,7 +133,7 @@ fn is_as_good(rules: Rules, after: [u32], before: [u32]) -> Bool {
   proved require rules.are_well_formed() and rules.allow(before)
   claim result == (rules.allow(after) and not rules.is_more_balanced(before, after))
 
-  rules.are_kept_by(after) and imbalance(rules, after) <= imbalance(rules, before)
+  rules.are_kept_by(after) and rules.count_imbalance(after) <= rules.count_imbalance(before)
 }
 
 // Returns the better of the candidate and the placement, once that's been finished, since its moves
@@ -144,7 +144,7 @@ fn finish_and_compare(graph: Graph, rules: Rules, take best: Candidate, racks: [
   claim is_proposable(result, graph, rules) and is_no_worse(result, old best)
 
   if not rules.are_kept_by(racks) { return best }
-  finished = rank(graph, rules, finisher.finish(rules, racks, :best_balance))
+  finished = by_planner_limits(graph, rules, finisher.finish(rules, racks, :best_balance))
   prove moved_size(rules.sizes, rules.start, rules.start) == 0
   prove moved_size(rules.sizes, rules.start, finished.racks) >= 0
   better(best, finished)
@@ -199,7 +199,10 @@ fn better_drain(graph: Graph, rules: Rules, best: [u32], other: [u32]) -> List<u
   proved require is_relief(rules, best, rules.start) and rules.allow(other)
   claim is_relief(rules, result, rules.start)
 
-  (a, b) = (rank(graph, rules, best), rank(graph, rules, checked(rules, other, rules.start)))
+  (a, b) = (
+    by_planner_limits(graph, rules, best),
+    by_planner_limits(graph, rules, checked(rules, other, rules.start)),
+  )
   if (b.excess, b.crossing) < (a.excess, a.crossing) { b.racks } else { a.racks }
 }
 
@@ -248,17 +251,9 @@ fn checked(rules: Rules, mended: [u32], before: [u32]) -> List<u32> {
   proved require rules.are_well_formed() and rules.allow(before)
   claim is_relief(rules, result, before)
 
-  is_usable = rules.are_kept_by(mended) and imbalance(rules, mended) < imbalance(rules, before)
+  is_usable =
+    rules.are_kept_by(mended) and rules.count_imbalance(mended) < rules.count_imbalance(before)
   if is_usable { copy mended } else { copy before }
-}
-
-// Returns the excess and the shortfall.
-fn imbalance(rules: Rules, racks: [u32]) -> (Int, Int) {
-  proved require rules.are_well_formed() and rules.allow(racks)
-  claim result.0 == rules.excess_of(racks) and result.1 == rules.shortfall_of(racks)
-
-  excess = recount.count_excess(rules.sizes, rules.limits.capacities, racks)
-  (excess, recount.count_shortfall(rules.sizes, rules.floors, racks))
 }
 
 // Coarsens within each rack, and mends what it can on each level on the way back, so that linked
@@ -301,20 +296,4 @@ fn limits_around(rules: Rules, racks: [u32]) -> (List<Int>, List<Int>) {
   prove every rack, floor in floors { 0 <= floor <= rules.floors[rack] }
   prove floors.sum() <= rules.floors.sum()
   (List.filled_by(capacities.size, rack => max(capacities[rack], loads[rack])), floors)
-}
-
-// Measures a placement against the planner's own limits.
-fn rank(graph: Graph, rules: Rules, take racks: List<u32>) -> Candidate {
-  proved require is_graph(graph) and rules.sizes == graph.sizes
-  proved require rules.are_well_formed() and rules.allow(racks)
-  claim result.racks == old racks and is_ranked(result, graph, rules)
-
-  (excess, shortfall) = imbalance(rules, racks)
-  Candidate {
-    excess,
-    shortfall,
-    crossing: recount.count_crossing(graph, racks),
-    unspent: rules.limits.move_budget - recount.count_moved(rules.sizes, rules.start, racks),
-    racks,
-  }
 }

@@ -8,6 +8,8 @@ import random { Rng }
 import /core/input { Graph, Limits, are_floors, are_limits, is_graph, is_well_formed }
 import /core/recount { fits, gain, moved_size, size_if_moved }
 import /core/rules { Rules, is_within_limits }
+import ./candidate { Candidate, better, by_planner_limits, by_search_limits, is_measured_by }
+import ./candidate { is_no_worse }
 import ./climb { Terms }
 import ./coarsen { expands_well }
 import ./constraints { ClosedRacks, Constraints }
@@ -73,7 +75,7 @@ pub fn propose(graph: Graph, limits: Limits, placement: [u32], options: Options)
   constraints = Constraints.all_open(limits, floors: [])
   var adjuster = Search.new(graph, constraints, random.stream(options.seed, 0))
   var rebuilder = Search.new(graph, constraints, random.stream(options.seed, 1))
-  var best = judge(graph, Layout.new(items, constraints, placement))
+  var best = by_search_limits(graph, Layout.new(items, constraints, placement))
   starts_overfull = best.excess > 0
 
   for _ in 0..1 + Int(options.extra_cycles) {
@@ -86,7 +88,7 @@ pub fn propose(graph: Graph, limits: Limits, placement: [u32], options: Options)
     // Where groups are too large to leave an overfull rack, the coarse levels spend the room and
     // the budget that its items need. So this candidate has those items leave first.
     if starts_overfull {
-      relieved = judge(graph, adjuster.adjust(items, adjuster.relieve(items, placement)))
+      relieved = by_search_limits(graph, adjuster.adjust(items, adjuster.relieve(items, placement)))
       prove is_sound(best, items, limits) and is_sound(relieved, items, limits)
       best = better(best, relieved)
     }
@@ -117,52 +119,17 @@ fn cycle(
 
   can_rebuild = adjuster.has_budget_to_rebuild()
   (adjusted, rebuilt) = parallel.both_complete(
-    () => judge(graph, adjuster.adjust(items, best.racks)),
-    () => if can_rebuild { judge(graph, rebuilder.rebuild(items, best.racks)) } else { best },
+    () => by_search_limits(graph, adjuster.adjust(items, best.racks)),
+    () => if can_rebuild {
+      by_search_limits(graph, rebuilder.rebuild(items, best.racks))
+    } else {
+      best
+    },
   )
 
   leader = better(best, better(adjusted, rebuilt))
-  polished = judge(graph, adjuster.adjust(items, leader.racks))
+  polished = by_search_limits(graph, adjuster.adjust(items, leader.racks))
   better(leader, polished)
-}
-
-// A placement of the items that keeps the pins and the budget, but may overfill racks or leave them
-// short.
-data Candidate { racks: List<u32>, excess: Int, shortfall: Int, crossing: Int, unspent: Int }
-
-fn judge(graph: Graph, found: Layout) -> Candidate {
-  proved require is_graph(graph) and found.racks.size == graph.sizes.size
-  claim result.racks == found.racks
-    and result.crossing == recount.crossing_weight(graph, found.racks)
-  claim result.excess == found.excess and result.shortfall == found.shortfall
-  claim (result.excess == 0) == fits(found.level.sizes, found.capacities, found.racks)
-  claim result.unspent == found.budget - found.level.moved_size(found.racks)
-
-  crossing = recount.count_crossing(graph, found.racks)
-  Candidate {
-    racks: found.racks,
-    excess: found.excess,
-    shortfall: found.shortfall,
-    crossing,
-    unspent: found.unspent,
-  }
-}
-
-// Fitting the racks comes first, then filling them, then less traffic, and then moving less data.
-fn better(take a: Candidate, take b: Candidate) -> Candidate {
-  claim result == if is_no_worse(a, b) { a } else { b }
-  claim is_no_worse(result, a) and is_no_worse(result, b)
-
-  is_b_ahead =
-    (b.excess, b.shortfall, b.crossing, a.unspent) < (a.excess, a.shortfall, a.crossing, b.unspent)
-  if is_b_ahead { b } else { a }
-}
-
-spec fn is_no_worse(a: Candidate, b: Candidate) -> Bool {
-  if a.excess != b.excess { return a.excess < b.excess }
-  if a.shortfall != b.shortfall { return a.shortfall < b.shortfall }
-  if a.crossing != b.crossing { return a.crossing < b.crossing }
-  a.unspent >= b.unspent
 }
 
 // Improves a placement with the budget at its going rate, and then spends what's left.

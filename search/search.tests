@@ -1,18 +1,6 @@
 import /tests/model { Job }
 import /tests/random_jobs { lopsided_job, random_job, wild_job, with_floors }
 
-test "fitting the racks outranks filling them, then traffic, and then the budget" {
-  plain = Candidate { racks: [], excess: 1, shortfall: 1, crossing: 5, unspent: 5 }
-  winner = each(
-    Candidate { ..plain, excess: 0, shortfall: 99, crossing: 99, unspent: 0 },
-    Candidate { ..plain, shortfall: 0, crossing: 99, unspent: 0 },
-    Candidate { ..plain, crossing: 4, unspent: 0 },
-    Candidate { ..plain, unspent: 6 },
-  )
-
-  expect better(plain, winner) == winner and better(winner, plain) == winner
-}
-
 fn adjusted(job: Job) -> List<u32> {
   items = job.finest()
   var adjuster = Search.new(job.graph(), job.constraints(), random.new(0))
@@ -40,8 +28,8 @@ test "a proposal is never worse than the seed's two candidates, and polishing ma
     var adjuster = Search.new(job.graph(), job.constraints(), random.stream(seed, 0))
     var rebuilder = Search.new(job.graph(), job.constraints(), random.stream(seed, 1))
     unpolished = better(
-      judge(job.graph(), adjuster.adjust(items, job.placement)),
-      judge(job.graph(), rebuilder.rebuild(items, job.placement)),
+      by_search_limits(job.graph(), adjuster.adjust(items, job.placement)),
+      by_search_limits(job.graph(), rebuilder.rebuild(items, job.placement)),
     )
 
     proposal = propose(job.graph(), job.limits(), job.placement, Options { seed })

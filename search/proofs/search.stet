@@ -49,14 +49,6 @@ spec fn is_acceptable(graph: Graph, rules: Rules, racks: [u32]) -> Bool {
   rules.allow(racks) and (racks == rules.start or rules.is_better(graph, racks, rules.start))
 }
 
-spec fn is_ranked(candidate: Candidate, graph: Graph, rules: Rules) -> Bool {
-  candidate.excess == rules.excess_of(candidate.racks)
-    and candidate.shortfall == rules.shortfall_of(candidate.racks)
-    and 0 <= candidate.crossing == recount.crossing_weight(graph, candidate.racks)
-    and candidate.unspent
-      == rules.limits.move_budget - moved_size(rules.sizes, rules.start, candidate.racks)
-}
-
 spec fn is_relief(rules: Rules, after: [u32], before: [u32]) -> Bool {
   rules.allow(after) and (after == before or rules.is_more_balanced(after, before))
 }
@@ -75,7 +67,7 @@ spec fn is_level_for(items: Level, graph: Graph, rules: Rules) -> Bool {
 }
 
 spec fn is_proposable(candidate: Candidate, graph: Graph, rules: Rules) -> Bool {
-  is_ranked(candidate, graph, rules)
+  is_measured_by(candidate, graph, rules)
     and is_acceptable(graph, rules, candidate.racks)
     and rules.leave_no_helpful_move(candidate.racks)
 }
