@@ -13,8 +13,8 @@ pub fn propose_rebalanced(graph: Graph, rules: Rules, options: Options) -> List<
   claim rules.is_worthwhile(graph, result, options.least_gain)
 
   items = level.finest(graph, rules.limits, rules.start)
-  drained = drain_fully(graph, items, rules, random.stream(options.seed, 2))
-  relieved = fill(graph, items, rules, drained, random.stream(options.seed, 3))
+  drained = drain_fully(graph, items, rules, Stream.draining.rng_for(options.seed))
+  relieved = fill(graph, items, rules, drained, Stream.filling.rng_for(options.seed))
   var best = by_planner_limits(graph, rules, relieved)
 
   // These limits can be met, so a rack that can't be cured holds back none of the budget.
@@ -25,21 +25,19 @@ pub fn propose_rebalanced(graph: Graph, rules: Rules, options: Options) -> List<
   })
 
   constraints = Constraints { limits, floors, closed: ClosedRacks { flags: is_closed } }
-  var adjuster = Search.new(graph, constraints, random.stream(options.seed, 0))
-  var rebuilder = Search.new(graph, constraints, random.stream(options.seed, 1))
   prove 0 <= moved_size(rules.sizes, rules.start, relieved) <= limits.move_budget
-  adjuster.relief_size = limits.move_budget - best.unspent
+  relief_size = limits.move_budget - best.unspent
+  var team = Team.new(graph, constraints, relief_size, options.seed)
   proof rules_carry_over(items, graph, rules, relieved)
   var leader = Candidate { ..best, excess: 0, shortfall: 0 }
 
   for _ in 0..1 + Int(options.extra_cycles) {
     // The leader keeps to the eased limits, and the best placement to the planner's.
-    invariant identical(adjuster.constraints.limits, limits)
-      and identical(rebuilder.constraints.limits, limits)
+    invariant team.works_within(limits)
     invariant is_sound(leader, items, limits) and is_proposable(best, graph, rules)
     invariant not rules.is_more_balanced(relieved, best.racks)
 
-    leader = cycle(graph, items, edit adjuster, edit rebuilder, leader)
+    leader = team.cycle(graph, items, leader)
     best = finish_and_compare(graph, rules, best, leader.racks)
   }
 

@@ -35,6 +35,16 @@ pub data Options {
   least_gain: Int = 0,
 }
 
+// Each step has its own stream of the seed's random numbers. Renumbering one changes the answers.
+table Stream | index: Int {
+  adjusting  | 0
+  rebuilding | 1
+  draining   | 2
+  filling    | 3
+}
+
+fn Stream.rng_for(self, seed: u64) -> Rng { random.stream(seed, @index) }
+
 type Search {
   constraints: Constraints,
   max_group_size: Int,
@@ -65,6 +75,23 @@ fn token_price_for(graph: Graph) -> F64 {
   0.5 / (F64(recount.count_total(graph.sizes)) + 1.0)
 }
 
+// The two searches for less traffic, which run side by side and differ only in their streams. Both
+// calls use a team, so that with nothing to relieve, `rebalance` gives what `improve` does.
+type Team { adjuster: Search, rebuilder: Search }
+
+fn Team.new(graph: Graph, constraints: Constraints, relief_size: Int, seed: u64) -> Team {
+  proved require is_graph(graph) and constraints.are_well_formed()
+  proved require 0 <= relief_size <= constraints.limits.move_budget
+  claim result.works_within(constraints.limits)
+
+  adjuster = Search {
+    ..Search.new(graph, constraints, Stream.adjusting.rng_for(seed)),
+    relief_size,
+  }
+
+  Team { rebuilder: Search { ..adjuster, rng: Stream.rebuilding.rng_for(seed) }, adjuster }
+}
+
 // Returns the best placement that it found within the limits, if any.
 pub fn propose(graph: Graph, limits: Limits, placement: [u32], options: Options) -> List<u32>? {
   proved require is_well_formed(graph, limits, placement)
@@ -73,22 +100,20 @@ pub fn propose(graph: Graph, limits: Limits, placement: [u32], options: Options)
   items = level.finest(graph, limits, placement)
   proof moves_match(items, placement, placement)
   constraints = Constraints.all_open(limits, floors: [])
-  var adjuster = Search.new(graph, constraints, random.stream(options.seed, 0))
-  var rebuilder = Search.new(graph, constraints, random.stream(options.seed, 1))
+  var team = Team.new(graph, constraints, relief_size: 0, seed: options.seed)
   var best = by_search_limits(graph, Layout.new(items, constraints, placement))
   starts_overfull = best.excess > 0
 
   for _ in 0..1 + Int(options.extra_cycles) {
-    invariant identical(adjuster.constraints.limits, limits)
-      and identical(rebuilder.constraints.limits, limits)
-    invariant is_sound(best, items, limits)
+    invariant team.works_within(limits) and is_sound(best, items, limits)
 
-    best = cycle(graph, items, edit adjuster, edit rebuilder, best)
+    best = team.cycle(graph, items, best)
 
     // Where groups are too large to leave an overfull rack, the coarse levels spend the room and
     // the budget that its items need. So this candidate has those items leave first.
     if starts_overfull {
-      relieved = by_search_limits(graph, adjuster.adjust(items, adjuster.relieve(items, placement)))
+      unloaded = team.adjuster.relieve(items, placement)
+      relieved = by_search_limits(graph, team.adjuster.adjust(items, unloaded))
       prove is_sound(best, items, limits) and is_sound(relieved, items, limits)
       best = better(best, relieved)
     }
@@ -102,33 +127,25 @@ pub fn propose(graph: Graph, limits: Limits, placement: [u32], options: Options)
 }
 
 // Makes two more candidates, and polishes the best so far.
-fn cycle(
-  graph: Graph,
-  items: Level,
-  edit adjuster: Search,
-  edit rebuilder: Search,
-  take best: Candidate,
-) -> Candidate {
-  spec limits = old adjuster.constraints.limits
+fn Team.cycle(edit self, graph: Graph, items: Level, take best: Candidate) -> Candidate {
+  spec limits = old @adjuster.constraints.limits
 
-  proved require is_graph(graph) and is_finest(items, graph) and adjuster.can_work_on(items)
-  proved require identical(rebuilder.constraints.limits, limits) and is_sound(best, items, limits)
-  claim identical(adjuster.constraints.limits, limits)
-    and identical(rebuilder.constraints.limits, limits)
-  claim is_sound(result, items, limits)
+  proved require is_graph(graph) and is_finest(items, graph) and @adjuster.can_work_on(items)
+  proved require @works_within(limits) and is_sound(best, items, limits)
+  claim @works_within(limits) and is_sound(result, items, limits)
 
-  can_rebuild = adjuster.has_budget_to_rebuild()
+  can_rebuild = @adjuster.has_budget_to_rebuild()
   (adjusted, rebuilt) = parallel.both_complete(
-    () => by_search_limits(graph, adjuster.adjust(items, best.racks)),
+    () => by_search_limits(graph, @adjuster.adjust(items, best.racks)),
     () => if can_rebuild {
-      by_search_limits(graph, rebuilder.rebuild(items, best.racks))
+      by_search_limits(graph, @rebuilder.rebuild(items, best.racks))
     } else {
       best
     },
   )
 
   leader = better(best, better(adjusted, rebuilt))
-  polished = by_search_limits(graph, adjuster.adjust(items, leader.racks))
+  polished = by_search_limits(graph, @adjuster.adjust(items, leader.racks))
   better(leader, polished)
 }
 
@@ -159,10 +176,8 @@ fn Search.going_price(self, edit layout: Layout) -> F64 {
   proved require layout.unspent >= 0
   claim layout.follows(old layout)
 
-  max(
-    discount * pricing.going_rate(edit layout, @constraints.limits.move_budget, @relief_size),
-    @token_price,
-  )
+  rate = pricing.going_rate(edit layout, @constraints.limits.move_budget, @relief_size)
+  max(discount * rate, @token_price)
 }
 
 // Coarsens within each rack, improves the small graph, and refines each level on the way back.

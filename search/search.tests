@@ -25,8 +25,8 @@ test "a proposal is never worse than the seed's two candidates, and polishing ma
   for seed in 0..u64(200) {
     job = random_job(Int(seed), 40)
     items = job.finest()
-    var adjuster = Search.new(job.graph(), job.constraints(), random.stream(seed, 0))
-    var rebuilder = Search.new(job.graph(), job.constraints(), random.stream(seed, 1))
+    var adjuster = Search.new(job.graph(), job.constraints(), Stream.adjusting.rng_for(seed))
+    var rebuilder = Search.new(job.graph(), job.constraints(), Stream.rebuilding.rng_for(seed))
     unpolished = better(
       by_search_limits(job.graph(), adjuster.adjust(items, job.placement)),
       by_search_limits(job.graph(), rebuilder.rebuild(items, job.placement)),

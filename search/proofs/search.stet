@@ -6,6 +6,11 @@ spec fn Search.can_work_on(self, level: Level) -> Bool {
   level.is_valid() and level.rack_count == @constraints.limits.capacities.size
 }
 
+spec fn Team.works_within(self, limits: Limits) -> Bool {
+  identical(@adjuster.constraints.limits, limits)
+    and identical(@rebuilder.constraints.limits, limits)
+}
+
 // Each node is one of the graph's items.
 spec fn is_finest(items: Level, graph: Graph) -> Bool {
   items.sizes == graph.sizes
