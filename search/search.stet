@@ -1,7 +1,7 @@
 // Looks for a placement with less crossing weight, or better balance. What it finds is only a
 // proposal.
 
-part rebalancing, proofs/search
+part rebalancing, relief, least_gain, proofs/search
 
 import parallel
 import random { Rng }
