@@ -69,7 +69,7 @@ fn relieve_singly(graph: Graph, items: Level, rules: Rules) -> List<u32> {
   var mended = Layout.new(items, planners_constraints(rules), rules.start)
   repair.mend(edit mended, terms, :excess)
   repair.mend(edit mended, terms, :shortfall)
-  finisher.finish(rules, checked(rules, mended.racks, rules.start), :best_balance)
+  finisher.finish(rules, keep_if_helpful(rules, mended.racks, rules.start), :best_balance)
 }
 
 // Takes back every move that the balance doesn't need.
@@ -80,14 +80,6 @@ fn stripped(graph: Graph, items: Level, rules: Rules, racks: [u32]) -> Candidate
 
   var trimmed = Layout.new(items, planners_constraints(rules), racks)
   repair.take_back_spare_moves(edit trimmed)
-  kept = if is_as_good(rules, trimmed.racks, racks) { trimmed.racks } else { copy racks }
+  kept = if effect_of(rules, trimmed.racks, racks) == :harmful { copy racks } else { trimmed.racks }
   by_planner_limits(graph, rules, finisher.strip(rules, kept))
-}
-
-// The layout's moves aren't proved to keep the rules or the balance.
-fn is_as_good(rules: Rules, after: [u32], before: [u32]) -> Bool {
-  proved require rules.are_well_formed() and rules.allow(before)
-  claim result == (rules.allow(after) and not rules.is_more_balanced(before, after))
-
-  rules.are_kept_by(after) and rules.count_imbalance(after) <= rules.count_imbalance(before)
 }

@@ -62,10 +62,8 @@ fn better_drain(graph: Graph, rules: Rules, best: [u32], other: [u32]) -> List<u
   proved require is_relief(rules, best, rules.start) and rules.allow(other)
   claim is_relief(rules, result, rules.start)
 
-  (a, b) = (
-    by_planner_limits(graph, rules, best),
-    by_planner_limits(graph, rules, checked(rules, other, rules.start)),
-  )
+  a = by_planner_limits(graph, rules, best)
+  b = by_planner_limits(graph, rules, keep_if_helpful(rules, other, rules.start))
   if (b.excess, b.crossing) < (a.excess, a.crossing) { b.racks } else { a.racks }
 }
 
@@ -86,7 +84,7 @@ fn drain(graph: Graph, items: Level, rules: Rules, racks: [u32], take rng: Rng) 
   var drainer = Search.new(graph, Constraints.all_open(frugal, rules.floors), rng)
   in_groups = drainer.mend_level(items, racks, :excess)
   drained = Search.new(graph, planners_constraints(rules), drainer.rng).relieve(items, in_groups)
-  finisher.finish(rules, checked(rules, drained, racks), :less_excess)
+  finisher.finish(rules, keep_if_helpful(rules, drained, racks), :less_excess)
 }
 
 // Brings the racks as close to their floors as it can.
@@ -106,7 +104,7 @@ fn fill(graph: Graph, items: Level, rules: Rules, drained: [u32], take rng: Rng)
   var filler = Search.new(graph, eased, rng)
   proof rules_carry_over(items, graph, rules, drained)
   filled = filler.mend_level(items, drained, :shortfall)
-  finisher.finish(rules, checked(rules, filled, drained), :best_balance)
+  finisher.finish(rules, keep_if_helpful(rules, filled, drained), :best_balance)
 }
 
 // Coarsens within each rack, and mends what it can on each level on the way back, so that linked
@@ -130,14 +128,24 @@ fn Search.mend_level(edit self, fine: Level, racks: [u32], fault: Fault) -> List
   mended.racks
 }
 
-// Mending isn't proved to make no rack worse, so this falls back on the placement from before it.
-fn checked(rules: Rules, mended: [u32], before: [u32]) -> List<u32> {
+type Effect = harmful | neutral | helpful
+
+// A layout's moves aren't proved to keep the rules or the balance, so what they did is checked.
+fn effect_of(rules: Rules, after: [u32], before: [u32]) -> Effect {
+  proved require rules.are_well_formed() and rules.allow(before)
+  claim (result == :harmful) == (not rules.allow(after) or rules.is_more_balanced(before, after))
+  claim (result == :helpful) == (rules.allow(after) and rules.is_more_balanced(after, before))
+
+  if not rules.are_kept_by(after) { return :harmful }
+  (now, then) = (rules.count_imbalance(after), rules.count_imbalance(before))
+  if now < then { :helpful } else if now == then { :neutral } else { :harmful }
+}
+
+fn keep_if_helpful(rules: Rules, mended: [u32], before: [u32]) -> List<u32> {
   proved require rules.are_well_formed() and rules.allow(before)
   claim is_relief(rules, result, before)
 
-  is_usable =
-    rules.are_kept_by(mended) and rules.count_imbalance(mended) < rules.count_imbalance(before)
-  if is_usable { copy mended } else { copy before }
+  if effect_of(rules, mended, before) == :helpful { copy mended } else { copy before }
 }
 
 // No rack needs to be closed, since a retired one has no room while its capacity is 0.
