@@ -24,7 +24,7 @@ pub fn finish(rules: Rules, take racks: List<u32>, goal: Goal) -> List<u32> {
   finisher.racks
 }
 
-// Finishes the relief, and sends back each item that it can do without.
+// Finishes the relief, and sends home every item that it can do without, whatever the traffic.
 pub fn strip(rules: Rules, take racks: List<u32>) -> List<u32> {
   spec given = old racks
 

@@ -72,14 +72,16 @@ fn relieve_singly(graph: Graph, items: Level, rules: Rules) -> List<u32> {
   finisher.finish(rules, keep_if_helpful(rules, mended.racks, rules.start), :best_balance)
 }
 
-// Takes back every move that the balance doesn't need.
+// Takes back every move that the balance doesn't need, in two passes. One item's going home can
+// make another's move needed, so the order matters. The first pass goes by traffic, and so peels a
+// group from its edge, but may miss some. The second goes by number, and is proved to miss none.
 fn stripped(graph: Graph, items: Level, rules: Rules, racks: [u32]) -> Candidate {
   proved require is_level_for(items, graph, rules) and rules.allow(racks)
   claim is_measured_by(result, graph, rules) and rules.is_bare_relief(result.racks)
   claim not rules.is_more_balanced(racks, result.racks)
 
   var trimmed = Layout.new(items, planners_constraints(rules), racks)
-  repair.take_back_spare_moves(edit trimmed)
+  repair.send_home_by_traffic(edit trimmed)
   kept = if effect_of(rules, trimmed.racks, racks) == :harmful { copy racks } else { trimmed.racks }
   by_planner_limits(graph, rules, finisher.strip(rules, kept))
 }

@@ -168,9 +168,9 @@ pub fn get_within_budget(edit layout: Layout) {
   proof layout.totals_are_bounded()
 }
 
-// Sends nodes home wherever there's room and no floor needs them, best for traffic first. It's for
-// the finest level too.
-pub fn take_back_spare_moves(edit layout: Layout) {
+// Sends nodes home where there's room and no floor needs them, best for traffic first. It gives
+// each only a few looks, so some that could go may stay. It's for the finest level too.
+pub fn send_home_by_traffic(edit layout: Layout) {
   var candidates = Agenda.new(layout.level.is_pinned)
   for node in 0..u32(layout.racks.size) { suggest_refund(layout, node, edit candidates) }
 

@@ -77,6 +77,6 @@ test "spare moves are taken back from the edge of a group, while there's room an
 
   items = limited.finest()
   var layout = Layout.new(items, limited.constraints(), [0, 1, 1, 1])
-  take_back_spare_moves(edit layout)
+  send_home_by_traffic(edit layout)
   expect layout.racks == left
 }
