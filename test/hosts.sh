@@ -2,19 +2,15 @@
 set -eu
 # Builds the library, and runs its C++ callers. It runs in the package's folder.
 
-stet build --lib c racksplit.stet -o dist/c
-cc -O2 -c dist/c/racksplit_rt.c -o dist/racksplit_rt.o
-for program in planner tests bench; do
-  c++ -std=c++20 -O2 -Wall -Wextra -Werror -Idist/c "hosts/cpp/$program.cpp" \
-    dist/racksplit_rt.o dist/c/libracksplit.a -pthread -o "dist/$program"
-done
+out=dist/hosts
+sh hosts/cpp/build.sh $out planner tests bench
 
-dist/tests
-dist/bench 50000 improve
-dist/bench 1000000 "hashed, pins"
+$out/tests
+$out/bench 50000 improve
+$out/bench 1000000 "hashed, pins"
 
-dist/planner > dist/planner.txt
-diff - dist/planner.txt <<END
+$out/planner > $out/planner.txt
+diff - $out/planner.txt <<END
 crossing weight 33 -> 1, moved size 40
 move item 2 to rack 0
 move item 3 to rack 1
