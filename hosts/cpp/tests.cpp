@@ -6,33 +6,46 @@
 
 #include "job.hpp"
 
-static Placement improved(const Job &job, const racksplit::Options &options = {}) {
+// Makes one of the library's two calls on a copy of the job's placement, and checks the rules.
+using Call = void (*)(const Job &, Placement &, const racksplit::Options &);
+
+static void call_improve(const Job &job, Placement &placement, const racksplit::Options &options) {
+  job.check_rules(placement, racksplit::improve(job.graph(), job.limits(), placement, options));
+}
+
+static void call_rebalance(const Job &job, Placement &placement,
+                           const racksplit::Options &options) {
+  job.check_rules(placement,
+                  racksplit::rebalance(job.graph(), job.limits(), job.floors, placement, options));
+}
+
+static Placement result_of(Call call, const Job &job, const racksplit::Options &options = {}) {
   Placement placement = job.current;
-  racksplit::Report report = racksplit::improve(job.graph(), job.limits(), placement, options);
-  job.check_rules(placement, report);
+  call(job, placement, options);
   return placement;
+}
+
+static Placement improved(const Job &job, const racksplit::Options &options = {}) {
+  return result_of(call_improve, job, options);
 }
 
 static Placement rebalanced(const Job &job, const racksplit::Options &options = {}) {
-  Placement placement = job.current;
-  job.check_rules(placement,
-                  racksplit::rebalance(job.graph(), job.limits(), job.floors, placement, options));
-  return placement;
+  return result_of(call_rebalance, job, options);
 }
 
-template <class Exception, class Call> static Exception thrown_by(Call call) {
+template <class Exception, class Action> static Exception thrown_by(Action action) {
   try {
-    call();
+    action();
   } catch (const Exception &exception) {
     return exception;
   }
   throw std::runtime_error("the call should have thrown");
 }
 
-template <class Exception> static Exception refusal_of(const Job &job) {
+template <class Exception>
+static Exception refusal_of(Call call, const Job &job, const racksplit::Options &options = {}) {
   Placement placement = job.current;
-  auto refused =
-      thrown_by<Exception>([&] { racksplit::improve(job.graph(), job.limits(), placement); });
+  auto refused = thrown_by<Exception>([&] { call(job, placement, options); });
   CHECK(placement == job.current);
   return refused;
 }
@@ -98,17 +111,16 @@ static void passes_the_least_gain_on() {
   Job job = split_pairs(1);
   job.weights = {weight, 0};
   job.pinned = {1, 0};
-  for (auto call : {improved, rebalanced}) {
-    CHECK(call(job, {.least_gain = weight}) == Placement({0, 0}));
-    CHECK(call(job, {.least_gain = weight + 1}) == job.current);
-    CHECK(call(job, {.least_gain = INT64_MAX}) == job.current);
+  for (Call call : {call_improve, call_rebalance}) {
+    CHECK(result_of(call, job, {.least_gain = weight}) == Placement({0, 0}));
+    CHECK(result_of(call, job, {.least_gain = weight + 1}) == job.current);
+    CHECK(result_of(call, job, {.least_gain = INT64_MAX}) == job.current);
   }
 }
 
 static void names_a_negative_least_gain() {
-  for (auto call : {improved, rebalanced}) {
-    auto refused =
-        thrown_by<racksplit::Malformed>([&] { call(split_pairs(2), {.least_gain = -1}); });
+  for (Call call : {call_improve, call_rebalance}) {
+    auto refused = refusal_of<racksplit::Malformed>(call, split_pairs(2), {.least_gain = -1});
     CHECK(std::string(refused.what()) == "least_gain is negative");
   }
 }
@@ -142,24 +154,21 @@ static void relieves_racks_whatever_the_least_gain() {
 static void names_a_bad_floor() {
   Job job = pairs_to_rebalance(4);
   job.floors[1] = 5;
-  Placement placement = job.current;
-  auto refused = thrown_by<racksplit::Malformed>(
-      [&] { racksplit::rebalance(job.graph(), job.limits(), job.floors, placement); });
+  auto refused = refusal_of<racksplit::Malformed>(call_rebalance, job);
   CHECK(std::string(refused.what()) == "floors[1] is more than its rack's capacity");
-  CHECK(placement == job.current);
 }
 
 static void names_a_malformed_entry() {
   Job job = split_pairs(2);
   job.neighbors[3] = UINT32_MAX;
-  auto refused = refusal_of<racksplit::Malformed>(job);
+  auto refused = refusal_of<racksplit::Malformed>(call_improve, job);
   CHECK(std::string(refused.what()) == "neighbors[3] isn't an item");
 }
 
 static void names_an_overfull_rack() {
   Job job = split_pairs(2);
   job.capacities = {2, 1};
-  CHECK(refusal_of<racksplit::OverCapacity>(job).rack == 1);
+  CHECK(refusal_of<racksplit::OverCapacity>(call_improve, job).rack == 1);
 }
 
 static void survives_a_placement_that_overlaps_the_graph() {
@@ -187,37 +196,30 @@ static const racksplit_Allocator rationed_allocator{
     .release = std::free,
 };
 
-static void survives_running_out_of_memory() {
-  const Job job = split_pairs(5'000);
-  for (int64_t ration = 0;; ration += 1 + ration / 4) {
+// Allows a call more and more allocations, and returns its result once it has enough. Each ration is
+// one more than the last, and larger again by `growth` as a share of it.
+static Placement result_on_rations(Call call, const Job &job, double growth) {
+  for (int64_t ration = 0;; ration += 1 + static_cast<int64_t>(ration * growth)) {
     Placement placement = job.current;
     allocations_left = ration;
     try {
-      racksplit::improve(job.graph(), job.limits(), placement);
-      CHECK(ration > 0 && job.crossing(placement) == 0);
-      break;
+      call(job, placement, {});
+      CHECK(ration > 0);
+      allocations_left = INT64_MAX;
+      return placement;
     } catch (const std::bad_alloc &) {
       CHECK(placement == job.current);
     }
   }
-  allocations_left = INT64_MAX;
 }
 
-// Every allocation gets its turn to fail, since the last ones come closest to the write.
-static void rebalance_survives_running_out_of_memory() {
-  const Job job = pairs_to_rebalance(4);
-  for (int64_t ration = 0;; ration++) {
-    Placement placement = job.current;
-    allocations_left = ration;
-    try {
-      racksplit::rebalance(job.graph(), job.limits(), job.floors, placement);
-      CHECK(ration > 0 && placement != job.current);
-      break;
-    } catch (const std::bad_alloc &) {
-      CHECK(placement == job.current);
-    }
-  }
-  allocations_left = INT64_MAX;
+static void survives_running_out_of_memory() {
+  const Job large = split_pairs(5'000);
+  CHECK(large.crossing(result_on_rations(call_improve, large, 0.25)) == 0);
+
+  // Here every allocation gets its turn to fail, since the last ones come closest to the write.
+  const Job small = pairs_to_rebalance(4);
+  CHECK(result_on_rations(call_rebalance, small, 0) != small.current);
 }
 
 // Returns the bytes that a call asks for in all, if just the first items are linked, in a path.
@@ -288,24 +290,15 @@ static void fits_in_the_stack_that_the_readme_asks_for() {
   pthread_attr_destroy(&small_stack);
 }
 
-static void threads_can_share_a_graph() {
-  const Job job = split_pairs(50'000);
+static void threads_can_share_a_graph(Call call, const Job &job) {
   racksplit_limit_threads(1);  // The answer mustn't depend on how many helpers a call has.
-  const Placement expected = improved(job);
+  const Placement expected = result_of(call, job);
   racksplit_limit_threads(0);
 
   std::vector<std::jthread> threads;
-  for (int i = 0; i < 4; i++) threads.emplace_back([&] { CHECK(improved(job) == expected); });
-}
-
-static void threads_can_rebalance_the_same_graph() {
-  const Job job = pairs_to_rebalance(50'000);
-  racksplit_limit_threads(1);
-  const Placement expected = rebalanced(job);
-  racksplit_limit_threads(0);
-
-  std::vector<std::jthread> threads;
-  for (int i = 0; i < 4; i++) threads.emplace_back([&] { CHECK(rebalanced(job) == expected); });
+  for (int i = 0; i < 4; i++) {
+    threads.emplace_back([&] { CHECK(result_of(call, job) == expected); });
+  }
 }
 
 int main() {
@@ -324,12 +317,11 @@ int main() {
   names_an_overfull_rack();
   survives_a_placement_that_overlaps_the_graph();
   survives_running_out_of_memory();
-  rebalance_survives_running_out_of_memory();
   items_without_links_cost_less_than_linked_ones();
   copes_with_a_hub();
   copes_with_many_racks_that_cant_be_filled();
   fits_in_the_stack_that_the_readme_asks_for();
-  threads_can_share_a_graph();
-  threads_can_rebalance_the_same_graph();
+  threads_can_share_a_graph(call_improve, split_pairs(50'000));
+  threads_can_share_a_graph(call_rebalance, pairs_to_rebalance(50'000));
   std::puts("C++ tests passed");
 }
