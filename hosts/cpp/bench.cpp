@@ -69,27 +69,39 @@ static Job grid_graph(uint32_t item_count, Rng &) {
 struct Case {
   std::string name;
   Job (*build)(uint32_t, Rng &);
-  double scattered;  // The share of the items that trade racks at random before the call.
-  double headroom;   // Each rack's spare room, as a share of its load.
-  double budget;     // As a share of the total size.
-  double pinned;     // The share of the items that are pinned.
-  double goal;       // The share of the weight that may still cross afterward.
-  double shrunk = 0;  // The share of its capacity that every eighth rack has lost.
+  double scattered = 0;    // The share of the items that trade racks at random before the call.
+  double pinned = 0;       // The share of the items that are pinned.
+  double headroom = 0.03;  // Each rack's spare room, as a share of its load.
+  double shrunk = 0;       // The share of its capacity that every eighth rack has lost.
+  double budget;           // As a share of the total size.
+  double goal;             // The share of the weight that may still cross afterward.
 };
 
 static const Case cases[] = {
-    {"social, drifted", social_graph, 0.1, 0.03, 0.15, 0, 0.21},
-    {"social, drifted, small budget", social_graph, 0.1, 0.03, 0.02, 0, 0.26},
-    {"social, drifted, full racks", social_graph, 0.1, 0, 0.15, 0, 0.21},
-    {"social, drifted, overfull", social_graph, 0.1, 0.03, 0.15, 0, 0.21, 0.15},
-    {"social, hashed", social_graph, 1, 0.03, 1, 0, 0.21},
-    {"social, hashed, small budget", social_graph, 1, 0.03, 0.1, 0, 0.77},
-    {"social, hashed, half budget", social_graph, 1, 0.03, 0.5, 0, 0.41},
-    {"social, hashed, full racks", social_graph, 1, 0, 1, 0, 0.21},
-    {"social, hashed, pins", social_graph, 1, 0.03, 1, 0.02, 0.24},
-    {"social, hashed, overfull", social_graph, 1, 0.03, 0.1, 0.02, 0.77, 0.15},
-    {"grid, drifted, full racks", grid_graph, 0.1, 0, 0.15, 0, 0.035},
-    {"grid, hashed", grid_graph, 1, 0.03, 1, 0, 0.042},
+    {.name = "social, drifted", .build = social_graph,
+     .scattered = 0.1, .budget = 0.15, .goal = 0.21},
+    {.name = "social, drifted, small budget", .build = social_graph,
+     .scattered = 0.1, .budget = 0.02, .goal = 0.26},
+    {.name = "social, drifted, full racks", .build = social_graph,
+     .scattered = 0.1, .headroom = 0, .budget = 0.15, .goal = 0.21},
+    {.name = "social, drifted, overfull", .build = social_graph,
+     .scattered = 0.1, .shrunk = 0.15, .budget = 0.15, .goal = 0.21},
+    {.name = "social, hashed", .build = social_graph,
+     .scattered = 1, .budget = 1, .goal = 0.21},
+    {.name = "social, hashed, small budget", .build = social_graph,
+     .scattered = 1, .budget = 0.1, .goal = 0.77},
+    {.name = "social, hashed, half budget", .build = social_graph,
+     .scattered = 1, .budget = 0.5, .goal = 0.41},
+    {.name = "social, hashed, full racks", .build = social_graph,
+     .scattered = 1, .headroom = 0, .budget = 1, .goal = 0.21},
+    {.name = "social, hashed, pins", .build = social_graph,
+     .scattered = 1, .pinned = 0.02, .budget = 1, .goal = 0.24},
+    {.name = "social, hashed, overfull", .build = social_graph,
+     .scattered = 1, .pinned = 0.02, .shrunk = 0.15, .budget = 0.1, .goal = 0.77},
+    {.name = "grid, drifted, full racks", .build = grid_graph,
+     .scattered = 0.1, .headroom = 0, .budget = 0.15, .goal = 0.035},
+    {.name = "grid, hashed", .build = grid_graph,
+     .scattered = 1, .budget = 1, .goal = 0.042},
 };
 
 static void disturb(Job &job, const Case &how, Rng &rng) {
@@ -153,22 +165,44 @@ static void replace_a_rack(Job &job) {
 }
 
 struct Upheaval {
-  Case how;
   void (*change)(Job &);
+  Case how;
 };
 
 static const Upheaval upheavals[] = {
-    {{"social, outgrown rack", social_graph, 0, 0.03, 0.05, 0, 0.198}, outgrow_a_rack},
-    {{"social, retired rack", social_graph, 0, 0.03, 0.02, 0, 0.203}, retire_a_rack},
-    {{"social, retired, small budget", social_graph, 0, 0.03, 0.008, 0, 0.2}, retire_a_rack},
-    {{"social, retired, drifted, pins", social_graph, 0.1, 0.03, 0.15, 0.02, 0.205}, retire_a_rack},
-    {{"social, retired, cramped", social_graph, 1, 0.005, 1, 0.02, 0.25}, retire_a_rack},
-    {{"social, new rack", social_graph, 0, 0.03, 0.02, 0, 0.198}, add_a_rack},
-    {{"social, new rack, drifted", social_graph, 0.1, 0.03, 0.035, 0, 0.27}, add_a_rack},
-    {{"social, new rack, hashed", social_graph, 1, 0.03, 1, 0, 0.21}, add_a_rack},
-    {{"social, replaced rack", social_graph, 0, 0.03, 0.02, 0, 0.199}, replace_a_rack},
-    {{"grid, retired rack", grid_graph, 0, 0.03, 0.02, 0, 0.036}, retire_a_rack},
-    {{"grid, new rack", grid_graph, 0, 0.03, 0.02, 0, 0.036}, add_a_rack},
+    {.change = outgrow_a_rack,
+     .how = {.name = "social, outgrown rack", .build = social_graph,
+             .budget = 0.05, .goal = 0.198}},
+    {.change = retire_a_rack,
+     .how = {.name = "social, retired rack", .build = social_graph,
+             .budget = 0.02, .goal = 0.203}},
+    {.change = retire_a_rack,
+     .how = {.name = "social, retired, small budget", .build = social_graph,
+             .budget = 0.008, .goal = 0.2}},
+    {.change = retire_a_rack,
+     .how = {.name = "social, retired, drifted, pins", .build = social_graph,
+             .scattered = 0.1, .pinned = 0.02, .budget = 0.15, .goal = 0.205}},
+    {.change = retire_a_rack,
+     .how = {.name = "social, retired, cramped", .build = social_graph,
+             .scattered = 1, .pinned = 0.02, .headroom = 0.005, .budget = 1, .goal = 0.25}},
+    {.change = add_a_rack,
+     .how = {.name = "social, new rack", .build = social_graph,
+             .budget = 0.02, .goal = 0.198}},
+    {.change = add_a_rack,
+     .how = {.name = "social, new rack, drifted", .build = social_graph,
+             .scattered = 0.1, .budget = 0.035, .goal = 0.27}},
+    {.change = add_a_rack,
+     .how = {.name = "social, new rack, hashed", .build = social_graph,
+             .scattered = 1, .budget = 1, .goal = 0.21}},
+    {.change = replace_a_rack,
+     .how = {.name = "social, replaced rack", .build = social_graph,
+             .budget = 0.02, .goal = 0.199}},
+    {.change = retire_a_rack,
+     .how = {.name = "grid, retired rack", .build = grid_graph,
+             .budget = 0.02, .goal = 0.036}},
+    {.change = add_a_rack,
+     .how = {.name = "grid, new rack", .build = grid_graph,
+             .budget = 0.02, .goal = 0.036}},
 };
 
 static void run(const Upheaval &upheaval, uint32_t item_count) {
