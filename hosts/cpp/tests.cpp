@@ -6,7 +6,7 @@
 
 #include "job.hpp"
 
-// Makes one of the library's two calls on a copy of the job's placement, and checks the rules.
+// Makes one of the library's two calls, and checks the rules. The placement starts as the job's.
 using Call = void (*)(const Job &, Placement &, const racksplit::Options &);
 
 static void call_improve(const Job &job, Placement &placement, const racksplit::Options &options) {
@@ -196,8 +196,8 @@ static const racksplit_Allocator rationed_allocator{
     .release = std::free,
 };
 
-// Allows a call more and more allocations, and returns its result once it has enough. Each ration is
-// one more than the last, and larger again by `growth` as a share of it.
+// Allows a call more and more allocations, and returns its result once it has enough. Each ration
+// adds 1 to the last, and also the share of it that `growth` gives.
 static Placement result_on_rations(Call call, const Job &job, double growth) {
   for (int64_t ration = 0;; ration += 1 + static_cast<int64_t>(ration * growth)) {
     Placement placement = job.current;
