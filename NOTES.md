@@ -32,6 +32,3 @@ For `rebalance`, where excess is the load above the capacities and shortfall is 
 - An item that leaves an overfull rack goes first to a rack that's under its floor. A rack with no floor may be emptied. Unless only relief is made, a rack may end well above its floor, or well under its capacity, if that keeps linked items together.
 - Repeated links add up. A link from an item to itself, or of weight 0, is accepted and has no effect.
 - A graph with no items is accepted, even with no racks.
-- There may be up to 2^32 - 1 items, and as many racks.
-- The search rounds weights to 24 significant bits, so it may miss a gain that's smaller than that. Reports, limits, the comparison with the least gain and the decision to overwrite are exact.
-- A least gain may hold up relief that takes several moves at once, such as a trade of two items.

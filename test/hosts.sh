@@ -2,8 +2,18 @@
 set -eu
 # Builds the library, and runs its C++ callers. It runs in the package's folder.
 
+# Prints README.md's first block of code in that language.
+readme_block() {
+  awk -v fence='```'"$1" 'inside && /^```/ { exit } inside { print } $0 == fence { inside = 1 }' README.md
+}
+
 out=dist/hosts
-sh hosts/cpp/build.sh $out planner tests bench
+mkdir -p $out
+readme_block cpp > $out/example.cpp
+sh hosts/cpp/build.sh $out hosts/cpp/*.cpp $out/example.cpp
+
+$out/example > $out/example.txt
+readme_block text | diff - $out/example.txt
 
 $out/tests
 $out/bench 50000 improve
