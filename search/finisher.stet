@@ -5,7 +5,7 @@
 part proofs/finisher
 
 import /core/recount { excess_on, load, load_after, loads_are_bounded, moved_size }
-import /core/recount { shortfall_on, size_if_moved }
+import /core/recount { shortfall_on }
 import /core/rules { Bounds, Rules }
 import ./vacancies { Departure, Vacancies, Vacancy }
 

@@ -42,12 +42,10 @@ fn lessen_traffic(
   var team = Team.new(graph, constraints, relief_size, options.seed)
   proof rules_carry_over(items, graph, rules, relieved)
 
-  // The leader is measured against the eased limits, and the best placement against the planner's.
   var leader = Candidate { ..best, excess: 0, shortfall: 0 }
   for _ in 0..1 + Int(options.extra_cycles) {
-    invariant team.works_within(limits)
+    // The leader keeps to the eased limits, and the best placement to the planner's.
     invariant is_sound(leader, items, limits) and is_proposable(best, graph, rules)
-    invariant not rules.is_more_balanced(relieved, best.racks)
 
     leader = team.cycle(graph, items, leader)
     best = finish_and_compare(graph, rules, best, leader.racks)

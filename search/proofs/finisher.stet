@@ -51,13 +51,6 @@ proof fn totals_after(finisher: Finisher, item: Int, to: u32) {
   claim moved_size(rules.sizes, rules.start, after) >= 0
   claim rules.spare_every_rack(after)
     == every rack, each in finisher.bounds { is_within(each, load(rules.sizes, after, rack)) }
-
-  sum_differs_at(
-    range_list(0, rules.sizes.size),
-    item,
-    each => size_if_moved(rules.sizes, rules.start, finisher.racks, each),
-    each => size_if_moved(rules.sizes, rules.start, after, each),
-  )
 }
 
 proof fn imbalance_after(rules: Rules, before: [u32], after: [u32], a: Int, b: Int) {
