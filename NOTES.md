@@ -27,7 +27,7 @@ For `rebalance`, where excess is the load above the capacities and shortfall is 
 
 ## Other rules
 - Within the budget and the least gain, the search prefers a better placement, however small the gain and however much more data it moves. Only ties go to the placement that moves less.
-- When `rebalance` gains too little but has to relieve racks, it prefers the relief that adds less traffic, which needn't be the least data that would do. I get what the search found instead only if that's as well balanced, and saves the least gain compared with relief alone.
+- When `rebalance` gains too little but has to relieve racks, it prefers the relief that adds less traffic, which needn't be the least data that would do. I get what the search found instead if that's as well balanced, and saves the least gain compared with relief alone.
 - `improve` relieves overfull racks before room or budget goes on traffic, if that's what it takes to fit.
 - An item that leaves an overfull rack goes first to a rack that's under its floor. A rack with no floor may be emptied. Unless only relief is made, a rack may end well above its floor, or well under its capacity, if that keeps linked items together.
 - Repeated links add up. A link from an item to itself, or of weight 0, is accepted and has no effect.
