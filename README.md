@@ -129,7 +129,7 @@ There are two exceptions. `improve` throws `OverCapacity` if a rack is overfull 
 **An excess of 0 doesn't mean that a retired rack is empty.** In both calls, items of size 0 may stay on it, or move to it. Look at the placement before you switch a rack off.
 
 **Time and memory are only measured.**
-- On 4 cores, a million items with 10 million links take from 10 to 25 seconds, and 1.1 GB.
+- On 4 cores, a million items with 10 million links usually take from 10 to 25 seconds, and 1.1 GB. With several overfull racks, `improve` has taken nearly 40 seconds.
 - `rebalance` usually takes up to about twice as long as `improve`. With as many racks as items, it has taken four to six times as long.
 - A drain that has to make room for stranded items is tried up to three more times, which has about doubled a call's time.
 
